@@ -1,0 +1,3 @@
+import ./queue
+
+fn main() { Console.print("{queue.Queue.new().size()} items") }
