@@ -1,3 +1,3 @@
-import ./queue
+import ./service
 
-fn main() { Console.print("{queue.Queue.new().size()} items") }
+fn main() { Console.print("{service.Service.new().queue.size()} items") }

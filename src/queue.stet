@@ -33,6 +33,17 @@ pub spec fn is_next(waiting: [Item], at: Int) -> Bool {
     and every older in 0..at { waiting[older].priority < waiting[at].priority }
 }
 
+// Where that item is.
+pub spec fn next_position(waiting: [Item]) -> Int {
+  require not waiting.is_empty()
+  claim is_next(waiting, result)
+
+  last = waiting.size - 1
+  if last == 0 { return 0 }
+  best = next_position(waiting[..last])
+  if waiting[last].priority > waiting[best].priority { last } else { best }
+}
+
 pub fn Queue.new() -> Queue {
   claim result.waiting().is_empty()
 
@@ -61,15 +72,14 @@ pub fn Queue.pop(edit self) -> Item? {
 
   // The highest priority goes first, then the oldest, and all the other items stay.
   claim if result is some(item) {
-    any at in 0..before.size {
-      is_next(before, at) and item == before[at] and @waiting() == before.without(at)
-    }
+    item == before[next_position(before)] and @waiting() == before.without(next_position(before))
   }
 
   slot = try @heap.pop(goes_before)
   spec at = @line.find(slot) else 0
   prove @line[at] == slot
   prove is_next(before, at)
+  prove at == next_position(before)
   @line = proof_only(@line.without(at))
   prove @waiting() == before.without(at)
   slot.item

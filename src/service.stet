@@ -1,0 +1,120 @@
+// What a node does with committed requests: it runs each on the queue, once.
+import ./queue { Item, Queue }
+
+pub type Operation = push(Item) | pop
+pub type Answer = pushed | popped(Item) | empty
+
+// A client numbers its requests in rising order, and waits for each answer before it asks again.
+pub data Request { client: Size, number: Size, operation: Operation }
+
+// `position` is how many requests were committed before this one.
+pub data Reply { client: Size, number: Size, position: Size, answer: Answer }
+
+// Whether the client has already had this request run, or a later one.
+pub spec fn is_repeat(earlier: [Request], request: Request) -> Bool {
+  any other in earlier {
+    other.client == request.client and other.number >= request.number
+  }
+}
+
+// The items that these requests leave in the queue, oldest first. A repeat changes nothing.
+pub spec fn items_after(history: [Request]) -> [Item] {
+  request = history.last() else return []
+  earlier = history[..history.size - 1]
+  items = items_after(earlier)
+  if is_repeat(earlier, request) { return items }
+  match request.operation {
+    :push(item) => items + [item]
+    :pop => if items.is_empty() { items } else { items.without(queue.next_position(items)) }
+  }
+}
+
+pub spec fn is_answer(items: [Item], operation: Operation, answer: Answer) -> Bool {
+  match answer {
+    :pushed => operation is :push(_)
+    :empty => operation is :pop and items.is_empty()
+    :popped(item) =>
+      operation is :pop and not items.is_empty() and item == items[queue.next_position(items)]
+  }
+}
+
+// Whether this is what a single queue would reply, if it ran `history` in order.
+pub spec fn is_right(reply: Reply, history: [Request]) -> Bool {
+  request = history.get(reply.position) else return false
+  earlier = history[..reply.position]
+  request.client == reply.client
+    and request.number == reply.number
+    and not is_repeat(earlier, request)
+    and is_answer(items_after(earlier), request.operation, reply.answer)
+}
+
+pub proof fn stays_right(reply: Reply, history: [Request], longer: [Request]) {
+  require is_right(reply, history), history.is_prefix_of(longer)
+  claim is_right(reply, longer)
+
+  prove longer[..reply.position] == history[..reply.position]
+}
+
+pub type Service {
+  pub readonly queue: Queue,
+  // Each client's last reply, to send again if it was lost.
+  latest: Map<Size, Reply>,
+  // How many requests have been run.
+  pub readonly size: Size,
+  pub readonly history: ProofOnly<List<Request>>,
+}
+  claim @size == @history.size
+  claim @queue.waiting() == items_after(@history)
+  claim every client, reply in @latest { reply.client == client and is_right(reply, @history) }
+  claim every request in @history {
+    @latest.get(request.client) is some(reply) and reply.number >= request.number
+  }
+
+pub fn Service.new() -> Service {
+  claim result.history.is_empty()
+
+  Service { queue: Queue.new(), latest: Map(), size: 0, history: proof_only([]) }
+}
+
+// The reply to this request, or to a later one from its client, if either has been run.
+pub fn Service.past_reply(self, request: Request) -> Reply? {
+  claim (result is not none) == is_repeat(@history, request)
+  claim if result is some(reply) { is_right(reply, @history) }
+
+  reply = try @latest.get(request.client)
+  if reply.number >= request.number { reply } else { none }
+}
+
+// Runs the next committed request. Returns none for a repeat.
+pub fn Service.run(edit self, request: Request) -> Reply? {
+  claim @history == old @history + [request]
+  claim (result is none) == is_repeat(old @history, request)
+  claim if result is some(reply) { reply.position == old @size and is_right(reply, @history) }
+
+  spec earlier = @history
+  is_new = @past_reply(request) is none
+  position = @size
+  @size += 1
+  @history = proof_only(earlier + [request])
+  prove @history[..position] == earlier
+  prove every _, reply in @latest { is_right(reply, @history) } by {
+    stays_right(reply, earlier, @history)
+  }
+
+  if not is_new { return none }
+
+  answer = perform(edit @queue, request.operation)
+  reply = Reply { client: request.client, number: request.number, position, answer }
+  @latest[request.client] = reply
+  reply
+}
+
+fn perform(edit items: Queue, operation: Operation) -> Answer {
+  match operation {
+    :push(item) => {
+      items.push(item)
+      :pushed
+    }
+    :pop => if items.pop() is some(item) { :popped(item) } else { :empty }
+  }
+}

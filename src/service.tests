@@ -1,0 +1,32 @@
+fn push(client: Size, number: Size, name: Str) -> Request {
+  Request { client, number, operation: :push(Item { priority: 0, name }) }
+}
+
+fn pop(client: Size, number: Size) -> Request { Request { client, number, operation: :pop } }
+
+test "a pop that's sent twice takes one item, and its reply is kept" {
+  var service = Service.new()
+  expect service.run(push(0, 0, "a"))?.answer == :pushed
+  expect service.run(push(0, 1, "b"))?.answer == :pushed
+
+  first = service.run(pop(1, 0))
+  expect first?.answer == :popped(Item { priority: 0, name: "a" })
+  expect service.run(pop(1, 0)) is none
+  expect service.past_reply(pop(1, 0)) == first
+  expect service.queue.size() == 1
+}
+
+test "a push that turns up after its client's next request isn't run again" {
+  var service = Service.new()
+  _ = service.run(push(0, 0, "a"))
+  _ = service.run(pop(0, 1))
+  expect service.run(push(0, 0, "a")) is none
+  expect service.run(pop(0, 2))?.answer == :empty
+}
+
+test "each client has its own numbers" {
+  var service = Service.new()
+  _ = service.run(push(0, 7, "a"))
+  expect service.past_reply(push(1, 7, "a")) is none
+  expect service.run(push(1, 7, "a"))?.position == 1
+}
