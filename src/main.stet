@@ -1,3 +1,3 @@
-import ./service
+import ./node
 
-fn main() { Console.print("{service.Service.new().queue.size()} items") }
+fn main() { Console.print("view {node.Node.founder(0, 3).view}") }

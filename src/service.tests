@@ -1,8 +1,4 @@
-fn push(client: Size, number: Size, name: Str) -> Request {
-  Request { client, number, operation: :push(Item { priority: 0, name }) }
-}
-
-fn pop(client: Size, number: Size) -> Request { Request { client, number, operation: :pop } }
+import ./samples { item, pop, push }
 
 test "a pop that's sent twice takes one item, and its reply is kept" {
   var service = Service.new()
@@ -10,7 +6,7 @@ test "a pop that's sent twice takes one item, and its reply is kept" {
   expect service.run(push(0, 1, "b"))?.answer == :pushed
 
   first = service.run(pop(1, 0))
-  expect first?.answer == :popped(Item { priority: 0, name: "a" })
+  expect first?.answer == :popped(item("a"))
   expect service.run(pop(1, 0)) is none
   expect service.past_reply(pop(1, 0)) == first
   expect service.queue.size() == 1

@@ -1,0 +1,111 @@
+// The rules that each node follows. A node has no clock and no network: it's told of a request, a
+// packet or a tick, and returns what to send.
+import ./log { Log }
+import ./protocol { Message, NodeCount, NodeId, Packet, View, is_majority, primary_of }
+import ./service { Reply, Request }
+
+pub type Role =
+  // `held` has how much of this view's log each node has acknowledged.
+  | primary(held: List<Size>)
+  | backup
+
+pub type Node {
+  pub readonly id: NodeId,
+  pub readonly node_count: NodeCount,
+  pub readonly view: View,
+  pub readonly role: Role,
+  pub readonly log: Log,
+}
+
+// What a node sends in one step: to other nodes, and to clients.
+pub data Output { packet: Packet? = none, replies: List<Reply> = [] }
+
+// A member of a brand-new cluster, which knows that the queue is empty.
+pub fn Node.founder(id: NodeId, node_count: NodeCount) -> Node {
+  require id < node_count
+
+  role: Role = if id == 0 { :primary(List.filled(node_count, 0)) } else { :backup }
+  Node { id, node_count, view: 0, role, log: Log.new() }
+}
+
+// Handles a client's request. Only the primary takes any notice.
+pub fn Node.submit(edit self, request: Request) -> Output {
+  if @role is not :primary(_) or @log.is_pending(request) { return Output {} }
+  if @log.service.past_reply(request) is some(reply) { return Output { replies: [reply] } }
+
+  first = @log.size()
+  @log.append(request)
+  replies = @count_holder(@id, @log.size())
+  Output { packet: @to_all(@prepare_from(first)), replies }
+}
+
+// Handles a packet, which may be late, out of order or a duplicate.
+pub fn Node.receive(edit self, packet: Packet) -> Output {
+  require packet.from < @node_count and packet.from != @id
+
+  match packet.message {
+    :prepare(first, entries, committed) => Output { packet: @on_prepare(first, entries, committed) }
+    :prepare_ok(size) => Output { replies: @count_holder(packet.from, size) }
+    :get_state(size) => Output { packet: @on_get_state(packet.from, size) }
+  }
+}
+
+// Called at a steady rate. A node repeats whatever it's waiting on, since any packet may be lost.
+pub fn Node.tick(edit self) -> Output {
+  packet: Packet? = match @role {
+    :primary(_) => @to_all(@prepare_from(@log.size()))
+    :backup => none
+  }
+
+  Output { packet }
+}
+
+fn Node.prepare_from(self, first: Size) -> Message {
+  :prepare(first, copy @log.entries[first..], @log.committed())
+}
+
+fn Node.on_prepare(edit self, first: Size, entries: [Request], committed: Size) -> Packet? {
+  if @role is not :backup { return none }
+  if first > @log.size() { return @to_primary(:get_state(@log.size())) }
+
+  @log.extend(first, entries)
+  _ = @log.commit(committed)
+  @to_primary(:prepare_ok(@log.size()))
+}
+
+// Notes that `holder` has this much of the log, and commits all that a majority now has.
+fn Node.count_holder(edit self, holder: NodeId, size: Size) -> List<Reply> {
+  :primary(held) = edit @role else return []
+  held[holder] = max(held[holder], size)
+  @log.commit(held_by_majority(held, @log.committed()))
+}
+
+// The most that a majority holds, or `committed` if that's more.
+fn held_by_majority(held: [Size], committed: Size) -> Size {
+  require held.size >= 1
+
+  var most = committed
+  while is_majority(held.count(size => size > most), held.size) { most += 1 }
+  most
+}
+
+fn Node.on_get_state(self, asker: NodeId, size: Size) -> Packet? {
+  if @role is not :primary(_) { return none }
+  @to_one(asker, @prepare_from(size))
+}
+
+fn Node.to_one(self, to: NodeId, take message: Message) -> Packet {
+  Packet { from: @id, to: [to], view: @view, message }
+}
+
+fn Node.to_primary(self, take message: Message) -> Packet {
+  @to_one(primary_of(@view, @node_count), message)
+}
+
+fn Node.to_all(self, take message: Message) -> Packet {
+  Packet { from: @id, to: @peers(), view: @view, message }
+}
+
+fn Node.peers(self) -> List<NodeId> {
+  List<NodeId>.filled_by(@node_count, id => id).filter(id => id != @id)
+}

@@ -1,0 +1,25 @@
+// What the nodes say to each other, and the arithmetic that they all share.
+import ./service { Request }
+
+// Nodes are numbered from 0.
+pub type NodeId = Size
+pub type NodeCount = Size where it >= 1
+pub type View = Size
+
+pub type Message =
+  // From the primary: the end of its log, from position `first`. With no entries it's a heartbeat.
+  | prepare(first: Size, entries: List<Request>, committed: Size)
+  // To the primary: I hold this much of your log.
+  | prepare_ok(size: Size)
+  // To the primary: I've missed something, so send me what comes after this much.
+  | get_state(size: Size)
+
+// `view` is the view that the sender was in.
+pub data Packet { from: NodeId, to: List<NodeId>, view: View, message: Message }
+
+pub fn primary_of(view: View, node_count: NodeCount) -> NodeId { view % node_count }
+
+pub fn is_majority(count: Size, node_count: NodeCount) -> Bool { count > node_count / 2 }
+
+expect [0, 1, 2, 3, 4].map(view => primary_of(view, 3)) == [0, 1, 2, 0, 1]
+expect is_majority(2, 3) and not is_majority(1, 3) and not is_majority(2, 4) and is_majority(1, 1)

@@ -1,0 +1,11 @@
+// Requests for tests to send.
+import ./queue { Item }
+import ./service { Request }
+
+pub fn item(name: Str) -> Item { Item { priority: 0, name } }
+
+pub fn push(client: Size, number: Size, name: Str) -> Request {
+  Request { client, number, operation: :push(item(name)) }
+}
+
+pub fn pop(client: Size, number: Size) -> Request { Request { client, number, operation: :pop } }
