@@ -53,3 +53,13 @@ pub fn Bench.run(edit self, group: [NodeId], ticks: Size) {
 
 // The answers that clients were sent since the last call.
 pub fn Bench.new_answers(edit self) -> List<Answer> { replace(edit @answers, []) }
+
+// Ticks one node until it gives up on its view.
+pub fn Bench.time_out(edit self, id: NodeId) {
+  view = @nodes[id].view
+  while @nodes[id].view == view { @tick(id) }
+}
+
+pub fn Bench.is_primary(self, id: NodeId, view: Size) -> Bool {
+  @nodes[id].role is :primary(_) and @nodes[id].view == view
+}

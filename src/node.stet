@@ -1,20 +1,35 @@
 // The rules that each node follows. A node has no clock and no network: it's told of a request, a
 // packet or a tick, and returns what to send.
 import ./log { Log }
-import ./protocol { Message, NodeCount, NodeId, Packet, View, is_majority, primary_of }
+import ./protocol { Message, NodeCount, NodeId, Nonce, Packet, Roll, View, Vote }
+import ./protocol { is_majority, primary_of }
 import ./service { Reply, Request }
+
+part view_change
+
+// How many ticks a backup waits to hear from its primary.
+pub const timeout_ticks = 10
 
 pub type Role =
   // `held` has how much of this view's log each node has acknowledged.
   | primary(held: List<Size>)
   | backup
+  // It has left the earlier views, and this one hasn't started as far as it knows.
+  | changing(joined: Roll)
+  // It's the primary of a view that hasn't started, and has called on `roll` to vote.
+  | electing(roll: Roll, votes: List<Vote?>)
 
 pub type Node {
   pub readonly id: NodeId,
   pub readonly node_count: NodeCount,
+  pub readonly nonce: Nonce,
   pub readonly view: View,
+  // The view that the log is from.
+  pub readonly last_normal: View,
   pub readonly role: Role,
   pub readonly log: Log,
+  // How many ticks it has waited for this view's primary.
+  waited: Size,
 }
 
 // What a node sends in one step: to other nodes, and to clients.
@@ -25,7 +40,7 @@ pub fn Node.founder(id: NodeId, node_count: NodeCount) -> Node {
   require id < node_count
 
   role: Role = if id == 0 { :primary(List.filled(node_count, 0)) } else { :backup }
-  Node { id, node_count, view: 0, role, log: Log.new() }
+  Node { id, node_count, nonce: 0, view: 0, last_normal: 0, role, log: Log.new(), waited: 0 }
 }
 
 // Handles a client's request. Only the primary takes any notice.
@@ -43,21 +58,42 @@ pub fn Node.submit(edit self, request: Request) -> Output {
 pub fn Node.receive(edit self, packet: Packet) -> Output {
   require packet.from < @node_count and packet.from != @id
 
-  match packet.message {
-    :prepare(first, entries, committed) => Output { packet: @on_prepare(first, entries, committed) }
-    :prepare_ok(size) => Output { replies: @count_holder(packet.from, size) }
-    :get_state(size) => Output { packet: @on_get_state(packet.from, size) }
+  if packet.view < @view { return Output {} }
+  has_joined = packet.view > @view
+  if has_joined { @join(packet.view) }
+
+  answer = match packet.message {
+    :prepare(first, entries, committed) => @on_prepare(first, entries, committed)
+    :prepare_ok(size) => return Output { replies: @count_holder(packet.from, size) }
+    :get_state(size) => @on_get_state(packet.from, size)
+    :start_view_change(nonce) => @on_start_view_change(packet.from, nonce)
+    :call_votes(roll) => @on_call_votes(roll)
+    :do_view_change(roll, vote) => @on_do_view_change(packet.from, roll, vote)
+    :start_view(entries, committed) => @on_start_view(entries, committed)
   }
+
+  if has_joined and answer is none { return Output { packet: @reminder() } }
+  Output { packet: answer }
 }
 
-// Called at a steady rate. A node repeats whatever it's waiting on, since any packet may be lost.
+// Called at a steady rate.
 pub fn Node.tick(edit self) -> Output {
-  packet: Packet? = match @role {
-    :primary(_) => @to_all(@prepare_from(@log.size()))
-    :backup => none
+  if @expects_primary() {
+    @waited += 1
+    if @waited >= @patience() { @join(@view + 1) }
   }
 
-  Output { packet }
+  Output { packet: @reminder() }
+}
+
+// What a node says at every tick, since any packet may be lost.
+fn Node.reminder(self) -> Packet? {
+  match @role {
+    :primary(_) => @to_all(@prepare_from(@log.size()))
+    :backup => none
+    :changing(_) => @to_all(:start_view_change(@nonce))
+    :electing(roll, _) => @to_all(:call_votes(roll))
+  }
 }
 
 fn Node.prepare_from(self, first: Size) -> Message {
@@ -65,6 +101,7 @@ fn Node.prepare_from(self, first: Size) -> Message {
 }
 
 fn Node.on_prepare(edit self, first: Size, entries: [Request], committed: Size) -> Packet? {
+  @waited = 0
   if @role is not :backup { return none }
   if first > @log.size() { return @to_primary(:get_state(@log.size())) }
 

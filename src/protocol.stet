@@ -6,6 +6,16 @@ pub type NodeId = Size
 pub type NodeCount = Size where it >= 1
 pub type View = Size
 
+// Names one life of a node, from a start to the next crash. A node must never use one twice. Having
+// no disk, it can read one off a clock.
+pub type Nonce = Size
+
+// For each node that has joined a view change, the life in which it did.
+pub type Roll = List<Nonce?>
+
+// A node's log, and the last view in which it followed a primary or was one.
+pub data Vote { last_normal: View, entries: List<Request> }
+
 pub type Message =
   // From the primary: the end of its log, from position `first`. With no entries it's a heartbeat.
   | prepare(first: Size, entries: List<Request>, committed: Size)
@@ -13,6 +23,14 @@ pub type Message =
   | prepare_ok(size: Size)
   // To the primary: I've missed something, so send me what comes after this much.
   | get_state(size: Size)
+  // To all: I've left the earlier views, and I'm waiting for this one to start.
+  | start_view_change(nonce: Nonce)
+  // From the new primary: this majority has joined. Vote if you're still in the life that did.
+  | call_votes(roll: Roll)
+  // To the new primary, in answer to its call.
+  | do_view_change(roll: Roll, vote: Vote)
+  // From the new primary: this is the view's log.
+  | start_view(entries: List<Request>, committed: Size)
 
 // `view` is the view that the sender was in.
 pub data Packet { from: NodeId, to: List<NodeId>, view: View, message: Message }

@@ -1,0 +1,94 @@
+// Replacing a primary. Nodes join the next view and say so. When its primary has heard from a
+// majority, it calls on just those nodes to vote, and starts the view with the best of their logs.
+//
+// The paper's nodes vote without being called. But one could then vote, crash, and recover into the
+// old view from peers that hadn't heard of the new one. Here each voter has lived without a crash
+// from its joining to its vote, so at the moment of the call a whole majority was in the new view.
+// Every later recovery hears from one of them.
+part of node
+
+fn Node.join(edit self, view: View) {
+  var joined = List<Nonce?>.filled(@node_count, none)
+  joined[@id] = @nonce
+  @view = view
+  @role = :changing(joined)
+  @waited = 0
+}
+
+// Whether it's the primary's fault if nothing happens. A node that's cut off from the majority
+// doesn't think so, or it would run through view after view on its own.
+fn Node.expects_primary(self) -> Bool {
+  match @role {
+    :primary(_) => false
+    :backup | :electing(_, _) => true
+    :changing(joined) => is_majority(present(joined), @node_count)
+  }
+}
+
+// This grows with each view that fails to start, so that one does start on a slow network.
+fn Node.patience(self) -> Int { timeout_ticks * (@view - @last_normal + 1) }
+
+fn present<T>(by_node: [T?]) -> Size { by_node.count(each => each is not none) }
+
+fn Node.vote(self) -> Vote { Vote { last_normal: @last_normal, entries: @log.entries } }
+
+fn Node.on_start_view_change(edit self, from: NodeId, nonce: Nonce) -> Packet? {
+  if @role is :primary(_) { return @to_one(from, @start_view()) }
+
+  :changing(joined) = edit @role else return none
+  joined[from] = nonce
+  if primary_of(@view, @node_count) != @id or not is_majority(present(joined), @node_count) {
+    return none
+  }
+
+  roll = copy joined
+  var votes = List<Vote?>.filled(@node_count, none)
+  votes[@id] = @vote()
+  @role = :electing(roll, votes)
+  @to_all(:call_votes(roll))
+}
+
+fn Node.on_call_votes(self, roll: Roll) -> Packet? {
+  if @role is not :changing(_) or roll[@id] != @nonce { return none }
+  @to_primary(:do_view_change(roll, @vote()))
+}
+
+fn Node.on_do_view_change(edit self, from: NodeId, answered: Roll, vote: Vote) -> Packet? {
+  :electing(roll, votes) = edit @role else return none
+  if answered != roll { return none }  // It was called for by an earlier life of this node.
+
+  votes[from] = vote
+  if not is_majority(present(votes), @node_count) { return none }
+
+  entries = copy best_vote(votes).entries
+  var held = List<Size>.filled(@node_count, 0)
+  held[@id] = entries.size
+  @log.replace(entries)
+  @last_normal = @view
+  @role = :primary(held)
+  @to_all(@start_view())
+}
+
+// The longest log from the latest view.
+fn best_vote(votes: [Vote?]) -> Vote {
+  cast = votes.filter_map(vote => vote)
+  cast.max_by(vote => (vote.last_normal, vote.entries.size)) else panic("a majority has voted")
+}
+
+fn Node.start_view(self) -> Message { :start_view(@log.entries, @log.committed()) }
+
+fn Node.on_start_view(edit self, entries: [Request], committed: Size) -> Packet? {
+  // If it's a backup already, this is a duplicate, and its log may have grown since.
+  if @role is not :changing(_) { return none }
+  @follow(entries, committed)
+}
+
+// Becomes a backup in the current view, with the log that its primary sent.
+fn Node.follow(edit self, entries: [Request], committed: Size) -> Packet {
+  @log.replace(entries)
+  _ = @log.commit(committed)
+  @last_normal = @view
+  @role = :backup
+  @waited = 0
+  @to_primary(:prepare_ok(@log.size()))
+}
