@@ -63,3 +63,19 @@ pub fn Bench.time_out(edit self, id: NodeId) {
 pub fn Bench.is_primary(self, id: NodeId, view: Size) -> Bool {
   @nodes[id].role is :primary(_) and @nodes[id].view == view
 }
+
+// Wipes a node's memory, and switches it on again.
+pub fn Bench.restart(edit self, id: NodeId) {
+  @nodes[id] = Node.restarted(id, @nodes.size, @nodes[id].nonce + 1)
+}
+
+pub fn Bench.is_recovering(self, id: NodeId) -> Bool { @nodes[id].role is :recovering(_) }
+
+// Has a recovering node ask these peers, and delivers their responses.
+pub fn Bench.ask(edit self, id: NodeId, peers: [NodeId]) {
+  @tick(id)
+  for peer in peers {
+    @pass(id, peer)
+    @pass(peer, id)
+  }
+}

@@ -1,11 +1,11 @@
 // The rules that each node follows. A node has no clock and no network: it's told of a request, a
 // packet or a tick, and returns what to send.
 import ./log { Log }
-import ./protocol { Message, NodeCount, NodeId, Nonce, Packet, Roll, View, Vote }
+import ./protocol { Message, NodeCount, NodeId, Nonce, Packet, Roll, Snapshot, View, Vote }
 import ./protocol { is_majority, primary_of }
 import ./service { Reply, Request }
 
-part view_change
+part view_change, recovery
 
 // How many ticks a backup waits to hear from its primary.
 pub const timeout_ticks = 10
@@ -18,6 +18,8 @@ pub type Role =
   | changing(joined: Roll)
   // It's the primary of a view that hasn't started, and has called on `roll` to vote.
   | electing(roll: Roll, votes: List<Vote?>)
+  // It has restarted. `reports` has each peer's response to its request, if one has come.
+  | recovering(reports: List<Report?>)
 
 pub type Node {
   pub readonly id: NodeId,
@@ -58,7 +60,19 @@ pub fn Node.submit(edit self, request: Request) -> Output {
 pub fn Node.receive(edit self, packet: Packet) -> Output {
   require packet.from < @node_count and packet.from != @id
 
-  if packet.view < @view { return Output {} }
+  match packet.message {
+    :recovery(nonce) => Output { packet: @on_recovery(packet.from, nonce) }
+    :recovery_response(nonce, snapshot) => {
+      report = Report { view: packet.view, snapshot }
+      Output { packet: @on_recovery_response(packet.from, nonce, report) }
+    }
+    else => @take_part(packet)
+  }
+}
+
+// Handles a packet that's about a view.
+fn Node.take_part(edit self, packet: Packet) -> Output {
+  if @role is :recovering(_) or packet.view < @view { return Output {} }
   has_joined = packet.view > @view
   if has_joined { @join(packet.view) }
 
@@ -69,7 +83,8 @@ pub fn Node.receive(edit self, packet: Packet) -> Output {
     :start_view_change(nonce) => @on_start_view_change(packet.from, nonce)
     :call_votes(roll) => @on_call_votes(roll)
     :do_view_change(roll, vote) => @on_do_view_change(packet.from, roll, vote)
-    :start_view(entries, committed) => @on_start_view(entries, committed)
+    :start_view(snapshot) => @on_start_view(snapshot)
+    :recovery(_) | :recovery_response(_, _) => panic("`receive` handles these")
   }
 
   if has_joined and answer is none { return Output { packet: @reminder() } }
@@ -93,6 +108,7 @@ fn Node.reminder(self) -> Packet? {
     :backup => none
     :changing(_) => @to_all(:start_view_change(@nonce))
     :electing(roll, _) => @to_all(:call_votes(roll))
+    :recovering(reports) => @recovery_request(reports)
   }
 }
 

@@ -129,3 +129,99 @@ test "a late copy of a view's start doesn't shorten a log" {
   bench.deliver(start)
   expect bench.nodes[2].log.size() == 1
 }
+
+// A cluster in which every node has the item "a".
+fn with_one_item(node_count: NodeCount) -> Bench {
+  var bench = Bench(node_count)
+  bench.submit(0, push(0, 0, "a"))
+  bench.run(List<Size>.filled_by(node_count, id => id), ticks: 2)
+  expect bench.new_answers() == [:pushed]
+  bench
+}
+
+test "the queue outlives every node, if they restart one at a time" {
+  var bench = with_one_item(3)
+  for id in 0..3 {
+    bench.restart(id)
+    expect bench.nodes[id].log.size() == 0
+    bench.run([0, 1, 2], ticks: 2 * timeout_ticks)
+    expect bench.nodes[id].role is :backup and bench.nodes[id].log.service.queue.size() == 1
+  }
+}
+
+test "the primary's word alone isn't enough to recover, and nor is a majority's without it" {
+  var bench = with_one_item(5)
+  bench.restart(4)
+  bench.ask(4, each([0, 1, 1], [1, 2, 3]))
+  expect bench.is_recovering(4)
+  bench.ask(4, [0, 2])
+  expect not bench.is_recovering(4)
+}
+
+test "a deposed primary's log isn't recovered" {
+  var bench = with_one_item(5)
+  bench.run([1, 2, 4], ticks: timeout_ticks)
+  bench.restart(4)
+  bench.ask(4, [0, 3, 2])
+  expect bench.is_recovering(4)
+  bench.ask(4, [1])
+  expect bench.nodes[4].role is :backup and bench.nodes[4].view == 1
+}
+
+test "responses to an earlier life's request are ignored" {
+  var bench = with_one_item(3)
+  bench.restart(2)
+  bench.tick(2)
+  for peer in [0, 1] { bench.pass(2, peer) }
+  stale = bench.intercept(0, 2) + bench.intercept(1, 2)
+  expect stale.size == 2
+
+  bench.restart(2)
+  bench.deliver(stale)
+  expect bench.is_recovering(2)
+}
+
+test "a recovering node doesn't help to commit" {
+  var bench = Bench(3)
+  bench.restart(2)
+  bench.submit(0, push(0, 0, "a"))
+  bench.run([0, 2], ticks: 100)
+  expect bench.new_answers().is_empty()
+}
+
+test "a recovering node doesn't help to start a view" {
+  var bench = with_one_item(3)
+  bench.restart(2)
+  bench.run([1, 2], ticks: 100)
+  expect bench.nodes[1].role is :changing(_) and bench.is_recovering(2)
+}
+
+test "a majority that loses its memory stops the queue" {
+  var bench = with_one_item(3)
+  for id in each([0, 1], [1, 2], [0, 2], [0, 1, 2]) { bench.restart(id) }
+  for _ in 0..10 {
+    for id in 0..3 { bench.submit(id, pop(1, 0)) }
+    bench.run([0, 1, 2], ticks: timeout_ticks)
+  }
+
+  expect bench.new_answers().is_empty()
+  expect [0, 1, 2].count(id => bench.is_recovering(id)) >= 2
+}
+
+// If node 2 could vote here, there might never be a moment when a majority is in view 1.
+test "a node that has restarted since it joined a view isn't one of its voters" {
+  var bench = Bench(5)
+  bench.time_out(2)
+  joining = bench.intercept(2, 1)
+  bench.settle([])
+  bench.restart(2)
+  bench.ask(2, [0, 3, 4])
+  bench.settle([])
+  bench.time_out(3)
+  bench.pass(3, 1)
+  bench.deliver(joining)
+  expect bench.nodes[1].role is :electing(_, _)
+
+  bench.pass(1, 2)
+  expect bench.intercept(2, 1).map(each => each.packet.message) == [:start_view_change(1)]
+}

@@ -16,6 +16,8 @@ pub type Roll = List<Nonce?>
 // A node's log, and the last view in which it followed a primary or was one.
 pub data Vote { last_normal: View, entries: List<Request> }
 
+pub data Snapshot { entries: List<Request>, committed: Size }
+
 pub type Message =
   // From the primary: the end of its log, from position `first`. With no entries it's a heartbeat.
   | prepare(first: Size, entries: List<Request>, committed: Size)
@@ -30,9 +32,13 @@ pub type Message =
   // To the new primary, in answer to its call.
   | do_view_change(roll: Roll, vote: Vote)
   // From the new primary: this is the view's log.
-  | start_view(entries: List<Request>, committed: Size)
+  | start_view(snapshot: Snapshot)
+  // I've restarted, and know nothing.
+  | recovery(nonce: Nonce)
+  // The answer to the request with this nonce. Only a primary includes its log.
+  | recovery_response(nonce: Nonce, snapshot: Snapshot?)
 
-// `view` is the view that the sender was in.
+// `view` is the view that the sender was in, or 0 if it was recovering.
 pub data Packet { from: NodeId, to: List<NodeId>, view: View, message: Message }
 
 pub fn primary_of(view: View, node_count: NodeCount) -> NodeId { view % node_count }

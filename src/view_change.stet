@@ -19,7 +19,7 @@ fn Node.join(edit self, view: View) {
 // doesn't think so, or it would run through view after view on its own.
 fn Node.expects_primary(self) -> Bool {
   match @role {
-    :primary(_) => false
+    :primary(_) | :recovering(_) => false
     :backup | :electing(_, _) => true
     :changing(joined) => is_majority(present(joined), @node_count)
   }
@@ -33,7 +33,7 @@ fn present<T>(by_node: [T?]) -> Size { by_node.count(each => each is not none) }
 fn Node.vote(self) -> Vote { Vote { last_normal: @last_normal, entries: @log.entries } }
 
 fn Node.on_start_view_change(edit self, from: NodeId, nonce: Nonce) -> Packet? {
-  if @role is :primary(_) { return @to_one(from, @start_view()) }
+  if @role is :primary(_) { return @to_one(from, :start_view(@snapshot())) }
 
   :changing(joined) = edit @role else return none
   joined[from] = nonce
@@ -66,7 +66,7 @@ fn Node.on_do_view_change(edit self, from: NodeId, answered: Roll, vote: Vote) -
   @log.replace(entries)
   @last_normal = @view
   @role = :primary(held)
-  @to_all(@start_view())
+  @to_all(:start_view(@snapshot()))
 }
 
 // The longest log from the latest view.
@@ -75,18 +75,20 @@ fn best_vote(votes: [Vote?]) -> Vote {
   cast.max_by(vote => (vote.last_normal, vote.entries.size)) else panic("a majority has voted")
 }
 
-fn Node.start_view(self) -> Message { :start_view(@log.entries, @log.committed()) }
+fn Node.snapshot(self) -> Snapshot {
+  Snapshot { entries: @log.entries, committed: @log.committed() }
+}
 
-fn Node.on_start_view(edit self, entries: [Request], committed: Size) -> Packet? {
+fn Node.on_start_view(edit self, snapshot: Snapshot) -> Packet? {
   // If it's a backup already, this is a duplicate, and its log may have grown since.
   if @role is not :changing(_) { return none }
-  @follow(entries, committed)
+  @follow(snapshot)
 }
 
 // Becomes a backup in the current view, with the log that its primary sent.
-fn Node.follow(edit self, entries: [Request], committed: Size) -> Packet {
-  @log.replace(entries)
-  _ = @log.commit(committed)
+fn Node.follow(edit self, snapshot: Snapshot) -> Packet {
+  @log.replace(snapshot.entries)
+  _ = @log.commit(snapshot.committed)
   @last_normal = @view
   @role = :backup
   @waited = 0

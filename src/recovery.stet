@@ -1,0 +1,54 @@
+// Getting a node's memory back. It asks its peers, and takes no other part until a majority of the
+// whole cluster has responded, among them the primary of the latest view that any of them is in.
+part of node
+
+// A peer's view, and its log if it's that view's primary.
+pub data Report { view: View, snapshot: Snapshot? }
+
+// A node that has just been switched on again. It's given nothing of its last life.
+pub fn Node.restarted(id: NodeId, node_count: NodeCount, nonce: Nonce) -> Node {
+  require id < node_count
+
+  role: Role = :recovering(List.filled(node_count, none))
+  Node { id, node_count, nonce, view: 0, last_normal: 0, role, log: Log.new(), waited: 0 }
+}
+
+// Until a majority has responded it asks only the rest, which spares the primary from sending its
+// log at every tick. After that, only fresher reports can help.
+fn Node.recovery_request(self, reports: [Report?]) -> Packet {
+  asks_all = is_majority(present(reports), @node_count)
+  to = @peers().filter(id => asks_all or reports[id] is none)
+  Packet { from: @id, to, view: 0, message: :recovery(@nonce) }
+}
+
+fn Node.on_recovery(self, asker: NodeId, nonce: Nonce) -> Packet? {
+  match @role {
+    :primary(_) => @to_one(asker, :recovery_response(nonce, @snapshot()))
+    :backup => @to_one(asker, :recovery_response(nonce, none))
+    :changing(_) | :electing(_, _) | :recovering(_) => none
+  }
+}
+
+fn Node.on_recovery_response(
+  edit self,
+  from: NodeId,
+  nonce: Nonce,
+  take report: Report,
+) -> Packet? {
+  :recovering(reports) = edit @role else return none
+  if nonce != @nonce { return none }
+
+  reports[from] = report
+  if not is_majority(present(reports), @node_count) { return none }
+
+  view = latest_view(reports)
+  primary = try reports[primary_of(view, @node_count)]
+  if primary.view != view { return none }
+  snapshot = try primary.snapshot
+  @view = view
+  @follow(snapshot)
+}
+
+fn latest_view(reports: [Report?]) -> View {
+  reports.filter_map(report => report?.view).max() else panic("a majority has responded")
+}
