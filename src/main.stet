@@ -1,3 +1,3 @@
-import ./node
+import ./cluster
 
-fn main() { Console.print("view {node.Node.founder(0, 3).view}") }
+fn main() { Console.print("{cluster.Cluster(3).remembering()} nodes") }
