@@ -1,0 +1,71 @@
+// A simulated network, which loses, duplicates, delays and so reorders what it's given.
+import random
+import ./protocol { NodeCount, NodeId, Packet }
+import ./service { Reply, Request }
+
+// Simulated time, and lengths of it.
+pub type Millis = Size
+pub type Percent = Int where 0 <= it <= 100
+pub data Delay { least: Millis, most: Millis } where least <= most
+
+pub type Cargo =
+  | packet(to: NodeId, packet: Frozen<Packet>)
+  | request(to: NodeId, request: Request)
+  | reply(from: NodeId, reply: Reply)
+
+// `order` breaks ties, so that a run doesn't depend on how the heap does.
+data Transit { due: Millis, order: Size, cargo: Cargo }
+
+fn arrives_before(a: Transit, b: Transit) -> Bool { (a.due, a.order) < (b.due, b.order) }
+
+pub type Network {
+  pub loss: Percent = 10,
+  pub duplication: Percent = 5,
+  pub delay: Delay = Delay { least: 1, most: 10 },
+  // Two nodes can talk if they have the same number here. Clients can reach them all.
+  sides: List<Size>,
+  partitions: Size = 0,
+  in_flight: Heap<Transit> = Heap(),
+  launched: Size = 0,
+  rng: random.Rng,
+}
+
+pub fn Network.new(node_count: NodeCount, seed: Int) -> Network {
+  Network { sides: List.filled(node_count, 0), rng: random.new(seed) }
+}
+
+// From now on, these nodes reach each other and no others.
+pub fn Network.partition(edit self, group: [NodeId]) {
+  @partitions += 1
+  for id in group { @sides[id] = @partitions }
+}
+
+pub fn Network.heal(edit self) {
+  for edit side in @sides { side = 0 }
+}
+
+pub fn Network.send(edit self, now: Millis, cargo: Cargo) {
+  if @is_cut(cargo) or @rng.below(100) < @loss { return }
+  @launch(now, cargo)
+  if @rng.below(100) < @duplication { @launch(now, cargo) }
+}
+
+fn Network.launch(edit self, now: Millis, take cargo: Cargo) {
+  due = now + @rng.between(@delay.least, @delay.most)
+  @in_flight.push(Transit { due, order: @launched, cargo }, arrives_before)
+  @launched += 1
+}
+
+// The next thing that has arrived by `now`. What meets a partition on its way is lost.
+pub fn Network.receive(edit self, now: Millis) -> Cargo? {
+  while @in_flight.peek() is some(first) and first.due <= now {
+    transit = @in_flight.pop(arrives_before) else panic("it has a first")
+    if not @is_cut(transit.cargo) { return transit.cargo }
+  }
+
+  none
+}
+
+fn Network.is_cut(self, cargo: Cargo) -> Bool {
+  cargo is :packet(to, packet) and @sides[to] != @sides[packet.from]
+}

@@ -1,0 +1,62 @@
+import ./samples { pop }
+
+fn perfect() -> Network {
+  var network = Network(3, seed: 1)
+  network.loss = 0
+  network.duplication = 0
+  network.delay = Delay { least: 5, most: 5 }
+  network
+}
+
+fn between(from: NodeId, to: NodeId) -> Cargo {
+  :packet(to, Frozen.of(Packet { from, to: [to], view: 0, message: :prepare_ok(0) }))
+}
+
+// Sends requests numbered from 0, and returns the numbers that come out.
+fn carry(edit network: Network, count: Size) -> List<Size> {
+  for number in 0..count { network.send(0, :request(0, pop(0, number))) }
+  var numbers = List<Size>()
+  while network.receive(1000) is some(:request(_, request)) { numbers.push(request.number) }
+  numbers
+}
+
+test "nothing arrives before its time" {
+  var network = perfect()
+  network.send(10, between(0, 1))
+  expect network.receive(14) is none
+  expect network.receive(15) == between(0, 1)
+  expect network.receive(1000) is none
+}
+
+test "it loses and duplicates at the rates that are set" {
+  var network = perfect()
+  expect carry(edit network, 4) == [0, 1, 2, 3]
+  network.duplication = 100
+  expect carry(edit network, 2) == [0, 0, 1, 1]
+  network.loss = 100
+  expect carry(edit network, 1000).is_empty()
+  network.duplication = 0
+  network.loss = 30
+  expect 650 < carry(edit network, 1000).size < 750
+}
+
+test "uneven delays reorder" {
+  var network = perfect()
+  network.delay = Delay { least: 1, most: 100 }
+  numbers = carry(edit network, 50)
+  expect numbers.size == 50 and not numbers.is_sorted()
+}
+
+test "a partition stops what's on its way and what's sent, until it heals" {
+  var network = perfect()
+  network.send(0, between(0, 1))
+  network.partition([1, 2])
+  network.send(0, between(1, 2))
+  expect network.receive(5) == between(1, 2)
+
+  network.send(5, between(2, 0))
+  network.heal()
+  network.send(5, between(0, 2))
+  expect network.receive(10) == between(0, 2)
+  expect network.receive(1000) is none
+}
