@@ -1,3 +1,3 @@
-import ./cluster
+import ./simulation
 
-fn main() { Console.print("{cluster.Cluster(3).remembering()} nodes") }
+fn main() { Console.print("{simulation.Simulation(3, seed: 1).now} ms") }

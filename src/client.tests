@@ -1,0 +1,20 @@
+import ./samples { item, pop, push }
+
+test "it moves on at the first reply, and ignores a second" {
+  var client = Client(7)
+  client.add(:push(item("a")))
+  client.add(:pop)
+  expect client.request() == push(7, 0, "a")
+
+  reply = Reply { client: 7, number: 0, position: 0, answer: :pushed }
+  expect client.accept(2, reply) == :push(item("a"))
+  expect client.accept(1, reply) is none
+  expect client.request() == pop(7, 1) and client.primary == 2
+}
+
+test "it asks again at every fifth tick, if it's waiting" {
+  var client = Client(0)
+  for _ in 0..7 { expect client.tick() is none }
+  client.add(:pop)
+  for tick in 1..=20 { expect (client.tick() == pop(0, 0)) == (tick % 5 == 0) }
+}

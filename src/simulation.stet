@@ -1,0 +1,174 @@
+// Runs a cluster and its clients over the simulated network, and notes what happens.
+import ./client { Client }
+import ./cluster { Cluster }
+import ./network { Cargo, Millis, Network }
+import ./node { Output }
+import ./protocol { NodeCount, NodeId, View }
+import ./service { Answer, Operation, Reply }
+
+const tick_millis = 10
+
+// How long a wait for an answer lasts.
+pub const patience_millis = 5000
+
+// A client that has no name is the script itself.
+pub type Happening =
+  | answered(client: Text?, operation: Operation, answer: Answer)
+  | view_started(view: View, primary: NodeId)
+  | crashed(NodeId)
+  | restarted(NodeId)
+  | recovered(id: NodeId, view: View, items: Size)
+
+pub data Event { at: Millis, what: Happening }
+
+pub type Simulation {
+  pub readonly cluster: Cluster,
+  pub readonly network: Network,
+  pub readonly is_on: List<Bool>,
+  // A client's id is its place in these two.
+  clients: List<Client> = [],
+  names: List<Text?> = [],
+  client_ids: Map<Text?, Size> = Map(),
+  pub readonly now: Millis = 0,
+  last_answer_at: Millis = 0,
+  events: List<Event>,
+}
+
+pub fn Simulation.new(node_count: NodeCount, seed: Int) -> Simulation {
+  Simulation {
+    cluster: Cluster(node_count),
+    network: Network(node_count, seed),
+    is_on: List.filled(node_count, true),
+    events: [Event { at: 0, what: :view_started(0, 0) }],
+  }
+}
+
+// What has happened since the last call.
+pub fn Simulation.take_events(edit self) -> List<Event> { replace(edit @events, []) }
+
+// Hands a request to a client, which sends it once its earlier ones have been answered.
+pub fn Simulation.request(edit self, name: Text?, take operation: Operation) {
+  id = @client_ids.get(name) else @add_client(name)
+  @clients[id].add(operation)
+  if @clients[id].backlog.size == 1 { @send_request(id) }
+}
+
+pub fn Simulation.crash(edit self, id: NodeId) {
+  if not @is_on[id] { return }
+  @cluster.wipe(id)
+  @is_on[id] = false
+  @note(:crashed(id))
+}
+
+// A node that's running crashes first.
+pub fn Simulation.restart(edit self, id: NodeId) {
+  @crash(id)
+  @is_on[id] = true
+  @note(:restarted(id))
+}
+
+pub fn Simulation.wait(edit self, millis: Millis) {
+  for _ in 0..millis { @advance() }
+}
+
+// Waits for all of a client's requests to be answered. Returns false if it ran out of patience.
+pub fn Simulation.wait_for(edit self, name: Text?) -> Bool {
+  id = @client_ids.get(name) else return true
+  since = @now
+  while not @clients[id].backlog.is_empty() {
+    if @has_stalled(since) { return false }
+    @advance()
+  }
+
+  true
+}
+
+// Waits until every request is answered and every running node has recovered, or patience runs out.
+pub fn Simulation.settle(edit self) {
+  since = @now
+  while @is_busy() and not @has_stalled(since) { @advance() }
+}
+
+// The requests that haven't been answered, each with its client's name.
+pub fn Simulation.unanswered(self) -> List<(Text?, Operation)> {
+  var requests = List<(Text?, Operation)>()
+  for id, each in @clients {
+    for operation in each.backlog { requests.push((@names[id], operation)) }
+  }
+
+  requests
+}
+
+fn Simulation.has_stalled(self, since: Millis) -> Bool {
+  @now - max(since, @last_answer_at) >= patience_millis
+}
+
+fn Simulation.is_busy(self) -> Bool {
+  @clients.any(each => not each.backlog.is_empty())
+    or @cluster.nodes.any(each => @is_on[each.id] and each.role is :recovering(_))
+}
+
+fn Simulation.add_client(edit self, name: Text?) -> Size {
+  id = @clients.size
+  @clients.push(Client(id))
+  @names.push(name)
+  @client_ids[name] = id
+  id
+}
+
+fn Simulation.note(edit self, take what: Happening) { @events.push(Event { at: @now, what }) }
+
+// Lets one millisecond pass.
+fn Simulation.advance(edit self) {
+  @now += 1
+  if @now % tick_millis == 0 { @tick() }
+  while @network.receive(@now) is some(cargo) { @arrive(cargo) }
+}
+
+fn Simulation.tick(edit self) {
+  for id in 0..@is_on.size {
+    if @is_on[id] { @send_output(id, @cluster.tick(id)) }
+  }
+
+  for client_id in 0..@clients.size {
+    request = @clients[client_id].tick() else continue
+    for to in 0..@is_on.size { @network.send(@now, :request(to, request)) }
+  }
+}
+
+fn Simulation.arrive(edit self, cargo: Cargo) {
+  match cargo {
+    :request(to, request) => if @is_on[to] { @send_output(to, @cluster.submit(to, request)) }
+    :reply(from, reply) => @receive_reply(from, reply)
+    :packet(to, packet) => if @is_on[to] {
+      was_recovering = @cluster.nodes[to].role is :recovering(_)
+      was_electing = @cluster.nodes[to].role is :electing(_, _)
+      @send_output(to, @cluster.deliver(to, packet))
+
+      receiver = @cluster.nodes[to]
+      if was_electing and receiver.role is :primary(_) {
+        @note(:view_started(receiver.view, to))
+      } else if was_recovering and receiver.role is :backup {
+        @note(:recovered(to, receiver.view, receiver.log.service.queue.size()))
+      }
+    }
+  }
+}
+
+fn Simulation.receive_reply(edit self, from: NodeId, reply: Reply) {
+  operation = @clients[reply.client].accept(from, reply) else return
+  @last_answer_at = @now
+  @note(:answered(@names[reply.client], operation, reply.answer))
+  @send_request(reply.client)
+}
+
+fn Simulation.send_request(edit self, client_id: Size) {
+  request = @clients[client_id].request() else return
+  @network.send(@now, :request(@clients[client_id].primary, request))
+}
+
+fn Simulation.send_output(edit self, from: NodeId, take output: Output) {
+  for reply in output.replies { @network.send(@now, :reply(from, reply)) }
+  packet = Frozen.of(take output.packet else return)
+  for to in packet.to { @network.send(@now, :packet(to, packet)) }
+}
