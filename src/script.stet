@@ -24,7 +24,7 @@ pub type Command =
 
 pub data Script { node_count: NodeCount, commands: List<Command> }
 
-pub table Problem | message: Str {
+pub table Problem | message: LogLine {
   unknown_command | "unknown command"
   extra_words     | "this command takes nothing after it"
   bad_push        | "expected a whole number as the priority, and then a name"

@@ -4,16 +4,18 @@ import ./cluster { Cluster }
 import ./network { Cargo, Millis, Network }
 import ./node { Output }
 import ./protocol { NodeCount, NodeId, View }
+import ./script { Command }
 import ./service { Answer, Operation, Reply }
 
 const tick_millis = 10
 
 // How long a wait for an answer lasts.
-pub const patience_millis = 5000
+const patience_millis = 5000
 
 // A client that has no name is the script itself.
 pub type Happening =
   | answered(client: Text?, operation: Operation, answer: Answer)
+  | gave_up_waiting(Operation)
   | view_started(view: View, primary: NodeId)
   | crashed(NodeId)
   | restarted(NodeId)
@@ -23,7 +25,7 @@ pub data Event { at: Millis, what: Happening }
 
 pub type Simulation {
   pub readonly cluster: Cluster,
-  pub readonly network: Network,
+  network: Network,
   pub readonly is_on: List<Bool>,
   // A client's id is its place in these two.
   clients: List<Client> = [],
@@ -46,14 +48,33 @@ pub fn Simulation.new(node_count: NodeCount, seed: Int) -> Simulation {
 // What has happened since the last call.
 pub fn Simulation.take_events(edit self) -> List<Event> { replace(edit @events, []) }
 
+// Carries out a line of a script.
+pub fn Simulation.run(edit self, command: Command) {
+  match command {
+    :request(name, operation) => {
+      @request(name, operation)
+      if name is none and not @wait_for(none) { @note(:gave_up_waiting(operation)) }
+    }
+    :crash(ids) => for id in ids { @crash(id) }
+    :restart(ids) => for id in ids { @restart(id) }
+    :partition(ids) => @network.partition(ids)
+    :heal => @network.heal()
+    :loss(percent) => @network.loss = percent
+    :duplication(percent) => @network.duplication = percent
+    :delay(delay) => @network.delay = delay
+    :wait(millis) => @wait(millis)
+    :status => {}  // It changes nothing. The caller prints the status.
+  }
+}
+
 // Hands a request to a client, which sends it once its earlier ones have been answered.
-pub fn Simulation.request(edit self, name: Text?, take operation: Operation) {
+fn Simulation.request(edit self, name: Text?, take operation: Operation) {
   id = @client_ids.get(name) else @add_client(name)
   @clients[id].add(operation)
   if @clients[id].backlog.size == 1 { @send_request(id) }
 }
 
-pub fn Simulation.crash(edit self, id: NodeId) {
+fn Simulation.crash(edit self, id: NodeId) {
   if not @is_on[id] { return }
   @cluster.wipe(id)
   @is_on[id] = false
@@ -61,18 +82,18 @@ pub fn Simulation.crash(edit self, id: NodeId) {
 }
 
 // A node that's running crashes first.
-pub fn Simulation.restart(edit self, id: NodeId) {
+fn Simulation.restart(edit self, id: NodeId) {
   @crash(id)
   @is_on[id] = true
   @note(:restarted(id))
 }
 
-pub fn Simulation.wait(edit self, millis: Millis) {
+fn Simulation.wait(edit self, millis: Millis) {
   for _ in 0..millis { @advance() }
 }
 
 // Waits for all of a client's requests to be answered. Returns false if it ran out of patience.
-pub fn Simulation.wait_for(edit self, name: Text?) -> Bool {
+fn Simulation.wait_for(edit self, name: Text?) -> Bool {
   id = @client_ids.get(name) else return true
   since = @now
   while not @clients[id].backlog.is_empty() {

@@ -1,0 +1,110 @@
+// These tests run the real main on a simulated machine.
+import server/scenarios { CommandResult, run_command }
+
+const tour: [u8] = embed "../examples/tour.txt"
+
+fn with_tool(scene: fn()) {
+  scenarios.run(main, autostart: false, files: [("tour", tour.utf8_lossy())], scene)
+}
+
+// The report's lines that have this word, without their times.
+fn lines_with(word: Str, result: CommandResult) -> List<Text> {
+  result.stdout.lines().filter(line => line.contains(word)).map(line => copy line[9..])
+}
+
+test "the tour, as README.md shows it" with scenarios {
+  expected = """
+      0.000  view 0 starts, with node 0 as primary
+      0.020  push 1 laundry -> ok
+      0.038  push 5 taxes -> ok
+      0.050  push 5 dentist -> ok
+      0.050  node 0 crashes and loses its memory
+      0.050  node 0 restarts and begins to recover
+      0.162  view 1 starts, with node 1 as primary
+      0.168  node 0 recovers into view 1, with 3 items
+      0.224  pop -> taxes (priority 5)
+      0.324  node 1 crashes and loses its memory
+      0.324  node 1 restarts and begins to recover
+      0.324  node 2 crashes and loses its memory
+      0.324  node 2 restarts and begins to recover
+      5.324  pop -> no answer yet
+     10.324  pop -> never answered
+     10.324  node 0 is waiting for view 2 to start, with 2 items
+     10.324  node 1 is recovering
+     10.324  node 2 is recovering
+     10.324  the queue has stopped: memory is lost on 2 of 3 nodes
+    """
+  with_tool(() => {
+    expect run_command("tour") == CommandResult { exit_code: 1, stdout: expected + "\n" }
+  })
+}
+
+test "the seed changes the times, and not the answers" with scenarios {
+  input = "loss 40%\npush 1 a\npush 2 b\npush 2 c\npop\npop\npop\npop\n"
+  with_tool(() => {
+    first = run_command("--seed 2", input: input)
+    second = run_command("- --seed 3", input: input)
+    expect first == run_command("--seed 2", input: input) and first != second
+    for result in [first, second] {
+      expect result.exit_code == 0
+      expect lines_with("pop", result) == [
+        "pop -> b (priority 2)",
+        "pop -> c (priority 2)",
+        "pop -> a (priority 1)",
+        "pop -> empty",
+      ]
+    }
+  })
+}
+
+test "the primary's role goes round" with scenarios {
+  input = "loss 0%\nrestart 0\nwait 1s\nrestart 1\nwait 1s\nrestart 2\n"
+  with_tool(() => {
+    expect lines_with("as primary", run_command("", input: input))
+      == List<Text>.filled_by(4, view => "view {view} starts, with node {view % 3} as primary")
+  })
+}
+
+test "a request waits out a partition, and its client's next one waits behind it" with scenarios {
+  input = "partition 0\npartition 1\nann: push 1 a\nann: pop\npush 0 b\nheal\n"
+  with_tool(() => {
+    result = run_command("", input: input)
+    expect result.exit_code == 0
+    expect lines_with("push 0", result) == ["push 0 b -> no answer yet", "push 0 b -> ok"]
+    expect lines_with("ann", result) == ["ann: push 1 a -> ok", "ann: pop -> a (priority 1)"]
+  })
+}
+
+test "a view starts even when packets take longer than the timeout" with scenarios {
+  input = "delay 300ms 400ms\nduplication 100%\nrestart 0\nann: pop\nwait 30s\n"
+  with_tool(() => {
+    result = run_command("", input: input)
+    expect lines_with("pop", result) == ["ann: pop -> empty"]
+    expect lines_with("node 0 recovers", result).size == 1
+  })
+}
+
+test "status describes each node" with scenarios {
+  input = "loss 0%\npush 1 a\nwait 50ms\ncrash 2\ncrash 2\nstatus\nrestart 2\n"
+  with_tool(() => {
+    result = run_command("", input: input)
+    expect lines_with("crashes", result).size == 1
+    expect lines_with(" is ", result) == [
+      "node 0 is the primary of view 0, with 1 item",
+      "node 1 is a backup in view 0, with 1 item",
+      "node 2 is down",
+      "node 0 is the primary of view 0, with 1 item",
+      "node 1 is a backup in view 0, with 1 item",
+      "node 2 is a backup in view 0, with 1 item",
+    ]
+  })
+}
+
+test "a script with a mistake isn't run at all" with scenarios {
+  with_tool(() => {
+    expect run_command("", input: "push 1 a\nshove\n")
+      == CommandResult { exit_code: 2, stderr: "diskless-queue: line 2: unknown command\n" }
+    expect run_command("x")
+      == CommandResult { exit_code: 2, stderr: "diskless-queue: \"x\": no such file or folder\n" }
+  })
+}

@@ -1,0 +1,70 @@
+// The words in which a run is reported.
+import ./network { Millis }
+import ./node { Node }
+import ./service { Answer, Operation }
+import ./simulation { Event, Happening, Simulation }
+
+pub fn event_line(event: Event) -> Text { line(event.at, happening(event.what)) }
+
+// A line for each node, and one more if the queue has stopped.
+pub fn status_lines(world: Simulation) -> List<Text> {
+  nodes = world.cluster.nodes
+  var lines = nodes.map(each => "node {each.id} is {condition(each, world.is_on[each.id])}")
+  if world.cluster.has_stopped() {
+    lost = nodes.size - world.cluster.remembering()
+    lines.push(
+      "the queue has stopped: memory is lost on {lost} of {nodes.size.with_noun("node", "nodes")}"
+    )
+  }
+
+  lines.map(text => line(world.now, text))
+}
+
+pub fn unanswered_line(at: Millis, client: Text?, operation: Operation) -> Text {
+  line(at, "{request(client, operation)} -> never answered")
+}
+
+fn line(at: Millis, text: Str) -> Text {
+  seconds = "{at / 1000}.{(at % 1000).zero_pad(3)}"
+  "{seconds.pad_start(7)}  {text}"
+}
+
+fn happening(what: Happening) -> Text {
+  match what {
+    :answered(client, operation, given) => "{request(client, operation)} -> {answer(given)}"
+    :gave_up_waiting(operation) => "{request(none, operation)} -> no answer yet"
+    :view_started(view, primary) => "view {view} starts, with node {primary} as primary"
+    :crashed(id) => "node {id} crashes and loses its memory"
+    :restarted(id) => "node {id} restarts and begins to recover"
+    :recovered(id, view, count) => "node {id} recovers into view {view}, with {items(count)}"
+  }
+}
+
+fn request(client: Text?, operation: Operation) -> Text {
+  prefix = if client is some(name) { "{name}: " } else { "" }
+  match operation {
+    :push(item) => "{prefix}push {item.priority} {item.name}"
+    :pop => "{prefix}pop"
+  }
+}
+
+fn answer(given: Answer) -> Text {
+  match given {
+    :pushed => "ok"
+    :popped(item) => "{item.name} (priority {item.priority})"
+    :empty => "empty"
+  }
+}
+
+fn condition(each: Node, is_on: Bool) -> Text {
+  if not is_on { return "down" }
+  queued = items(each.log.service.queue.size())
+  match each.role {
+    :primary(_) => "the primary of view {each.view}, with {queued}"
+    :backup => "a backup in view {each.view}, with {queued}"
+    :changing(_) | :electing(_, _) => "waiting for view {each.view} to start, with {queued}"
+    :recovering(_) => "recovering"
+  }
+}
+
+fn items(count: Size) -> Text { count.with_noun("item", "items") }
