@@ -4,6 +4,7 @@ import random
 import ./model { Model }
 import ./queue { Item }
 import ./service { Answer }
+import ./timer { timeout_ticks }
 
 data Delivery { to: NodeId, packet: Packet }
 
@@ -92,7 +93,7 @@ fn Adversary.act(edit self, may_stop_the_queue: Bool) {
       @cluster.wipe(id)
       @tick(id)
     }
-    1 => for _ in 0..node.timeout_ticks { @tick_unheard(id) }
+    1 => for _ in 0..2 * timeout_ticks { @tick_unheard(id) }
     2 => for each in group { @tick(each) }
     3 | 4 => @submit_everywhere(@new_request())
     5 => if @rng.choice(@requests) is some(request) { @submit_everywhere(request) }
@@ -112,7 +113,7 @@ fn Adversary.tick_unheard(edit self, id: NodeId) {
 // Lets everything through for a while, as a client keeps asking for `request`.
 fn Adversary.relent(edit self, request: Request) {
   everyone = List<NodeId>.filled_by(@cluster.nodes.size, id => id)
-  for _ in 0..50 * node.timeout_ticks {
+  for _ in 0..50 * timeout_ticks {
     if @answered.has(request.client) and @cluster.remembering() == everyone.size { return }
     @submit_everywhere(request)
     for id in everyone { @tick(id) }

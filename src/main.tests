@@ -84,6 +84,14 @@ test "a view starts even when packets take longer than the timeout" with scenari
   })
 }
 
+// Nodes once forgot their patience as soon as a view started, and this went on changing views.
+test "the views settle down on a very slow network" with scenarios {
+  input = "delay {each("5s", "1s 5s")}\nann: pop\nwait 300s\n"
+  with_tool(() => {
+    expect lines_with("pop", run_command("", input: input)) == ["ann: pop -> empty"]
+  })
+}
+
 test "status describes each node" with scenarios {
   input = "loss 0%\npush 1 a\nwait 50ms\ncrash 2\ncrash 2\nstatus\nrestart 2\n"
   with_tool(() => {

@@ -4,11 +4,9 @@ import ./log { Log }
 import ./protocol { Message, NodeCount, NodeId, Nonce, Packet, Roll, Snapshot, View, Vote }
 import ./protocol { is_majority, primary_of }
 import ./service { Reply, Request }
+import ./timer { Timer }
 
 part view_change, recovery
-
-// How many ticks a backup waits to hear from its primary.
-pub const timeout_ticks = 10
 
 pub type Role =
   // `held` has how much of this view's log each node has acknowledged.
@@ -30,8 +28,7 @@ pub type Node {
   pub readonly last_normal: View,
   pub readonly role: Role,
   pub readonly log: Log,
-  // How many ticks it has waited for this view's primary.
-  waited: Size,
+  timer: Timer,
 }
 
 // What a node sends in one step: to other nodes, and to clients.
@@ -42,7 +39,16 @@ pub fn Node.founder(id: NodeId, node_count: NodeCount) -> Node {
   require id < node_count
 
   role: Role = if id == 0 { :primary(List.filled(node_count, 0)) } else { :backup }
-  Node { id, node_count, nonce: 0, view: 0, last_normal: 0, role, log: Log.new(), waited: 0 }
+  Node {
+    id,
+    node_count,
+    nonce: 0,
+    view: 0,
+    last_normal: 0,
+    role,
+    log: Log.new(),
+    timer: Timer.new(),
+  }
 }
 
 // Handles a client's request. Only the primary takes any notice.
@@ -93,11 +99,8 @@ fn Node.take_part(edit self, packet: Packet) -> Output {
 
 // Called at a steady rate.
 pub fn Node.tick(edit self) -> Output {
-  if @expects_primary() {
-    @waited += 1
-    if @waited >= @patience() { @join(@view + 1) }
-  }
-
+  if @role is :primary(_) | :backup { @timer.rest() }
+  if @expects_primary() and @timer.wait() { @join(@view + 1) }
   Output { packet: @reminder() }
 }
 
@@ -117,7 +120,7 @@ fn Node.prepare_from(self, first: Size) -> Message {
 }
 
 fn Node.on_prepare(edit self, first: Size, entries: [Request], committed: Size) -> Packet? {
-  @waited = 0
+  @timer.hear_primary()
   if @role is not :backup { return none }
   if first > @log.size() { return @to_primary(:get_state(@log.size())) }
 

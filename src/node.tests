@@ -1,5 +1,6 @@
 import ./bench { Bench }
 import ./samples { item, pop, push }
+import ./timer { timeout_ticks }
 
 test "a request is answered once a majority holds it, and no sooner" {
   var bench = Bench(5)

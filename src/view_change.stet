@@ -12,7 +12,7 @@ fn Node.join(edit self, view: View) {
   joined[@id] = @nonce
   @view = view
   @role = :changing(joined)
-  @waited = 0
+  @timer.restart()
 }
 
 // Whether it's the primary's fault if nothing happens. A node that's cut off from the majority
@@ -24,9 +24,6 @@ fn Node.expects_primary(self) -> Bool {
     :changing(joined) => is_majority(present(joined), @node_count)
   }
 }
-
-// This grows with each view that fails to start, so that one does start on a slow network.
-fn Node.patience(self) -> Int { timeout_ticks * (@view - @last_normal + 1) }
 
 fn present<T>(by_node: [T?]) -> Size { by_node.count(each => each is not none) }
 
@@ -91,6 +88,6 @@ fn Node.follow(edit self, snapshot: Snapshot) -> Packet {
   _ = @log.commit(snapshot.committed)
   @last_normal = @view
   @role = :backup
-  @waited = 0
+  @timer.hear_primary()
   @to_primary(:prepare_ok(@log.size()))
 }
