@@ -30,9 +30,17 @@ pub type Node {
   pub readonly log: Log,
   timer: Timer,
 }
+  claim @id < @node_count
+
+pub spec fn Node.is_recovering(self) -> Bool { @role is :recovering(_) }
 
 // What a node sends in one step: to other nodes, and to clients.
 pub data Output { packet: Packet? = none, replies: List<Reply> = [] }
+
+// Whether it holds nothing that could count toward a majority, or that a client could see.
+pub spec fn Output.only_asks_to_recover(self) -> Bool {
+  @replies.is_empty() and if @packet is some(packet) { packet.message is :recovery(_) }
+}
 
 // A member of a brand-new cluster, which knows that the queue is empty.
 pub fn Node.founder(id: NodeId, node_count: NodeCount) -> Node {
@@ -53,6 +61,8 @@ pub fn Node.founder(id: NodeId, node_count: NodeCount) -> Node {
 
 // Handles a client's request. Only the primary takes any notice.
 pub fn Node.submit(edit self, request: Request) -> Output {
+  claim if (old self).is_recovering() { identical(self, old self) and result == Output {} }
+
   if @role is not :primary(_) or @log.is_pending(request) { return Output {} }
   if @log.service.past_reply(request) is some(reply) { return Output { replies: [reply] } }
 
@@ -65,6 +75,13 @@ pub fn Node.submit(edit self, request: Request) -> Output {
 // Handles a packet, which may be late, out of order or a duplicate.
 pub fn Node.receive(edit self, packet: Packet) -> Output {
   require packet.from < @node_count and packet.from != @id
+
+  // A recovering node says nothing, and heeds only the responses that bear its own nonce.
+  claim if @is_recovering() { result == Output {} }
+  claim if (old self).is_recovering() {
+    identical(self, old self)
+      or (packet.message is :recovery_response(tag, _) and tag == old @nonce)
+  }
 
   match packet.message {
     :recovery(nonce) => Output { packet: @on_recovery(packet.from, nonce) }
@@ -99,6 +116,10 @@ fn Node.take_part(edit self, packet: Packet) -> Output {
 
 // Called at a steady rate.
 pub fn Node.tick(edit self) -> Output {
+  claim if (old self).is_recovering() {
+    identical(self, old self) and result.only_asks_to_recover()
+  }
+
   if @role is :primary(_) | :backup { @timer.rest() }
   if @expects_primary() and @timer.wait() { @join(@view + 1) }
   Output { packet: @reminder() }

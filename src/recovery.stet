@@ -8,6 +8,7 @@ pub data Report { view: View, snapshot: Snapshot? }
 // A node that has just been switched on again. It's given nothing of its last life.
 pub fn Node.restarted(id: NodeId, node_count: NodeCount, nonce: Nonce) -> Node {
   require id < node_count
+  claim result.is_recovering() and result.log.entries.is_empty()
 
   role: Role = :recovering(List.filled(node_count, none))
   Node { id, node_count, nonce, view: 0, last_normal: 0, role, log: Log.new(), timer: Timer.new() }
