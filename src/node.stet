@@ -3,6 +3,7 @@
 import ./log { Log }
 import ./protocol { Message, NodeCount, NodeId, Nonce, Packet, Roll, Snapshot, View, Vote }
 import ./protocol { is_majority, primary_of }
+import ./safety/steps
 import ./service { Reply, Request }
 import ./timer { Timer }
 
@@ -31,6 +32,11 @@ pub type Node {
   timer: Timer,
 }
   claim @id < @node_count
+  claim if @role is :changing(joined) { joined.size == @node_count and joined[@id] == @nonce }
+
+pub spec fn Node.committed(self) -> Size { @log.service.size }
+
+pub spec fn Node.is_primary_of(self, view: View) -> Bool { view % @node_count == @id }
 
 pub spec fn Node.is_recovering(self) -> Bool { @role is :recovering(_) }
 
@@ -61,6 +67,7 @@ pub fn Node.founder(id: NodeId, node_count: NodeCount) -> Node {
 
 // Handles a client's request. Only the primary takes any notice.
 pub fn Node.submit(edit self, request: Request) -> Output {
+  claim steps.is_step(old self, none, self, result)
   claim if (old self).is_recovering() { identical(self, old self) and result == Output {} }
 
   if @role is not :primary(_) or @log.is_pending(request) { return Output {} }
@@ -75,6 +82,7 @@ pub fn Node.submit(edit self, request: Request) -> Output {
 // Handles a packet, which may be late, out of order or a duplicate.
 pub fn Node.receive(edit self, packet: Packet) -> Output {
   require packet.from < @node_count and packet.from != @id
+  claim steps.is_step(old self, packet, self, result)
 
   // A recovering node says nothing, and heeds only the responses that bear its own nonce.
   claim if @is_recovering() { result == Output {} }
@@ -116,6 +124,7 @@ fn Node.take_part(edit self, packet: Packet) -> Output {
 
 // Called at a steady rate.
 pub fn Node.tick(edit self) -> Output {
+  claim steps.is_step(old self, none, self, result)
   claim if (old self).is_recovering() {
     identical(self, old self) and result.only_asks_to_recover()
   }
@@ -160,6 +169,7 @@ fn Node.count_holder(edit self, holder: NodeId, size: Size) -> List<Reply> {
 // The most that a majority holds, or `committed` if that's more.
 fn held_by_majority(held: [Size], committed: Size) -> Size {
   require held.size >= 1
+  claim result == committed or 2 * held.count(size => size >= result) > held.size
 
   var most = committed
   while is_majority(held.count(size => size > most), held.size) { most += 1 }

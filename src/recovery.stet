@@ -51,5 +51,9 @@ fn Node.on_recovery_response(
 }
 
 fn latest_view(reports: [Report?]) -> View {
+  claim every each in reports {
+    if each is some(report) { report.view <= result }
+  }
+
   reports.filter_map(report => report?.view).max() else panic("a majority has responded")
 }

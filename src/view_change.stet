@@ -30,6 +30,8 @@ fn present<T>(by_node: [T?]) -> Size { by_node.count(each => each is not none) }
 fn Node.vote(self) -> Vote { Vote { last_normal: @last_normal, entries: @log.entries } }
 
 fn Node.on_start_view_change(edit self, from: NodeId, nonce: Nonce) -> Packet? {
+  require from != @id
+
   if @role is :primary(_) { return @to_one(from, :start_view(@snapshot())) }
 
   :changing(joined) = edit @role else return none
@@ -55,7 +57,7 @@ fn Node.on_do_view_change(edit self, from: NodeId, answered: Roll, vote: Vote) -
   if answered != roll { return none }  // It was called for by an earlier life of this node.
 
   votes[from] = vote
-  if not is_majority(present(votes), @node_count) { return none }
+  if any id in 0..roll.size { roll[id] is not none and votes[id] is none } { return none }
 
   entries = copy best_vote(votes).entries
   var held = List<Size>.filled(@node_count, 0)
@@ -68,6 +70,8 @@ fn Node.on_do_view_change(edit self, from: NodeId, answered: Roll, vote: Vote) -
 
 // The longest log from the latest view.
 fn best_vote(votes: [Vote?]) -> Vote {
+  claim steps.is_best(result, votes)
+
   cast = votes.filter_map(vote => vote)
   cast.max_by(vote => (vote.last_normal, vote.entries.size)) else panic("a majority has voted")
 }
