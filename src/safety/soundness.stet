@@ -41,6 +41,7 @@ pub spec fn has_sound_role(history: History, node: Node) -> Bool {
       and not history.ledger.has_started(view)
       and history.calls.has((view, roll))
       and roll.size == node.node_count
+      and votes.size == node.node_count
       and is_majority_of(roll, node.node_count)
       and entry_for(roll, node.id) is not none
       and are_true_votes(history, view, roll, votes)

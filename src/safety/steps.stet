@@ -92,6 +92,7 @@ pub spec fn calls_votes(
   joins(before, heard, after, roll)
     and after.is_primary_of(after.view)
     and is_majority_of(roll, after.node_count)
+    and votes.size == after.node_count
     and every id in 0..votes.size {
       if votes[id] is some(vote) { id == after.id and is_own_vote(after, vote) }
     }
