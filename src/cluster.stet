@@ -1,28 +1,75 @@
-// All the nodes together, and the four things that can happen to one of them.
+// All the nodes together, and the four things that can happen to one of them. The claims here hold
+// in whatever order those happen, and so for any loss, delay, duplication, timing and crashes.
 import ./node { Node, Output }
 import ./protocol { NodeCount, NodeId, Packet, is_majority }
-import ./service { Request }
+import ./safety/agreement { Past }
+import ./service { Request, is_right }
 
-pub type Cluster { pub readonly nodes: List<Node> }
+pub type Cluster { pub readonly nodes: List<Node>, past: ProofOnly<Past> }
+  claim @past.explains(@nodes)
+  // No two nodes disagree about what's committed.
+  claim every each in @nodes { each.log.service.history.is_prefix_of(@past.committed) }
+  // Nothing that's committed is ever undone, even if every node that knew of it is wiped.
+  claim every method { (old self).committed().is_prefix_of(@committed()) }
+  claim every method { (old self).sent().is_prefix_of(@sent()) }
+
+// All that any node has ever committed, in order.
+pub spec fn Cluster.committed(self) -> [Request] { @past.committed }
+
+// Every packet that any node has ever sent.
+pub spec fn Cluster.sent(self) -> [Packet] { @past.sent }
+
+// Each reply is what a single queue would give, if it ran all that has been committed. And the
+// packet may be delivered from now on.
+pub spec fn Cluster.stands_by(self, output: Output) -> Bool {
+  every reply in output.replies { is_right(reply, @committed()) }
+    and if output.packet is some(packet) { @sent().has(packet) }
+}
 
 pub fn Cluster.new(node_count: NodeCount) -> Cluster {
-  Cluster { nodes: List.filled_by(node_count, id => Node.founder(id, node_count)) }
+  claim result.committed().is_empty()
+
+  nodes = List.filled_by(node_count, id => Node.founder(id, node_count))
+  proof agreement.founding(node_count, nodes)
+  Cluster { nodes, past: proof_only(Past.at_founding(node_count)) }
 }
 
 pub fn Cluster.submit(edit self, id: NodeId, request: Request) -> Output {
-  @nodes[id].submit(request)
+  claim @stands_by(result)
+
+  output = @nodes[id].submit(request)
+  proof agreement.stepping(@past, old @nodes, none, @nodes[id], output)
+  @past = proof_only(@past.after_step(@nodes[id], output))
+  output
 }
 
 pub fn Cluster.deliver(edit self, id: NodeId, packet: Packet) -> Output {
-  @nodes[id].receive(packet)
+  // The network may do anything with a packet but forge it or take it to the wrong node.
+  proved require @sent().has(packet) and packet.to.has(id)
+  claim @stands_by(result)
+
+  output = @nodes[id].receive(packet)
+  proof agreement.stepping(@past, old @nodes, packet, @nodes[id], output)
+  @past = proof_only(@past.after_step(@nodes[id], output))
+  output
 }
 
-pub fn Cluster.tick(edit self, id: NodeId) -> Output { @nodes[id].tick() }
+pub fn Cluster.tick(edit self, id: NodeId) -> Output {
+  claim @stands_by(result)
+
+  output = @nodes[id].tick()
+  proof agreement.stepping(@past, old @nodes, none, @nodes[id], output)
+  @past = proof_only(@past.after_step(@nodes[id], output))
+  output
+}
 
 // Replaces the node with a blank one. Counting its lives stands in for the clock that a real
 // machine would read its nonce from.
 pub fn Cluster.wipe(edit self, id: NodeId) {
-  @nodes[id] = Node.restarted(id, @nodes.size, @nodes[id].nonce + 1)
+  blank = Node.restarted(id, @nodes.size, @nodes[id].nonce + 1)
+  proof agreement.wiping(@past, @nodes, blank)
+  @past = proof_only(@past.after_wipe(blank))
+  @nodes[id] = blank
 }
 
 // How many nodes have their memory.

@@ -28,7 +28,10 @@ pub type Network {
   in_flight: Heap<Transit> = Heap(),
   launched: Size = 0,
   rng: random.Rng,
+  // All that it has ever been given.
+  pub readonly given: ProofOnly<List<Cargo>> = proof_only([]),
 }
+  claim every transit in @in_flight.items() { @given.has(transit.cargo) }
 
 pub fn Network.new(node_count: NodeCount, seed: Int) -> Network {
   Network { sides: List.filled(node_count, 0), rng: random.new(seed) }
@@ -45,12 +48,17 @@ pub fn Network.heal(edit self) {
 }
 
 pub fn Network.send(edit self, now: Millis, cargo: Cargo) {
+  claim @given == old @given + [cargo]
+
+  @given = proof_only(@given + [cargo])
   if @is_cut(cargo) or @rng.below(100) < @loss { return }
   @launch(now, cargo)
   if @rng.below(100) < @duplication { @launch(now, cargo) }
 }
 
 fn Network.launch(edit self, now: Millis, take cargo: Cargo) {
+  proved require @given.has(cargo)
+
   due = now + @rng.between(@delay.least, @delay.most)
   @in_flight.push(Transit { due, order: @launched, cargo }, arrives_before)
   @launched += 1
@@ -58,6 +66,9 @@ fn Network.launch(edit self, now: Millis, take cargo: Cargo) {
 
 // The next thing that has arrived by `now`. What meets a partition on its way is lost.
 pub fn Network.receive(edit self, now: Millis) -> Cargo? {
+  // It makes nothing up.
+  claim if result is some(cargo) { @given.has(cargo) }
+
   while @in_flight.peek() is some(first) and first.due <= now {
     transit = @in_flight.pop(arrives_before) else panic("it has a first")
     if not @is_cut(transit.cargo) { return transit.cargo }

@@ -48,9 +48,24 @@ pub spec fn Output.only_asks_to_recover(self) -> Bool {
   @replies.is_empty() and if @packet is some(packet) { packet.message is :recovery(_) }
 }
 
+pub spec fn Node.is_founder(self, id: NodeId, node_count: NodeCount) -> Bool {
+  @id == id
+    and @node_count == node_count
+    and @nonce == 0
+    and @view == 0
+    and @last_normal == 0
+    and @log.entries.is_empty()
+    and if id == 0 {
+      @role is :primary(held) and held.size == node_count and every size in held { size == 0 }
+    } else {
+      @role is :backup
+    }
+}
+
 // A member of a brand-new cluster, which knows that the queue is empty.
 pub fn Node.founder(id: NodeId, node_count: NodeCount) -> Node {
   require id < node_count
+  claim result.is_founder(id, node_count)
 
   role: Role = if id == 0 { :primary(List.filled(node_count, 0)) } else { :backup }
   Node {

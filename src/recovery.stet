@@ -5,10 +5,17 @@ part of node
 // A peer's view, and its log if it's that view's primary.
 pub data Report { view: View, snapshot: Snapshot? }
 
+pub spec fn Node.is_blank(self) -> Bool {
+  @log.entries.is_empty()
+    and @role is :recovering(reports)
+    and reports.size == @node_count
+    and every report in reports { report is none }
+}
+
 // A node that has just been switched on again. It's given nothing of its last life.
 pub fn Node.restarted(id: NodeId, node_count: NodeCount, nonce: Nonce) -> Node {
   require id < node_count
-  claim result.is_recovering() and result.log.entries.is_empty()
+  claim result.is_blank()
 
   role: Role = :recovering(List.filled(node_count, none))
   Node { id, node_count, nonce, view: 0, last_normal: 0, role, log: Log.new(), timer: Timer.new() }

@@ -50,6 +50,8 @@ pub spec fn is_right(reply: Reply, history: [Request]) -> Bool {
 
 pub proof fn stays_right(reply: Reply, history: [Request], longer: [Request]) {
   require is_right(reply, history), history.is_prefix_of(longer)
+
+  about is_right(reply, history), is_right(reply, longer)
   claim is_right(reply, longer)
 
   prove longer[..reply.position] == history[..reply.position]

@@ -5,7 +5,7 @@ import ./network { Cargo, Millis, Network }
 import ./node { Output }
 import ./protocol { NodeCount, NodeId, View }
 import ./script { Command }
-import ./service { Answer, Operation, Reply }
+import ./service { Answer, Operation, Reply, is_right }
 
 const tick_millis = 10
 
@@ -34,6 +34,15 @@ pub type Simulation {
   pub readonly now: Millis = 0,
   last_answer_at: Millis = 0,
   events: List<Event>,
+}
+  claim every cargo in @network.given { is_genuine(cargo, @cluster) }
+
+spec fn is_genuine(cargo: Cargo, cluster: Cluster) -> Bool {
+  match cargo {
+    :packet(to, packet) => cluster.sent().has(packet) and packet.to.has(to)
+    :reply(_, reply) => is_right(reply, cluster.committed())
+    :request(_, _) => true
+  }
 }
 
 pub fn Simulation.new(node_count: NodeCount, seed: Int) -> Simulation {
@@ -158,6 +167,8 @@ fn Simulation.tick(edit self) {
 }
 
 fn Simulation.arrive(edit self, cargo: Cargo) {
+  proved require is_genuine(cargo, @cluster)
+
   match cargo {
     :request(to, request) => if @is_on[to] { @send_output(to, @cluster.submit(to, request)) }
     :reply(from, reply) => @receive_reply(from, reply)
@@ -177,6 +188,9 @@ fn Simulation.arrive(edit self, cargo: Cargo) {
 }
 
 fn Simulation.receive_reply(edit self, from: NodeId, reply: Reply) {
+  // No client is ever told anything but what a single queue would have told it.
+  proved require is_right(reply, @cluster.committed())
+
   operation = @clients[reply.client].accept(from, reply) else return
   @last_answer_at = @now
   @note(:answered(@names[reply.client], operation, reply.answer))
@@ -189,6 +203,8 @@ fn Simulation.send_request(edit self, client_id: Size) {
 }
 
 fn Simulation.send_output(edit self, from: NodeId, take output: Output) {
+  proved require @cluster.stands_by(output)
+
   for reply in output.replies { @network.send(@now, :reply(from, reply)) }
   packet = Frozen.of(take output.packet else return)
   for to in packet.to { @network.send(@now, :packet(to, packet)) }
