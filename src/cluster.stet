@@ -3,6 +3,7 @@
 import ./node { Node, Output }
 import ./protocol { NodeCount, NodeId, Packet, is_majority }
 import ./safety/agreement { Past }
+import ./safety/stopping
 import ./service { Request, is_right }
 
 pub type Cluster { pub readonly nodes: List<Node>, past: ProofOnly<Past> }
@@ -11,6 +12,12 @@ pub type Cluster { pub readonly nodes: List<Node>, past: ProofOnly<Past> }
   claim every each in @nodes { each.log.service.history.is_prefix_of(@past.committed) }
   // Nothing that's committed is ever undone, even if every node that knew of it is wiped.
   claim every method { (old self).committed().is_prefix_of(@committed()) }
+  // A majority that has been lost never recovers. `wipe` says how one is lost.
+  claim every method {
+    every group: List<NodeId> {
+      if (old self).has_lost(group) { @has_lost(group) }
+    }
+  }
   claim every method { (old self).sent().is_prefix_of(@sent()) }
 
 // All that any node has ever committed, in order.
@@ -18,6 +25,10 @@ pub spec fn Cluster.committed(self) -> [Request] { @past.committed }
 
 // Every packet that any node has ever sent.
 pub spec fn Cluster.sent(self) -> [Packet] { @past.sent }
+
+pub spec fn Cluster.has_lost(self, group: [NodeId]) -> Bool {
+  stopping.is_lost(@nodes, @sent(), group)
+}
 
 // Each reply is what a single queue would give, if it ran all that has been committed. And the
 // packet may be delivered from now on.
@@ -39,6 +50,7 @@ pub fn Cluster.submit(edit self, id: NodeId, request: Request) -> Output {
 
   output = @nodes[id].submit(request)
   proof agreement.stepping(@past, old @nodes, none, @nodes[id], output)
+  proof stopping.no_step_helps(@past, old @nodes, none, @nodes[id], output)
   @past = proof_only(@past.after_step(@nodes[id], output))
   output
 }
@@ -50,6 +62,7 @@ pub fn Cluster.deliver(edit self, id: NodeId, packet: Packet) -> Output {
 
   output = @nodes[id].receive(packet)
   proof agreement.stepping(@past, old @nodes, packet, @nodes[id], output)
+  proof stopping.no_step_helps(@past, old @nodes, packet, @nodes[id], output)
   @past = proof_only(@past.after_step(@nodes[id], output))
   output
 }
@@ -59,6 +72,7 @@ pub fn Cluster.tick(edit self, id: NodeId) -> Output {
 
   output = @nodes[id].tick()
   proof agreement.stepping(@past, old @nodes, none, @nodes[id], output)
+  proof stopping.no_step_helps(@past, old @nodes, none, @nodes[id], output)
   @past = proof_only(@past.after_step(@nodes[id], output))
   output
 }
@@ -66,8 +80,13 @@ pub fn Cluster.tick(edit self, id: NodeId) -> Output {
 // Replaces the node with a blank one. Counting its lives stands in for the clock that a real
 // machine would read its nonce from.
 pub fn Cluster.wipe(edit self, id: NodeId) {
+  // So wiping a majority, with nothing in between, meets `stopping.wiping_a_majority_loses_it`.
+  claim stopping.is_just_wiped(@nodes[id], @sent()) and @sent() == (old self).sent()
+  claim identical(@nodes, (old @nodes).with_item_at(id, @nodes[id]))
+
   blank = Node.restarted(id, @nodes.size, @nodes[id].nonce + 1)
   proof agreement.wiping(@past, @nodes, blank)
+  proof stopping.no_wipe_helps(@past, @nodes, blank)
   @past = proof_only(@past.after_wipe(blank))
   @nodes[id] = blank
 }

@@ -72,7 +72,7 @@ pub proof fn step_is_sound(history: History, before: Node, heard: Packet?, after
 }
 
 // The code counts items in a list, and the proof counts nodes.
-proof fn count_is_tally<T: Exact>(
+pub proof fn count_is_tally<T: Exact>(
   by_node: [T],
   node_count: Size,
   counts: fn(T) -> Bool,
