@@ -50,7 +50,6 @@ pub fn Cluster.submit(edit self, id: NodeId, request: Request) -> Output {
 
   output = @nodes[id].submit(request)
   proof agreement.stepping(@past, old @nodes, none, @nodes[id], output)
-  proof stopping.no_step_helps(@past, old @nodes, none, @nodes[id], output)
   @past = proof_only(@past.after_step(@nodes[id], output))
   output
 }
@@ -62,6 +61,8 @@ pub fn Cluster.deliver(edit self, id: NodeId, packet: Packet) -> Output {
 
   output = @nodes[id].receive(packet)
   proof agreement.stepping(@past, old @nodes, packet, @nodes[id], output)
+
+  // Only a packet can end a recovery, so only this step could bring a lost majority back.
   proof stopping.no_step_helps(@past, old @nodes, packet, @nodes[id], output)
   @past = proof_only(@past.after_step(@nodes[id], output))
   output
@@ -72,7 +73,6 @@ pub fn Cluster.tick(edit self, id: NodeId) -> Output {
 
   output = @nodes[id].tick()
   proof agreement.stepping(@past, old @nodes, none, @nodes[id], output)
-  proof stopping.no_step_helps(@past, old @nodes, none, @nodes[id], output)
   @past = proof_only(@past.after_step(@nodes[id], output))
   output
 }
@@ -80,13 +80,12 @@ pub fn Cluster.tick(edit self, id: NodeId) -> Output {
 // Replaces the node with a blank one. Counting its lives stands in for the clock that a real
 // machine would read its nonce from.
 pub fn Cluster.wipe(edit self, id: NodeId) {
-  // So wiping a majority, with nothing in between, meets `stopping.wiping_a_majority_loses_it`.
+  // By `stopping.wiping_a_majority_loses_it`, a majority that's wiped in a row is then lost.
   claim stopping.is_just_wiped(@nodes[id], @sent()) and @sent() == (old self).sent()
   claim identical(@nodes, (old @nodes).with_item_at(id, @nodes[id]))
 
   blank = Node.restarted(id, @nodes.size, @nodes[id].nonce + 1)
   proof agreement.wiping(@past, @nodes, blank)
-  proof stopping.no_wipe_helps(@past, @nodes, blank)
   @past = proof_only(@past.after_wipe(blank))
   @nodes[id] = blank
 }

@@ -45,15 +45,7 @@ pub fn Log.commit(edit self, count: Size) -> List<Reply> {
 
   var replies = List<Reply>()
   while @service.size < count {
-    invariant @service.history.is_prefix_of(@entries)
-    invariant old @service.size <= @service.size <= max(count, old @service.size)
-    invariant every reply in replies { service.is_right(reply, @service.history) }
-
-    spec earlier = @service.history
     latest = @service.run(@entries[@service.size])
-    prove every reply in replies { service.is_right(reply, @service.history) } by {
-      service.stays_right(reply, earlier, @service.history)
-    }
 
     if latest is some(reply) { replies.push(reply) }
   }

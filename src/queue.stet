@@ -77,10 +77,7 @@ pub fn Queue.pop(edit self) -> Item? {
 
   slot = try @heap.pop(goes_before)
   spec at = @line.find(slot) else 0
-  prove @line[at] == slot
   prove is_next(before, at)
-  prove at == next_position(before)
   @line = proof_only(@line.without(at))
-  prove @waiting() == before.without(at)
   slot.item
 }

@@ -53,8 +53,6 @@ pub proof fn stays_right(reply: Reply, history: [Request], longer: [Request]) {
 
   about is_right(reply, history), is_right(reply, longer)
   claim is_right(reply, longer)
-
-  prove longer[..reply.position] == history[..reply.position]
 }
 
 pub type Service {
@@ -98,10 +96,6 @@ pub fn Service.run(edit self, request: Request) -> Reply? {
   position = @size
   @size += 1
   @history = proof_only(earlier + [request])
-  prove @history[..position] == earlier
-  prove every _, reply in @latest { is_right(reply, @history) } by {
-    stays_right(reply, earlier, @history)
-  }
 
   if not is_new { return none }
 

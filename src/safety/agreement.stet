@@ -55,9 +55,6 @@ pub proof fn founding(node_count: NodeCount, nodes: [Node]) {
 
   history = Past.at_founding(node_count).history
   everyone_counts(node_count, id => history.ledger.floor(id) >= 0)
-  prove history.ledger.is_settled(0)
-  prove history.ledger.is_sound()
-  prove history.is_sound()
 }
 
 proof fn everyone_counts(node_count: Size, passes: fn(NodeId) -> Bool) {
@@ -134,7 +131,6 @@ proof fn decided_logs_agree(
   latest = max(view, other_view)
   decisions_are_inherited(ledger, view, latest, entries.size)
   decisions_are_inherited(ledger, other_view, latest, other.size)
-  prove entries.is_prefix_of(ledger.log(latest)) and other.is_prefix_of(ledger.log(latest))
 }
 
 // `node` has just been made blank.
@@ -151,5 +147,4 @@ pub proof fn wiping(past: Past, nodes: [Node], node: Node) {
 
   crashing(past.history, node.id, node.nonce)
   others_stay_sound(past, next.history, nodes, node.id)
-  prove is_sound_node(next.history, node)
 }

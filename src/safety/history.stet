@@ -97,21 +97,12 @@ pub spec fn History.holds_the_same(self, next: History, id: NodeId) -> Bool {
 pub proof fn steps_add_up(first: History, second: History, third: History, actor: NodeId) {
   require first.leads_to(second, actor), second.leads_to(third, actor)
   claim first.leads_to(third, actor)
-
-  prove first.ledger.leads_to(third.ledger)
 }
 
 proof fn floor_is_still_kept(history: History, next: History, id: NodeId) {
   require history.keeps_floor(id), history.ledger.leads_to(next.ledger)
   require next.life(id) == history.life(id), next.ledger.floor(id) == history.ledger.floor(id)
   claim next.keeps_floor(id)
-
-  floor = history.ledger.floor(id)
-  most_implies(
-    history.node_count(),
-    peer => history.ledger.floor(peer) >= floor,
-    peer => next.ledger.floor(peer) >= floor,
-  )
 }
 
 pub spec fn History.with_life(self, id: NodeId, life: Life) -> History {
@@ -135,12 +126,6 @@ pub proof fn crashing(history: History, id: NodeId, nonce: Nonce) {
     peer => history.ledger.floor(peer) >= floor,
     peer => life.floor_at_start(peer) >= floor,
   )
-  prove next.keeps_floor(id)
-  prove every other in 0..history.node_count() {
-    if other != id { next.keeps_floor(other) }
-  } by {
-    floor_is_still_kept(history, next, other)
-  }
 }
 
 pub spec fn History.after_entering(self, id: NodeId, view: View) -> History {
@@ -153,13 +138,6 @@ pub proof fn entering(history: History, id: NodeId, view: View) {
 
   spec next = history.after_entering(id, view)
   claim next.is_sound() and history.leads_to(next, id)
-
-  prove next.keeps_floor(id)
-  prove every other in 0..history.node_count() {
-    if other != id { next.keeps_floor(other) }
-  } by {
-    floor_is_still_kept(history, next, other)
-  }
 }
 
 // A node that has heard from a majority since it crashed has heard of a view as high as its floor.
@@ -170,7 +148,6 @@ pub proof fn recovery_reaches_floor(history: History, id: NodeId, view: View) {
 
   life = history.life(id)
   floor = history.ledger.floor(id)
-  prove history.keeps_floor(id)
   majorities_meet(
     history.node_count(),
     peer => history.life(id).floor_at_start(peer) <= view,
@@ -228,11 +205,8 @@ pub proof fn holding(history: History, id: NodeId, view: View, size: Size) {
 
   bound = history.after_binding(view, each => each == id)
   binding(history, view, each => each == id, id)
-  prove history.keeps_floor(id)
   ledger.holding_more(bound.ledger, id, view, size)
   changing_ledger(bound, next.ledger)
-  prove bound.leads_to(next, id)
-  steps_add_up(history, bound, next, id)
 }
 
 proof fn changing_ledger(history: History, changed: Ledger) {
@@ -241,10 +215,6 @@ proof fn changing_ledger(history: History, changed: Ledger) {
 
   spec next = History { ..history, ledger: changed }
   claim next.is_sound()
-
-  prove every id in 0..history.node_count() { next.keeps_floor(id) } by {
-    floor_is_still_kept(history, next, id)
-  }
 }
 
 pub spec fn History.after_logging(self, view: View, log: List<Request>) -> History {
@@ -257,8 +227,6 @@ pub proof fn logging(history: History, view: View, log: List<Request>) {
   require history.is_sound(), next.ledger.is_sound(), history.ledger.leads_to(next.ledger)
 
   claim next.is_sound() and history.leads_to(next, history.ledger.primary(view))
-
-  changing_ledger(history, next.ledger)
 }
 
 // The node said in this life that it had joined the view. If it hasn't crashed since, it still has.
@@ -314,8 +282,6 @@ pub proof fn calling(history: History, view: View, roll: Roll, actor: NodeId) {
         roll,
         absent,
       )
-    } else {
-      recording_call(history, view, roll, absent)
     }
   }
 }
@@ -325,8 +291,4 @@ proof fn recording_call(history: History, view: View, roll: Roll, absent: NodeId
 
   spec next = History { ..history, calls: history.calls.with_entry((view, roll), absent) }
   claim next.is_sound()
-
-  prove every id in 0..history.node_count() { next.keeps_floor(id) } by {
-    floor_is_still_kept(history, next, id)
-  }
 }

@@ -51,12 +51,11 @@ pub proof fn step_is_sound(history: History, before: Node, heard: Packet?, after
   }
 
   if after.role is :backup {
+    // A node becomes a backup by recovering or by following a new view, or it was one already.
     if before.is_recovering() {
       recovering(history, before, heard, after)
-    } else if steps.follows(before, heard, after) {
-      following(history, before, heard, after)
     } else {
-      copying(history, before, heard, after)
+      prove may_back_up(history, after)  // Its primary sent it a true log, or a true part of one.
     }
 
     being_backup(history, after)
@@ -109,9 +108,7 @@ proof fn joining(history: History, before: Node, heard: Packet?, after: Node, jo
   claim next.all_have_joined(after.view, joined) and after.last_normal < after.view
   claim not (after.is_primary_of(after.view) and next.ledger.has_started(after.view))
 
-  prove history.keeps_floor(after.id)
   entering(history, after.id, after.view)
-  log_stays_sound(history, next, before, after)
 }
 
 proof fn calling_votes(
@@ -137,13 +134,10 @@ proof fn calling_votes(
     id => entry_for(roll, id) is not none,
   )
   calling(entered, after.view, roll, after.id)
-  steps_add_up(history, entered, next, after.id)
   log_stays_sound(entered, next, after, after)
   if entry_for(votes, after.id) is some(vote) {
     soundness.own_vote_is_true(next, after, roll, vote)
   }
-
-  prove are_true_votes(next, after.view, roll, votes)
 }
 
 proof fn staying(history: History, node: Node) {
@@ -170,9 +164,7 @@ proof fn collecting_votes(
   require after.role is :electing(called, cast) and called == roll and cast == votes
   claim is_sound_end(history, after)
 
-  staying(history, before)
   votes_are_true(history, before, heard, roll)
-  prove history_after(history, after) == history
 }
 
 proof fn reports_are_true(history: History, node: Node, heard: Packet?) {
@@ -196,7 +188,6 @@ proof fn recovering(history: History, before: Node, heard: Packet?, after: Node)
 
   reports = steps.known_reports(before, heard)
   reports_are_true(history, before, heard)
-  prove every peer in 0..after.node_count { entry_for(reports, peer) == reports[peer] }
   count_is_tally(
     reports,
     after.node_count,
@@ -204,27 +195,6 @@ proof fn recovering(history: History, before: Node, heard: Packet?, after: Node)
     peer => history.life(after.id).floor_at_start(peer) <= after.view,
   )
   recovery_reaches_floor(history, after.id, after.view)
-}
-
-proof fn following(history: History, before: Node, heard: Packet?, after: Node) {
-  require is_sound_start(history, before, heard, after), steps.follows(before, heard, after)
-  claim may_back_up(history, after)
-
-  prove history.keeps_floor(after.id)
-  prove history.ledger.covers(before.id, after.view, before.last_normal, before.log.entries.size)
-
-  decisions_are_inherited(history.ledger, before.last_normal, after.view, before.committed())
-}
-
-proof fn copying(history: History, before: Node, heard: Packet?, after: Node) {
-  require is_sound_start(history, before, heard, after), before.role is :backup
-  require steps.copies(before, heard, after)
-    or (after.view == before.view and steps.keeps_log(before, after))
-  claim may_back_up(history, after)
-
-  prove history.keeps_floor(after.id)
-  prove history.ledger.covers(before.id, after.view, before.last_normal, before.log.entries.size)
-  prove after.log.entries.is_prefix_of(history.ledger.log(after.view))
 }
 
 proof fn being_backup(history: History, node: Node) {
@@ -236,10 +206,7 @@ proof fn being_backup(history: History, node: Node) {
   next = entered.after_holding(node.id, node.view, node.log.entries.size)
   entering(history, node.id, node.view)
   holding(entered, node.id, node.view, node.log.entries.size)
-  steps_add_up(history, entered, next, node.id)
   log_stays_true(history, next, node.view, node.log.entries, node.committed())
-  prove next.keeps_floor(node.id)
-  prove has_sound_log(next, node)
 }
 
 // All that's left to show of a primary is that what it has committed is decided.
@@ -287,8 +254,6 @@ proof fn leading(history: History, before: Node, heard: Packet?, after: Node, he
     )
     prove next.ledger.is_chosen(after.view, committed)
   }
-
-  prove has_sound_log(next, after)
 }
 
 proof fn winning(history: History, before: Node, heard: Packet?, after: Node, held: [Size]) {
@@ -305,7 +270,6 @@ proof fn winning(history: History, before: Node, heard: Packet?, after: Node, he
           and history.ledger.leads_to(history.ledger.with_log(after.view, after.log.entries))
       }
     } by {
-      votes_are_true(history, before, heard, roll)
       best_may_start(history, before, roll, votes, best)
       ledger.starting(history.ledger, after.view, best)
     }
@@ -313,8 +277,6 @@ proof fn winning(history: History, before: Node, heard: Packet?, after: Node, he
 
   being_primary(history, before, heard, after)
   log_stays_true(history, next, before.last_normal, before.log.entries, before.committed())
-  decisions_are_inherited(next.ledger, before.last_normal, after.view, before.committed())
-  prove has_sound_log(next, after)
 }
 
 // Everyone on the roll has voted, so none of them had crashed by the call, and their votes bind.
@@ -329,13 +291,8 @@ proof fn best_may_start(history: History, node: Node, roll: Roll, votes: [Vote?]
 
   if history.calls.get((node.view, roll)) is some(some(absent)) {
     prove history.has_left(absent, roll)
-    prove entry_for(votes, absent) is some(vote)
-      and is_true_vote(history, absent, node.view, roll, vote)
   }
 
-  prove history.calls.get((node.view, roll)) is some(none)
-  prove every id in 0..node.node_count { entry_for(votes, id) == votes[id] }
-  prove best.last_normal < node.view and history.ledger.is_copy(best.last_normal, best.entries)
   count_is_tally(
     roll,
     node.node_count,

@@ -133,15 +133,6 @@ pub proof fn majorities_last(ledger: Ledger, next: Ledger, view: View, size: Int
   claim if ledger.is_settled(view) { next.is_settled(view) }
   claim if ledger.is_chosen(view, size) { next.is_chosen(view, size) }
   claim if next.may_be_chosen(view, size) { ledger.may_be_chosen(view, size) }
-
-  node_count = ledger.node_count
-  most_implies(node_count, id => ledger.floor(id) >= view, id => next.floor(id) >= view)
-  most_implies(node_count, id => ledger.held(id, view) >= size, id => next.held(id, view) >= size)
-  most_implies(
-    node_count,
-    id => next.held(id, view) >= size or next.floor(id) <= view,
-    id => ledger.held(id, view) >= size or ledger.floor(id) <= view,
-  )
 }
 
 // A log that a node of this view could have.
@@ -180,7 +171,6 @@ pub proof fn raising_floors(ledger: Ledger, floors: [Int]) {
   spec next = ledger.with_floors(floors)
   claim next.is_sound() and ledger.leads_to(next)
 
-  prove ledger.leads_to(next)
   old_views_stay_sound(ledger, next)
 }
 
@@ -195,7 +185,6 @@ pub proof fn holding_more(ledger: Ledger, id: NodeId, view: View, size: Size) {
   spec next = ledger.with_holding(id, view, size)
   claim next.is_sound() and ledger.leads_to(next)
 
-  prove ledger.leads_to(next)
   old_views_stay_sound(ledger, next)
 }
 
@@ -211,7 +200,6 @@ pub proof fn appending(ledger: Ledger, view: View, log: List<Request>) {
   spec next = ledger.with_log(view, log)
   claim next.is_sound() and ledger.leads_to(next)
 
-  prove ledger.leads_to(next)
   old_views_stay_sound(ledger, next)
 }
 
@@ -222,7 +210,6 @@ pub proof fn starting(ledger: Ledger, view: View, best: Vote) {
   claim next.is_sound() and ledger.leads_to(next)
 
   node_count = ledger.node_count
-  prove ledger.leads_to(next)
   old_views_stay_sound(ledger, next)
   most_implies(node_count, id => ledger.is_binding(id, view, best), id => next.floor(id) >= view)
   prove every earlier: View {
@@ -232,7 +219,6 @@ pub proof fn starting(ledger: Ledger, view: View, best: Vote) {
       }
     }
   } by {
-    majorities_last(ledger, next, earlier, size)
     best_has_choices(ledger, view, best, earlier, size)
   }
 }
@@ -249,17 +235,15 @@ proof fn best_has_choices(ledger: Ledger, view: View, best: Vote, earlier: View,
     id => ledger.is_binding(id, view, best),
     id => ledger.held(id, earlier) >= size or ledger.floor(id) <= earlier,
   )
-  prove ledger.is_copy(best.last_normal, best.entries)
-  prove earlier < best.last_normal or (earlier == best.last_normal and size <= best.entries.size)
-  if earlier < best.last_normal { prove ledger.inherits(best.last_normal, earlier, size) }
+
+  // If the best log is from a view in between, that view began with them.
+  prove earlier == best.last_normal or ledger.inherits(best.last_normal, earlier, size)
 }
 
 proof fn old_views_stay_sound(ledger: Ledger, next: Ledger) {
   require ledger.is_sound(), ledger.leads_to(next)
   claim every view: View {
     if ledger.has_started(view) { next.is_settled(view) }
-  } by {
-    majorities_last(ledger, next, view, 0)
   }
 
   claim every earlier: View {
@@ -273,9 +257,6 @@ proof fn old_views_stay_sound(ledger: Ledger, next: Ledger) {
         }
       }
     }
-  } by {
-    majorities_last(ledger, next, earlier, size)
-    prove ledger.inherits(later, earlier, size)
   }
 }
 
@@ -287,12 +268,6 @@ pub spec fn Ledger.is_decided(self, view: View, size: Int) -> Bool {
 pub proof fn decisions_last(ledger: Ledger, next: Ledger, view: View, size: Int) {
   require ledger.leads_to(next), ledger.is_decided(view, size)
   claim next.is_decided(view, size)
-
-  prove every earlier: View {
-    if ledger.is_chosen(earlier, size) { next.is_chosen(earlier, size) }
-  } by {
-    majorities_last(ledger, next, earlier, size)
-  }
 }
 
 // What's decided is in the view's own log, and at the start of every later one.
@@ -308,18 +283,11 @@ pub proof fn decisions_are_inherited(ledger: Ledger, view: View, later: View, si
     }
   } by {
     node_count = ledger.node_count
-    majorities_meet(
-      node_count,
-      id => ledger.held(id, earlier) >= size,
-      id => ledger.held(id, earlier) >= size,
-    )
     most_implies(
       node_count,
       id => ledger.held(id, earlier) >= size,
       id => ledger.held(id, earlier) >= size or ledger.floor(id) <= earlier,
     )
     prove ledger.may_be_chosen(earlier, size)
-    prove earlier == view or ledger.inherits(view, earlier, size)
-    prove earlier == later or ledger.inherits(later, earlier, size)
   }
 }

@@ -71,28 +71,11 @@ pub proof fn bystander_stays_sound(history: History, next: History, actor: NodeI
 
   if not node.is_recovering() {
     truth.log_stays_true(history, next, node.last_normal, node.log.entries, node.committed())
-    prove has_sound_log(next, node)
   }
 
   if node.role is :electing(roll, votes) {
     prove every id in 0..history.node_count() {
       if entry_for(votes, id) is some(vote) { is_true_vote(next, id, node.view, roll, vote) }
-    } by {
-      if entry_for(votes, id) is some(vote) {
-        truth.vote_stays_true(history, next, actor, id, node.view, roll, vote)
-      }
-    }
-  }
-
-  if node.role is :recovering(reports) {
-    prove every peer in 0..history.node_count() {
-      if entry_for(reports, peer) is some(report) {
-        is_true_report(next, node.id, node.nonce, peer, report)
-      }
-    } by {
-      if entry_for(reports, peer) is some(report) {
-        truth.report_stays_true(history, next, actor, node.id, node.nonce, peer, report)
-      }
     }
   }
 }
@@ -109,13 +92,4 @@ pub proof fn sends_the_truth(history: History, node: Node, heard: Packet?, packe
   require history.is_sound(), is_sound_node(history, node), may_send(node, heard, packet)
   require if heard is some(cause) { is_true(history, cause) }
   claim is_true(history, packet)
-
-  if packet.message is :do_view_change(roll, vote) { own_vote_is_true(history, node, roll, vote) }
-  if packet.message is :recovery_response(nonce, snapshot) and heard is some(request) {
-    prove history.keeps_floor(node.id) and history.keeps_floor(request.from)
-    prove is_true_report(history, request.from, nonce, node.id, Report {
-      view: node.view,
-      snapshot,
-    })
-  }
 }

@@ -70,7 +70,6 @@ proof fn stays_recovering(
   claim is_stranded(after, sent, group)
 
   known = steps.known_reports(before, heard)
-  prove every peer in group { entry_for(known, peer) is none }
   count_is_tally(
     known,
     before.node_count,
@@ -82,16 +81,4 @@ proof fn stays_recovering(
     id => group.has(id),
     peer => entry_for(known, peer) is not none,
   )
-}
-
-// Nobody can have responded to a nonce that's new.
-pub proof fn no_wipe_helps(past: Past, nodes: [Node], node: Node) {
-  require past.explains(nodes), node.id < nodes.size
-  require node.is_blank(), node.nonce > nodes[node.id].nonce
-  claim is_just_wiped(node, past.sent)
-  claim every group: List<NodeId> {
-    if is_lost(nodes, past.sent, group) {
-      is_lost(nodes.with_item_at(node.id, node), past.sent, group)
-    }
-  }
 }

@@ -82,40 +82,6 @@ pub proof fn log_stays_true(
 ) {
   require history.ledger.leads_to(next.ledger), is_true_log(history, view, entries, committed)
   claim is_true_log(next, view, entries, committed)
-
-  decisions_last(history.ledger, next.ledger, view, committed)
-}
-
-pub proof fn vote_stays_true(
-  history: History,
-  next: History,
-  actor: NodeId,
-  id: NodeId,
-  view: View,
-  roll: Roll,
-  vote: Vote,
-) {
-  require history.leads_to(next, actor), id < history.node_count()
-  require is_true_vote(history, id, view, roll, vote)
-  claim is_true_vote(next, id, view, roll, vote)
-}
-
-pub proof fn report_stays_true(
-  history: History,
-  next: History,
-  actor: NodeId,
-  asker: NodeId,
-  nonce: Nonce,
-  peer: NodeId,
-  report: Report,
-) {
-  require history.leads_to(next, actor), asker < history.node_count()
-  require is_true_report(history, asker, nonce, peer, report)
-  claim is_true_report(next, asker, nonce, peer, report)
-
-  if report.snapshot is some(snapshot) {
-    log_stays_true(history, next, report.view, snapshot.entries, snapshot.committed)
-  }
 }
 
 pub proof fn packet_stays_true(history: History, next: History, actor: NodeId, packet: Packet) {
@@ -125,20 +91,5 @@ pub proof fn packet_stays_true(history: History, next: History, actor: NodeId, p
   view = packet.view
   if packet.message is :prepare(_, _, committed) {
     decisions_last(history.ledger, next.ledger, view, committed)
-  }
-
-  if packet.message is :do_view_change(roll, vote) {
-    vote_stays_true(history, next, actor, packet.from, view, roll, vote)
-  }
-
-  if packet.message is :start_view(snapshot) {
-    log_stays_true(history, next, view, snapshot.entries, snapshot.committed)
-  }
-
-  if packet.message is :recovery_response(nonce, snapshot) {
-    report = Report { view, snapshot }
-    prove every asker in packet.to { is_true_report(next, asker, nonce, packet.from, report) } by {
-      report_stays_true(history, next, actor, asker, nonce, packet.from, report)
-    }
   }
 }
