@@ -16,23 +16,23 @@ test "the tour, as README.md shows it" with scenarios {
   expected = """
       0.000  view 0 starts, with node 0 as primary
       0.020  push 1 laundry -> ok
-      0.038  push 5 taxes -> ok
-      0.050  push 5 dentist -> ok
-      0.050  node 0 crashes and loses its memory
-      0.050  node 0 restarts and begins to recover
-      0.162  view 1 starts, with node 1 as primary
-      0.168  node 0 recovers into view 1, with 3 items
-      0.224  pop -> taxes (priority 5)
-      0.324  node 1 crashes and loses its memory
-      0.324  node 1 restarts and begins to recover
-      0.324  node 2 crashes and loses its memory
-      0.324  node 2 restarts and begins to recover
-      5.324  pop -> no answer yet
-     10.324  pop -> never answered
-     10.324  node 0 is waiting for view 2 to start, with 2 items
-     10.324  node 1 is recovering
-     10.324  node 2 is recovering
-     10.324  the queue has stopped: memory is lost on 2 of 3 nodes
+      0.046  push 5 taxes -> ok
+      0.098  push 5 dentist -> ok
+      0.098  node 0 crashes and loses its memory
+      0.098  node 0 restarts and begins to recover
+      0.207  view 1 starts, with node 1 as primary
+      0.220  node 0 recovers into view 1, with 3 items
+      0.452  pop -> taxes (priority 5)
+      0.552  node 1 crashes and loses its memory
+      0.552  node 1 restarts and begins to recover
+      0.552  node 2 crashes and loses its memory
+      0.552  node 2 restarts and begins to recover
+      5.552  pop -> no answer yet
+     10.552  pop -> never answered
+     10.552  node 0 is waiting for view 2 to start, with 2 items
+     10.552  node 1 is recovering
+     10.552  node 2 is recovering
+     10.552  the queue has stopped: memory is lost on 2 of 3 nodes
     """
   with_tool(() => {
     expect run_command("tour") == CommandResult { exit_code: 1, stdout: expected + "\n" }

@@ -167,7 +167,9 @@ fn Node.prepare_from(self, first: Size) -> Message {
 fn Node.on_prepare(edit self, first: Size, entries: [Request], committed: Size) -> Packet? {
   @timer.hear_primary()
   if @role is not :backup { return none }
-  if first > @log.size() { return @to_primary(:get_state(@log.size())) }
+  if first > @log.size() {
+    return if @timer.may_ask() { @to_primary(:get_state(@log.size())) } else { none }
+  }
 
   @log.extend(first, entries)
   _ = @log.commit(committed)

@@ -51,6 +51,17 @@ test "a backup that missed requests catches up at the next heartbeat" {
   expect bench.nodes[2].log.service.queue.size() == 3
 }
 
+test "a backup asks once in a tick for what it has missed, however many gaps it sees" {
+  var bench = Bench(3)
+  for client in 0..10 { bench.submit(0, pop(client, 0)) }
+  after_gap = copy bench.intercept(0, 1)[1..]
+  for _ in 0..2 {
+    bench.deliver(after_gap)
+    expect bench.intercept(1, 0).map(each => each.packet.message) == [:get_state(0)]
+    bench.tick(1)
+  }
+}
+
 test "a lost acknowledgment is made up for at the next heartbeat" {
   var bench = Bench(3)
   bench.submit(0, push(0, 0, "a"))

@@ -1,4 +1,4 @@
-// Decides when a node gives up on a primary. Only progress depends on this, and never safety.
+// Decides when a node gives up on a primary, and when it asks again. Only progress depends on this.
 
 // How many ticks a node waits when all has been well.
 pub const timeout_ticks = 10
@@ -9,6 +9,7 @@ pub type Timer {
   waited: Size = 0,
   // How many ticks the node has spent in a view that's running.
   calm: Size = 0,
+  has_asked: Bool = false,
 }
 
 pub fn Timer.new() -> Timer { Timer {} }
@@ -19,6 +20,10 @@ pub fn Timer.restart(edit self) {
 }
 
 pub fn Timer.hear_primary(edit self) { @waited = 0 }
+
+// True once between two ticks. A burst of reordered packets shows a backup many gaps, and the
+// answer to one request fills them all.
+pub fn Timer.may_ask(edit self) -> Bool { not replace(edit @has_asked, true) }
 
 // Counts a tick of waiting, and returns whether patience has run out.
 pub fn Timer.wait(edit self) -> Bool {
@@ -31,6 +36,7 @@ pub fn Timer.wait(edit self) -> Bool {
 // Counts a tick in a running view. That a view has started isn't enough to go back to the short
 // timeout, since another node may have given up on it already, and the news be on its way.
 pub fn Timer.rest(edit self) {
+  @has_asked = false
   @calm += 1
   if @calm >= 2 * @patience { @patience = timeout_ticks }
 }

@@ -18,6 +18,11 @@ echo empty >> expected
 awk '$2 == "pop" { print $4 }' out | cmp - expected
 test "$(grep -c ' recovers into ' out)" = 40
 
+# A crowd of clients all push at once, as the primary restarts.
+awk 'BEGIN { for (i = 0; i < 20000; i++) print "c" i ": push 1 item" i; print "wait 9ms\nrestart 0" }' > script
+"$PROGRAM" script > out
+grep -q 'is the primary of view [0-9]*, with 20,000 items' out
+
 # The largest cluster survives the loss of all but a majority.
 { echo 'nodes 255'; echo 'push 1 kept'; echo "restart $(seq -s ' ' 128 254)"; echo pop; } > script
 "$PROGRAM" script > out
