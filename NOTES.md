@@ -26,3 +26,22 @@
    last crash.
 6. If a majority loses its memory at once, the queue stops. It never pretends to be empty.
 7. While a majority has its memory and can talk, requests are answered and restarted nodes recover.
+
+## Other rules
+- A majority is more than half of all the nodes, and a recovering node needs that many *others*. So
+  the queue stops when half of an even cluster is wiped, and a cluster of 1 or 2 survives no crash.
+- The nodes start together, in view 0, knowing that the queue is empty. Only a restart recovers.
+- "Oldest" means the first to be committed. One client's requests are run in its order, one at a
+  time, and those of different clients in any order.
+- A priority is any 64-bit whole number. Names may repeat, and runs of spaces in one become one.
+- The script stops waiting after 5 s in which no client got an answer, and prints "no answer yet".
+  The request stays in line and is still sent, so it may be answered later.
+- After the last line, the run goes on until all is answered and every running node has recovered,
+  or until 5 s pass with no answer. A request that's "never answered" may still have taken effect.
+- Clients reach every node across a partition, though their packets are lost and delayed like others.
+- A backup hears of a commit a little after the primary, so `status` may show it behind.
+- Nodes tick every 10 ms. One gives up on a silent primary after 100 ms, and waits twice as long
+  each time until a view has run for a while. A client asks again every 50 ms.
+- Crashing a node that's down does nothing.
+- A script with a mistake isn't run at all. The number in a time has to fit in 32 bits. The limit of
+  255 nodes is there because a view change has every node tell every other.

@@ -1,3 +1,102 @@
 # Queue Without Disks
 
-A priority queue that several nodes keep only in memory, by Viewstamped Replication.
+A priority queue that several nodes keep only in memory, by Viewstamped Replication. Requests go
+through a primary, which is node `view % nodes`. A crash wipes a node, and it has to relearn the
+queue from its peers before it counts again. The command plays a script over a lossy simulated
+network, and reports the pops, views and recoveries, with the simulated time in seconds.
+
+    stet build
+    tmp/main examples/tour.txt
+
+That plays this script:
+
+    push 1 laundry
+    push 5 taxes
+    push 5 dentist
+
+    # The primary forgets everything. Node 1 takes over, and node 0 relearns the queue.
+    restart 0
+    pop
+    wait 100ms
+
+    # Two of the three forget at once. The queue stops, and doesn't say that it's empty.
+    restart 1 2
+    pop
+
+It prints:
+
+      0.000  view 0 starts, with node 0 as primary
+      0.020  push 1 laundry -> ok
+      0.046  push 5 taxes -> ok
+      0.098  push 5 dentist -> ok
+      0.098  node 0 crashes and loses its memory
+      0.098  node 0 restarts and begins to recover
+      0.207  view 1 starts, with node 1 as primary
+      0.220  node 0 recovers into view 1, with 3 items
+      0.452  pop -> taxes (priority 5)
+      0.552  node 1 crashes and loses its memory
+      0.552  node 1 restarts and begins to recover
+      0.552  node 2 crashes and loses its memory
+      0.552  node 2 restarts and begins to recover
+      5.552  pop -> no answer yet
+     10.552  pop -> never answered
+     10.552  node 0 is waiting for view 2 to start, with 2 items
+     10.552  node 1 is recovering
+     10.552  node 2 is recovering
+     10.552  the queue has stopped: memory is lost on 2 of 3 nodes
+
+With no file it reads standard input. `--seed N` chooses what the network does, and the same seed
+gives the same run. It exits with 0 if every request was answered, 1 if not, and 2 for a bad script.
+
+## Scripts
+
+| Line | What it does |
+|-|-|
+| `nodes 5` | Sets the cluster's size, from 1 to 255. It has to come first, and the default is 3. |
+| `push 7 some name`, `pop` | Sends a request, and waits for the answer. A larger priority goes first. |
+| `ann: push 7 name`, `ann: pop` | Hands a request to the client `ann`, and doesn't wait. |
+| `crash 0 2` | Wipes these nodes and switches them off. They're numbered from 0. |
+| `restart 0 2` | Switches them on, to recover. One that's running crashes first. |
+| `partition 0 1`, `heal` | Cuts these nodes off from all the others, or ends every partition. |
+| `loss 10%`, `duplication 5%`, `delay 1ms 10ms` | Changes the network. These are the defaults. |
+| `wait 250ms`, `wait 3s` | Lets time pass. |
+| `status` | Describes each node. The end of a run does so too. |
+
+A word that begins with `#` starts a comment.
+
+## What's proved
+
+These hold for any number of nodes, and whatever is lost, delayed, duplicated or wiped. They assume
+that packets aren't forged and that a node's nonce rises with each restart, both of which are proved
+of the simulation.
+
+- No two nodes disagree about what's committed, and nothing that's committed is ever undone.
+- Every reply that a client takes is what one queue would give if it ran the committed requests in
+  order. So a pop gives the highest priority, the oldest on ties, and "empty" only if it is.
+- A request that's sent again is run only once.
+- A recovering node sends nothing but its request to recover, so it neither acknowledges nor votes.
+  It heeds only responses that bear its own nonce, and needs them from a majority.
+- If a majority is wiped at the same moment, none of those nodes ever recovers.
+
+The claims are in src/cluster.stet, node.stet, service.stet and queue.stet. The argument is in
+src/safety/, whose files number its parts.
+
+## What's only tested
+
+- That requests do get answered and nodes do recover, while a majority remembers and can talk. The
+  proofs would allow a cluster that never does anything.
+- That what's committed is what the clients sent, and that no new request is answered once a
+  majority has been wiped.
+- The clients, the network's rates, reading scripts and printing the report.
+- That nothing panics. A node checks at run time that a new log keeps what it has committed.
+
+## Where things are
+
+src/node.stet has the rules that a node follows, with view_change.stet and recovery.stet, and
+protocol.stet has its messages. None of them touches a clock or a network. simulation.stet joins the
+nodes to network.stet and client.stet. A view change has one more round than the paper's, and
+NOTES.md says why.
+
+The log is never trimmed, and a view change or a recovery sends all of it, at every tick until it
+gets through. A million requests take about 6 s and 600 MB, but a log of 100,000 takes 1.7 GB if a
+node recovers while packets take a second each.
