@@ -118,6 +118,9 @@ pub fn Node.receive(edit self, packet: Packet) -> Output {
 
 // Handles a packet that's about a view.
 fn Node.take_part(edit self, packet: Packet) -> Output {
+  proved require packet.message is not :recovery(_) | :recovery_response(_, _)
+  claim steps.is_step(old self, packet, self, result)
+
   if @role is :recovering(_) or packet.view < @view { return Output {} }
   has_joined = packet.view > @view
   if has_joined { @join(packet.view) }
