@@ -67,13 +67,13 @@ A word that begins with `#` starts a comment.
 ## What's proved
 
 These hold for any number of nodes, and whatever is lost, delayed, duplicated or wiped. They assume
-that packets aren't forged and that a node's nonce rises with each restart, both of which are proved
-of the simulation.
+that packets aren't forged, and that the nonce which tags a node's request to recover rises with
+each restart. Both are proved of the simulation.
 
 - No two nodes disagree about what's committed, and nothing that's committed is ever undone.
 - Every reply that a client takes is what one queue would give if it ran the committed requests in
   order. So a pop gives the highest priority, the oldest on ties, and "empty" only if it is.
-- A request that's sent again is run only once.
+- A request that's sent again under the same number is run only once.
 - A recovering node sends nothing but its request to recover, so it neither acknowledges nor votes.
   It heeds only responses that bear its own nonce, and needs them from a majority.
 - If a majority is wiped at the same moment, none of those nodes ever recovers.
