@@ -183,7 +183,7 @@ proof fn binding(history: History, view: View, is_bound: fn(NodeId) -> Bool, act
   ledger.raising_floors(history.ledger, next.ledger.floors)
   majorities_last(history.ledger, next.ledger, view, 0)
   most_implies(history.node_count(), is_bound, id => next.ledger.floor(id) >= view)
-  prove next.ledger.is_settled(view)
+  prove next.ledger.is_settled(view)  // So each raised floor has a majority behind it.
   prove every id in 0..history.node_count() { next.keeps_floor(id) } by {
     if next.ledger.floor(id) == history.ledger.floor(id) { floor_is_still_kept(history, next, id) }
   }
