@@ -1,4 +1,6 @@
+import random
 import ./model { Model }
+import ./network { Delay }
 import ./queue { Item }
 
 type Few = Int where 0 <= it <= 2
@@ -80,4 +82,101 @@ test "a node that's down stays silent, and a request waits for a majority" {
   expect not simulation.wait_for(none)
   expect simulation.now == 1000 + patience_millis
   expect simulation.unanswered() == [(none, :pop)]
+}
+
+// A request as its client saw it. It was first sent when `sent_after` answers had been given.
+data Call { name: Text?, operation: Operation, answer: Answer, sent_after: Size }
+
+// Plays commands, and keeps what a reader of the script and its report would know.
+type Onlooker {
+  simulation: Simulation,
+  // What each client has been handed, with how many answers had been given by then.
+  waiting: Map<Text?, Deque<(Operation, Size)>> = Map(),
+  // These are in the order of their answers.
+  calls: List<Call> = [],
+}
+
+fn Onlooker.run(edit self, command: Command) {
+  if command is :request(name, operation) {
+    @waiting.get_or_insert(name, Deque()).push_back((operation, @calls.size))
+  }
+
+  @simulation.run(command)
+  @read_answers()
+}
+
+fn Onlooker.settle(edit self) {
+  @simulation.settle()
+  @read_answers()
+}
+
+fn Onlooker.read_answers(edit self) {
+  for (name, operation, answer) in answers(edit @simulation) {
+    (asked, handed_after) =
+      @waiting.get_or_insert(name, Deque()).pop_front() else panic("nobody asked for this answer")
+    expect operation == asked
+    previous = @calls.find_last_where(call => call.name == name) else -1
+    @calls.push(Call { name, operation, answer, sent_after: max(handed_after, previous + 1) })
+  }
+}
+
+// Expects that one queue could have given all the answers, running each request once, between its
+// sending and its answer. The longest log only suggests the order.
+fn Onlooker.expect_one_queue(self) {
+  best = @simulation.cluster.nodes.max_by(each => each.log.committed()) else panic("it has a node")
+  var model = Model {}, left = List<Size>.filled_by(@calls.size, at => at)
+  for request in best.log.entries[..best.log.committed()] {
+    name = @simulation.names[request.client]
+    next = left.find_where(at => @calls[at].name == name) else panic("nobody sent this")
+    call = @calls[left.remove(next)]
+    expect left.all(at => at >= call.sent_after)
+    expect request.operation == call.operation and model.run(call.operation) == call.answer
+  }
+
+  expect left.is_empty()
+}
+
+fn some_nodes(edit rng: random.Rng, node_count: NodeCount, count: Size) -> List<NodeId> {
+  rng.sample(List<NodeId>.filled_by(node_count, id => id), count)
+}
+
+// Each item has its own name, and there are only two priorities, so that most pops break a tie.
+fn any_command(edit rng: random.Rng, node_count: NodeCount, line: Size) -> Command {
+  client = "client {rng.below(4)}"
+  match rng.below(16) {
+    0..=2 => :request(client, :push(Item { priority: rng.below(2), name: "{line}" }))
+    3 | 4 => :request(client, :pop)
+    5 => :crash([rng.below(node_count)])
+    6 | 7 => :restart([rng.below(node_count)])
+    8 => :partition(some_nodes(edit rng, node_count, rng.between(1, node_count)))
+    9 => :heal
+    10 => :loss(rng.below(40))
+    11 => :delay(Delay { least: 0, most: rng.below(60) })
+    else => :wait(rng.below(if rng.chance(0.5) { 20 } else { 300 }))
+  }
+}
+
+test "to several clients, a cluster that's split and restarted is one queue, in real time" {
+  set_time_limit(120s)
+  node_count = each(3..=5)
+  for seed in 0..20 {
+    var rng = random.new(seed), onlooker = Onlooker { simulation: Simulation(node_count, seed) }
+    for line in 0..150 {
+      command = any_command(edit rng, node_count, line)
+      if command is :crash([id]) | :restart([id]) {
+        nodes = onlooker.simulation.cluster.nodes
+        others = nodes.count(each => each.id != id and each.role is not :recovering(_))
+        if 2 * others <= node_count { continue }
+      }
+
+      onlooker.run(command)
+    }
+
+    // A bare majority that remembers and can talk is enough to answer everything.
+    remembering = onlooker.simulation.cluster.nodes.filter(each => each.role is not :recovering(_))
+    onlooker.run(:partition(rng.sample(remembering.map(each => each.id), node_count / 2 + 1)))
+    onlooker.settle()
+    expect onlooker.waiting.all((_, operations) => operations.is_empty())
+    onlooker.expect_one_queue()
+  }
 }
