@@ -3,11 +3,20 @@
 import ./node { Node, Output }
 import ./protocol { NodeCount, NodeId, Packet, is_majority }
 import ./safety/agreement { Past }
+import ./safety/origin
 import ./safety/stopping
 import ./service { Request, is_right }
 
-pub type Cluster { pub readonly nodes: List<Node>, past: ProofOnly<Past> }
+pub type Cluster {
+  pub readonly nodes: List<Node>,
+  past: ProofOnly<Past>,
+  // Every request that has reached a node.
+  pub readonly submitted: ProofOnly<List<Request>> = proof_only([]),
+}
   claim @past.explains(@nodes)
+  claim origin.has_logged_only(@past.history.ledger, @submitted)
+  // Nothing is committed but what was submitted, with the same client, number and operation.
+  claim every request in @past.committed { @submitted.has(request) }
   // No two nodes disagree about what's committed.
   claim every each in @nodes { each.log.service.history.is_prefix_of(@past.committed) }
   // Nothing that's committed is ever undone, even if every node that knew of it is wiped.
@@ -19,6 +28,7 @@ pub type Cluster { pub readonly nodes: List<Node>, past: ProofOnly<Past> }
     }
   }
   claim every method { (old self).sent().is_prefix_of(@sent()) }
+  claim every method except [submit] { @submitted == old @submitted }
 
 // All that any node has ever committed, in order.
 pub spec fn Cluster.committed(self) -> [Request] { @past.committed }
@@ -47,8 +57,11 @@ pub fn Cluster.new(node_count: NodeCount) -> Cluster {
 
 pub fn Cluster.submit(edit self, id: NodeId, request: Request) -> Output {
   claim @stands_by(result)
+  claim @submitted == old @submitted + [request]
 
   output = @nodes[id].submit(request)
+  @submitted = proof_only(@submitted + [request])
+  proof origin.stepping(@past.history, (old @nodes)[id], none, @nodes[id], request, @submitted)
   proof agreement.stepping(@past, old @nodes, none, @nodes[id], output)
   @past = proof_only(@past.after_step(@nodes[id], output))
   output
@@ -60,6 +73,7 @@ pub fn Cluster.deliver(edit self, id: NodeId, packet: Packet) -> Output {
   claim @stands_by(result)
 
   output = @nodes[id].receive(packet)
+  proof origin.stepping(@past.history, (old @nodes)[id], packet, @nodes[id], none, @submitted)
   proof agreement.stepping(@past, old @nodes, packet, @nodes[id], output)
 
   // Only a packet can end a recovery, so only this step could bring a lost majority back.
@@ -72,6 +86,7 @@ pub fn Cluster.tick(edit self, id: NodeId) -> Output {
   claim @stands_by(result)
 
   output = @nodes[id].tick()
+  proof origin.stepping(@past.history, (old @nodes)[id], none, @nodes[id], none, @submitted)
   proof agreement.stepping(@past, old @nodes, none, @nodes[id], output)
   @past = proof_only(@past.after_step(@nodes[id], output))
   output

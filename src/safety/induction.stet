@@ -145,7 +145,7 @@ proof fn staying(history: History, node: Node) {
   claim history.after_entering(node.id, node.view) == history
 }
 
-proof fn votes_are_true(history: History, node: Node, heard: Packet?, roll: Roll) {
+pub proof fn votes_are_true(history: History, node: Node, heard: Packet?, roll: Roll) {
   require is_sound_start(history, node, heard, node),
     node.role is :electing(called, _) and called == roll
   claim are_true_votes(history, node.view, roll, steps.known_votes(node, heard))
@@ -280,7 +280,7 @@ proof fn winning(history: History, before: Node, heard: Packet?, after: Node, he
 }
 
 // Everyone on the roll has voted, so none of them had crashed by the call, and their votes bind.
-proof fn best_may_start(history: History, node: Node, roll: Roll, votes: [Vote?], best: Vote) {
+pub proof fn best_may_start(history: History, node: Node, roll: Roll, votes: [Vote?], best: Vote) {
   require history.is_sound(), is_sound_node(history, node)
   require node.role is :electing(called, _) and called == roll
   require are_true_votes(history, node.view, roll, votes),

@@ -2,7 +2,7 @@
 // make and what it may then send. The node's code is proved to do nothing else.
 import ../node { Node, Output, Report }
 import ../protocol { Message, NodeId, Nonce, Packet, Roll, Snapshot, View, Vote }
-import ../service
+import ../service { Request }
 import ./history { entry_for }
 
 // `heard` is the packet that it was handling, if any.
@@ -163,6 +163,13 @@ pub spec fn leads(before: Node, heard: Packet?, after: Node, held: [Size]) -> Bo
     }
     and (after.committed() == before.committed()
       or 2 * held.count(size => size >= after.committed()) > held.size)
+}
+
+// What `leads` may add: the request that the primary was given in this step, if there was one.
+pub spec fn logs_only(before: Node, given: Request?, after: Node) -> Bool {
+  if before.role is not :primary(_) or after.role is not :primary(_) { return true }
+  after.log.entries == before.log.entries
+    or (given is some(request) and after.log.entries == before.log.entries + [request])
 }
 
 // A backup adds what it lacks of its primary's entries.

@@ -1,0 +1,48 @@
+// The proof that nothing is made up. Every log is a copy of some primary's, and a primary adds only
+// the request that it's given.
+import ../node { Node }
+import ../protocol { Packet, View, Vote }
+import ../service { Request }
+import ./history { History }
+import ./induction { history_after, is_sound_start }
+import ./ledger { Ledger }
+import ./steps
+
+// No primary has ever logged anything but these.
+pub spec fn has_logged_only(ledger: Ledger, requests: [Request]) -> Bool {
+  every view: View {
+    every entry in ledger.log(view) { requests.has(entry) }
+  }
+}
+
+pub proof fn stepping(
+  history: History,
+  before: Node,
+  heard: Packet?,
+  after: Node,
+  given: Request?,
+  submitted: [Request],
+) {
+  require is_sound_start(history, before, heard, after), has_logged_only(history.ledger, submitted)
+  require steps.may_become(before, heard, after), steps.logs_only(before, given, after)
+  require if given is some(request) { submitted.has(request) }
+  claim has_logged_only(history_after(history, after).ledger, submitted)
+
+  if after.role is :primary(_) {
+    if before.role is :electing(roll, _) {
+      induction.votes_are_true(history, before, heard, roll)
+
+      // A new primary starts with the best vote's log, which is a copy of an earlier primary's.
+      votes = steps.known_votes(before, heard)
+      prove every best: Vote {
+        if steps.is_best(best, votes) { history.ledger.is_copy(best.last_normal, best.entries) }
+      } by {
+        induction.best_may_start(history, before, roll, votes, best)
+      }
+    }
+
+    prove every entry in after.log.entries { submitted.has(entry) }
+  } else {
+    prove history_after(history, after).ledger.reigns == history.ledger.reigns
+  }
+}
