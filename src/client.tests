@@ -18,3 +18,10 @@ test "it asks again at every fifth tick, if it's waiting" {
   client.add(:pop)
   for tick in 1..=20 { expect (client.tick() == pop(0, 0)) == (tick % 5 == 0) }
 }
+
+test "a reply that it isn't waiting for doesn't use up a number" {
+  var client = Client(0)
+  expect client.accept(1, Reply { client: 0, number: 0, position: 0, answer: :empty }) is none
+  client.add(:pop)
+  expect client.request() == pop(0, 0)
+}

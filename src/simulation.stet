@@ -5,7 +5,7 @@ import ./network { Cargo, Millis, Network }
 import ./node { Output }
 import ./protocol { NodeCount, NodeId, View }
 import ./script { Command }
-import ./service { Answer, Operation, Reply, is_right }
+import ./service { Answer, Operation, Reply, Request, is_right }
 
 const tick_millis = 10
 
@@ -36,6 +36,46 @@ pub type Simulation {
   events: List<Event>,
 }
   claim every cargo in @network.given { is_genuine(cargo, @cluster) }
+  claim @names.size == @clients.size and every id, each in @clients { each.id == id }
+  claim every name, id in @client_ids { id < @names.size and @names[id] == name }
+  claim every id, name in @names { @client_ids.get(name) == id }
+  // Only a line of the script gives a client something to ask.
+  claim every method except [run, request] {
+    every name: Text? { @handed_to(name) == (old self).handed_to(name) }
+  }
+  // A client sends only what the script handed it, and only once its earlier requests are answered.
+  claim every cargo in @network.given {
+    if cargo is :request(_, request) { is_reached(request, @clients) }
+  }
+  claim every request in @cluster.submitted { was_sent(request, @network.given) }
+  // Nothing is committed that no client sent.
+  claim every request in @cluster.committed() { was_sent(request, @network.given) }
+  // Each answer is reported with the client and the operation that were committed.
+  claim every event in @events { is_accurate(event.what, @names, @cluster.committed()) }
+
+// All that the script has asked of this client, in order.
+pub spec fn Simulation.handed_to(self, name: Text?) -> [Operation] {
+  if @client_ids.get(name) is some(id) and id < @clients.size { @clients[id].handed } else { [] }
+}
+
+spec fn is_reached(request: Request, clients: [Client]) -> Bool {
+  request.client < clients.size and clients[request.client].has_reached(request)
+}
+
+spec fn was_sent(request: Request, given: [Cargo]) -> Bool {
+  any cargo in given { cargo is :request(_, sent) and sent == request }
+}
+
+spec fn is_accurate(what: Happening, names: [Text?], committed: [Request]) -> Bool {
+  :answered(name, operation, answer) = what else return true
+  any reply: Reply {
+    is_right(reply, committed)
+      and reply.client < names.size
+      and name == names[reply.client]
+      and operation == committed[reply.position].operation
+      and answer == reply.answer
+  }
+}
 
 spec fn is_genuine(cargo: Cargo, cluster: Cluster) -> Bool {
   match cargo {
@@ -46,6 +86,8 @@ spec fn is_genuine(cargo: Cargo, cluster: Cluster) -> Bool {
 }
 
 pub fn Simulation.new(node_count: NodeCount, seed: Int) -> Simulation {
+  claim every name: Text? { result.handed_to(name).is_empty() }
+
   Simulation {
     cluster: Cluster(node_count),
     network: Network(node_count, seed),
@@ -55,10 +97,23 @@ pub fn Simulation.new(node_count: NodeCount, seed: Int) -> Simulation {
 }
 
 // What has happened since the last call.
-pub fn Simulation.take_events(edit self) -> List<Event> { replace(edit @events, []) }
+pub fn Simulation.take_events(edit self) -> List<Event> {
+  claim result == old @events and @events.is_empty()
+
+  replace(edit @events, [])
+}
 
 // Carries out a line of a script.
 pub fn Simulation.run(edit self, command: Command) {
+  claim every name: Text? {
+    @handed_to(name)
+      == if command is :request(asker, operation) and asker == name {
+        (old self).handed_to(name) + [operation]
+      } else {
+        (old self).handed_to(name)
+      }
+  }
+
   match command {
     :request(name, operation) => {
       @request(name, operation)
@@ -78,6 +133,11 @@ pub fn Simulation.run(edit self, command: Command) {
 
 // Hands a request to a client, which sends it once its earlier ones have been answered.
 fn Simulation.request(edit self, name: Text?, take operation: Operation) {
+  claim @handed_to(name) == (old self).handed_to(name) + [old operation]
+  claim every other: Text? {
+    other == name or @handed_to(other) == (old self).handed_to(other)
+  }
+
   id = @client_ids.get(name) else @add_client(name)
   @clients[id].add(operation)
   if @clients[id].backlog.size == 1 { @send_request(id) }
@@ -139,6 +199,8 @@ fn Simulation.is_busy(self) -> Bool {
 }
 
 fn Simulation.add_client(edit self, name: Text?) -> Size {
+  proved require not @client_ids.has(name)
+
   id = @clients.size
   @clients.push(Client(id))
   @names.push(name)
@@ -146,7 +208,11 @@ fn Simulation.add_client(edit self, name: Text?) -> Size {
   id
 }
 
-fn Simulation.note(edit self, take what: Happening) { @events.push(Event { at: @now, what }) }
+fn Simulation.note(edit self, take what: Happening) {
+  proved require is_accurate(what, @names, @cluster.committed())
+
+  @events.push(Event { at: @now, what })
+}
 
 // Lets one millisecond pass.
 fn Simulation.advance(edit self) {
@@ -167,7 +233,7 @@ fn Simulation.tick(edit self) {
 }
 
 fn Simulation.arrive(edit self, cargo: Cargo) {
-  proved require is_genuine(cargo, @cluster)
+  proved require @network.given.has(cargo)
 
   match cargo {
     :request(to, request) => if @is_on[to] { @send_output(to, @cluster.submit(to, request)) }
