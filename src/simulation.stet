@@ -23,6 +23,9 @@ pub type Happening =
 
 pub data Event { at: Millis, what: Happening }
 
+// A reply that a client took, and all that the network had been given by then.
+spec data Receipt { reply: Reply, given: [Cargo] }
+
 pub type Simulation {
   pub readonly cluster: Cluster,
   network: Network,
@@ -34,6 +37,7 @@ pub type Simulation {
   pub readonly now: Millis = 0,
   last_answer_at: Millis = 0,
   events: List<Event>,
+  receipts: ProofOnly<List<Receipt>> = proof_only([]),
 }
   claim every cargo in @network.given { is_genuine(cargo, @cluster) }
   claim @names.size == @clients.size and every id, each in @clients { each.id == id }
@@ -50,8 +54,13 @@ pub type Simulation {
   claim every request in @cluster.submitted { was_sent(request, @network.given) }
   // Nothing is committed that no client sent.
   claim every request in @cluster.committed() { was_sent(request, @network.given) }
+  claim every receipt in @receipts { is_right(receipt.reply, @cluster.committed()) }
   // Each answer is reported with the client and the operation that were committed.
-  claim every event in @events { is_accurate(event.what, @names, @cluster.committed()) }
+  claim every event in @events {
+    is_accurate(event.what, @receipts, @names, @cluster.committed())
+  }
+  // A request that's first sent after another was answered is never committed ahead of it.
+  claim every receipt in @receipts { is_not_overtaken(receipt, @cluster.committed()) }
 
 // All that the script has asked of this client, in order.
 pub spec fn Simulation.handed_to(self, name: Text?) -> [Operation] {
@@ -66,14 +75,26 @@ spec fn was_sent(request: Request, given: [Cargo]) -> Bool {
   any cargo in given { cargo is :request(_, sent) and sent == request }
 }
 
-spec fn is_accurate(what: Happening, names: [Text?], committed: [Request]) -> Bool {
+spec fn is_accurate(
+  what: Happening,
+  receipts: [Receipt],
+  names: [Text?],
+  committed: [Request],
+) -> Bool {
   :answered(name, operation, answer) = what else return true
-  any reply: Reply {
-    is_right(reply, committed)
-      and reply.client < names.size
-      and name == names[reply.client]
-      and operation == committed[reply.position].operation
-      and answer == reply.answer
+  any receipt in receipts {
+    receipt.reply.answer == answer
+      and receipt.reply.client < names.size
+      and names[receipt.reply.client] == name
+      and committed.get(receipt.reply.position) is some(request)
+      and request.operation == operation
+  }
+}
+
+// The answered request, and all that are committed ahead of it, had been sent before the answer.
+spec fn is_not_overtaken(receipt: Receipt, committed: [Request]) -> Bool {
+  receipt.reply.position < committed.size and every position in 0..=receipt.reply.position {
+    was_sent(committed[position], receipt.given)
   }
 }
 
@@ -209,7 +230,7 @@ fn Simulation.add_client(edit self, name: Text?) -> Size {
 }
 
 fn Simulation.note(edit self, take what: Happening) {
-  proved require is_accurate(what, @names, @cluster.committed())
+  proved require is_accurate(what, @receipts, @names, @cluster.committed())
 
   @events.push(Event { at: @now, what })
 }
@@ -256,8 +277,11 @@ fn Simulation.arrive(edit self, cargo: Cargo) {
 fn Simulation.receive_reply(edit self, from: NodeId, reply: Reply) {
   // No client is ever told anything but what a single queue would have told it.
   proved require is_right(reply, @cluster.committed())
+  claim @receipts == old @receipts
+    or @receipts == old @receipts + [Receipt { reply, given: old @network.given }]
 
   operation = @clients[reply.client].accept(from, reply) else return
+  @receipts = proof_only(@receipts + [Receipt { reply, given: @network.given }])
   @last_answer_at = @now
   @note(:answered(@names[reply.client], operation, reply.answer))
   @send_request(reply.client)
