@@ -21,7 +21,7 @@ pub type Cluster {
   claim every each in @nodes { each.log.service.history.is_prefix_of(@past.committed) }
   // Nothing that's committed is ever undone, even if every node that knew of it is wiped.
   claim every method { (old self).committed().is_prefix_of(@committed()) }
-  // A majority that has been lost never recovers. `wipe` says how one is lost.
+  // A group that has been lost never recovers. `wipe` says how one is lost.
   claim every method {
     every group: List<NodeId> {
       if (old self).has_lost(group) { @has_lost(group) }
@@ -76,7 +76,7 @@ pub fn Cluster.deliver(edit self, id: NodeId, packet: Packet) -> Output {
   proof origin.stepping(@past.history, (old @nodes)[id], packet, @nodes[id], none, @submitted)
   proof agreement.stepping(@past, old @nodes, packet, @nodes[id], output)
 
-  // Only a packet can end a recovery, so only this step could bring a lost majority back.
+  // Only a packet can end a recovery, so only this step could bring a lost group back.
   proof stopping.no_step_helps(@past, old @nodes, packet, @nodes[id], output)
   @past = proof_only(@past.after_step(@nodes[id], output))
   output
@@ -95,7 +95,7 @@ pub fn Cluster.tick(edit self, id: NodeId) -> Output {
 // Replaces the node with a blank one. Counting its lives stands in for the clock that a real
 // machine would read its nonce from.
 pub fn Cluster.wipe(edit self, id: NodeId) {
-  // By `stopping.wiping_a_majority_loses_it`, a majority that's wiped in a row is then lost.
+  // By `stopping.wiping_half_loses_it`, half of the nodes or more that are wiped in a row are lost.
   claim stopping.is_just_wiped(@nodes[id], @sent()) and @sent() == (old self).sent()
   claim identical(@nodes, (old @nodes).with_item_at(id, @nodes[id]))
 

@@ -144,13 +144,13 @@ test "however many nodes forget, no answer is wrong" {
   for seed in 0..100 { _ = attacked(node_count, seed, may_stop_the_queue: true) }
 }
 
-test "once a majority has been wiped, no old packet starts the queue again" {
+test "once half of the nodes or more have been wiped, no old packet starts the queue again" {
   set_time_limit(120s)
-  node_count = each(1..=5)
+  (node_count, wiped_count) = each((1, 1), (2, 1), (2, 2), (3, 2), (4, 2), (4, 3), (5, 3))
   for seed in 0..5 {
     var adversary = attacked(node_count, seed, may_stop_the_queue: false)
     everyone = List<NodeId>.filled_by(node_count, id => id)
-    wiped = adversary.rng.sample(everyone, node_count / 2 + 1)
+    wiped = adversary.rng.sample(everyone, wiped_count)
     for id in wiped { adversary.cluster.wipe(id) }
 
     last = adversary.new_request()

@@ -1,11 +1,11 @@
-// The proof that a majority which is wiped at once never recovers. Each of them needs a response
-// from one of the others, and none of them will give one.
+// The proof that if half of the nodes or more are wiped at once, they never recover. Each of them
+// needs a response from one of the others, and none of them will give one.
 import ../node { Node, Output }
 import ../protocol { NodeId, Packet }
 import ./agreement { Past }
 import ./history { entry_for }
 import ./induction { count_is_tally }
-import ./ledger { majorities_meet, most }
+import ./ledger { majorities_meet, tally }
 import ./steps
 
 pub spec fn responds_to(packet: Packet, node: Node) -> Bool {
@@ -24,19 +24,19 @@ spec fn is_stranded(node: Node, sent: [Packet], group: [NodeId]) -> Bool {
     and every packet in sent { not (group.has(packet.from) and responds_to(packet, node)) }
 }
 
-// The group is a majority, and each of them is waiting for the others.
+pub spec fn is_half_or_more(group: [NodeId], node_count: Size) -> Bool {
+  2 * tally(node_count, id => group.has(id)) >= node_count
+}
+
+// The rest are no majority, and each of the group is waiting for the others.
 pub spec fn is_lost(nodes: [Node], sent: [Packet], group: [NodeId]) -> Bool {
   Size.of(nodes.size) is some(node_count)
-    and most(node_count, id => group.has(id))
+    and is_half_or_more(group, node_count)
     and every id in group { id < nodes.size and is_stranded(nodes[id], sent, group) }
 }
 
-pub proof fn wiping_a_majority_loses_it(
-  nodes: List<Node>,
-  sent: List<Packet>,
-  group: List<NodeId>,
-) {
-  require Size.of(nodes.size) is some(node_count) and most(node_count, id => group.has(id))
+pub proof fn wiping_half_loses_it(nodes: List<Node>, sent: List<Packet>, group: List<NodeId>) {
+  require Size.of(nodes.size) is some(node_count) and is_half_or_more(group, node_count)
   require every id in group { id < nodes.size and is_just_wiped(nodes[id], sent) }
   claim is_lost(nodes, sent, group)
 }
@@ -63,7 +63,7 @@ proof fn stays_recovering(
   sent: [Packet],
   group: [NodeId],
 ) {
-  require is_stranded(before, sent, group), most(before.node_count, id => group.has(id))
+  require is_stranded(before, sent, group), is_half_or_more(group, before.node_count)
   require before.role is :recovering(reports) and reports.size == before.node_count
   require if heard is some(packet) { sent.has(packet) and packet.to.has(before.id) }
   require steps.may_become(before, heard, after)
