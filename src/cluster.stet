@@ -3,6 +3,7 @@
 import ./node { Node, Output }
 import ./protocol { NodeCount, NodeId, Packet, is_majority }
 import ./safety/agreement { Past }
+import ./safety/closing
 import ./safety/origin
 import ./safety/stopping
 import ./service { Request, is_right }
@@ -27,6 +28,12 @@ pub type Cluster {
       if (old self).has_lost(group) { @has_lost(group) }
     }
   }
+  // And nothing is committed after that but what had been submitted before it.
+  claim every method {
+    every earlier: List<Request> {
+      if (old self).is_closed_after(earlier) { @is_closed_after(earlier) }
+    }
+  }
   claim every method { (old self).sent().is_prefix_of(@sent()) }
   claim every method except [submit] { @submitted == old @submitted }
 
@@ -38,6 +45,35 @@ pub spec fn Cluster.sent(self) -> [Packet] { @past.sent }
 
 pub spec fn Cluster.has_lost(self, group: [NodeId]) -> Bool {
   stopping.is_lost(@nodes, @sent(), group)
+}
+
+// A group has been lost, and no node of it has ever held a request that isn't among `earlier`.
+pub spec fn Cluster.is_closed_after(self, earlier: [Request]) -> Bool {
+  any group: List<NodeId> { @has_lost(group) and @has_held_only(group, earlier) }
+}
+
+pub spec fn Cluster.has_held_only(self, group: [NodeId], requests: [Request]) -> Bool {
+  closing.has_held_only(@past.history.ledger, group, requests)
+}
+
+pub proof fn losing_closes_it(cluster: Cluster, group: List<NodeId>) {
+  require cluster.has_lost(group)
+  claim cluster.is_closed_after(cluster.submitted)
+
+  prove cluster.has_held_only(group, cluster.submitted)
+}
+
+pub proof fn closed_commits_nothing_new(cluster: Cluster, earlier: [Request]) {
+  require cluster.is_closed_after(earlier)
+  claim every request in cluster.committed() { earlier.has(request) }
+
+  prove every group: List<NodeId> {
+    if cluster.has_lost(group) and cluster.has_held_only(group, earlier) {
+      every request in cluster.committed() { earlier.has(request) }
+    }
+  } by {
+    closing.half_has_held_all(cluster.past, cluster.nodes, group, earlier)
+  }
 }
 
 // Each reply is what a single queue would give, if it ran all that has been committed. And the
@@ -63,6 +99,12 @@ pub fn Cluster.submit(edit self, id: NodeId, request: Request) -> Output {
   @submitted = proof_only(@submitted + [request])
   proof origin.stepping(@past.history, (old @nodes)[id], none, @nodes[id], request, @submitted)
   proof agreement.stepping(@past, old @nodes, none, @nodes[id], output)
+  proof closing.stepping(
+    @past,
+    old @nodes,
+    @nodes[id],
+    @past.after_step(@nodes[id], output).history,
+  )
   @past = proof_only(@past.after_step(@nodes[id], output))
   output
 }
@@ -78,6 +120,12 @@ pub fn Cluster.deliver(edit self, id: NodeId, packet: Packet) -> Output {
 
   // Only a packet can end a recovery, so only this step could bring a lost group back.
   proof stopping.no_step_helps(@past, old @nodes, packet, @nodes[id], output)
+  proof closing.stepping(
+    @past,
+    old @nodes,
+    @nodes[id],
+    @past.after_step(@nodes[id], output).history,
+  )
   @past = proof_only(@past.after_step(@nodes[id], output))
   output
 }
@@ -88,6 +136,12 @@ pub fn Cluster.tick(edit self, id: NodeId) -> Output {
   output = @nodes[id].tick()
   proof origin.stepping(@past.history, (old @nodes)[id], none, @nodes[id], none, @submitted)
   proof agreement.stepping(@past, old @nodes, none, @nodes[id], output)
+  proof closing.stepping(
+    @past,
+    old @nodes,
+    @nodes[id],
+    @past.after_step(@nodes[id], output).history,
+  )
   @past = proof_only(@past.after_step(@nodes[id], output))
   output
 }

@@ -79,6 +79,7 @@ pub proof fn stepping(past: Past, nodes: [Node], heard: Packet?, node: Node, out
 
   spec next = past.after_step(node, output)
   claim next.explains(nodes.with_item_at(node.id, node))
+  claim past.history.leads_to(next.history, node.id)
   claim past.committed.is_prefix_of(next.committed)
   claim every reply in output.replies { service.is_right(reply, next.committed) } by {
     prove node.log.service.history.is_prefix_of(next.committed)
