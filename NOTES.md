@@ -39,7 +39,8 @@
 - After the last line, the run goes on until all is answered and every running node has recovered,
   or until 5 s pass with no answer. A request that's "never answered" may still have taken effect.
 - Clients reach every node across a partition, but their packets too are lost and delayed.
-- `status` says that the queue has stopped whenever no majority has its memory at that moment.
+- While no majority has its memory, `status` says that the queue "has stopped" if that's certain,
+  and otherwise that it "may stop", since what was sent before a crash may yet let a node recover.
 - A backup hears of a commit a little after the primary, so `status` may show it behind.
 - Nodes tick every 10 ms. One gives up on a silent primary after 100 ms, and waits twice as long
   each time until a view has run for a while. A client asks again every 50 ms.

@@ -1,9 +1,11 @@
 // All the nodes together, and the four things that can happen to one of them. The claims here hold
 // in whatever order those happen, and so for any loss, delay, duplication, timing and crashes.
 import ./node { Node, Output }
+import ./outlook
 import ./protocol { NodeCount, NodeId, Packet, is_majority }
 import ./safety/agreement { Past }
 import ./safety/closing
+import ./safety/induction
 import ./safety/origin
 import ./safety/stopping
 import ./service { Request, is_right }
@@ -13,8 +15,13 @@ pub type Cluster {
   past: ProofOnly<Past>,
   // Every request that has reached a node.
   pub readonly submitted: ProofOnly<List<Request>> = proof_only([]),
+  // The packets that have been sent, and that the network may still have.
+  pub readonly pending: ProofOnly<List<Packet>> = proof_only([]),
+  // What `look_for_stop` last found.
+  pub readonly has_stopped: Bool = false,
 }
   claim @past.explains(@nodes)
+  claim every packet in @pending { @past.sent.has(packet) }
   claim origin.has_logged_only(@past.history.ledger, @submitted)
   // Nothing is committed but what was submitted, with the same client, number and operation.
   claim every request in @past.committed { @submitted.has(request) }
@@ -34,17 +41,23 @@ pub type Cluster {
       if (old self).is_closed_after(earlier) { @is_closed_after(earlier) }
     }
   }
-  claim every method { (old self).sent().is_prefix_of(@sent()) }
+  // It's said to have stopped only if a group has been lost, and that's never taken back.
+  claim if @has_stopped { @has_lost_a_group() }
+  claim every method {
+    if old @has_stopped { @has_stopped }
+  }
+  claim every method except [look_for_stop] { (old @pending).is_prefix_of(@pending) }
   claim every method except [submit] { @submitted == old @submitted }
 
 // All that any node has ever committed, in order.
 pub spec fn Cluster.committed(self) -> [Request] { @past.committed }
 
-// Every packet that any node has ever sent.
-pub spec fn Cluster.sent(self) -> [Packet] { @past.sent }
-
 pub spec fn Cluster.has_lost(self, group: [NodeId]) -> Bool {
-  stopping.is_lost(@nodes, @sent(), group)
+  stopping.is_lost(@nodes, @pending, group)
+}
+
+pub spec fn Cluster.has_lost_a_group(self) -> Bool {
+  any group: List<NodeId> { @has_lost(group) }
 }
 
 // A group has been lost, and no node of it has ever held a request that isn't among `earlier`.
@@ -80,7 +93,7 @@ pub proof fn closed_commits_nothing_new(cluster: Cluster, earlier: [Request]) {
 // packet may be delivered from now on.
 pub spec fn Cluster.stands_by(self, output: Output) -> Bool {
   every reply in output.replies { is_right(reply, @committed()) }
-    and if output.packet is some(packet) { @sent().has(packet) }
+    and if output.packet is some(packet) { @pending.has(packet) }
 }
 
 pub fn Cluster.new(node_count: NodeCount) -> Cluster {
@@ -99,6 +112,7 @@ pub fn Cluster.submit(edit self, id: NodeId, request: Request) -> Output {
   @submitted = proof_only(@submitted + [request])
   proof origin.stepping(@past.history, (old @nodes)[id], none, @nodes[id], request, @submitted)
   proof agreement.stepping(@past, old @nodes, none, @nodes[id], output)
+  proof stopping.no_step_helps(@past, old @nodes, @pending, none, @nodes[id], output)
   proof closing.stepping(
     @past,
     old @nodes,
@@ -106,20 +120,19 @@ pub fn Cluster.submit(edit self, id: NodeId, request: Request) -> Output {
     @past.after_step(@nodes[id], output).history,
   )
   @past = proof_only(@past.after_step(@nodes[id], output))
+  @pending = proof_only(stopping.pending_after(@pending, output))
   output
 }
 
 pub fn Cluster.deliver(edit self, id: NodeId, packet: Packet) -> Output {
   // The network may do anything with a packet but forge it or take it to the wrong node.
-  proved require @sent().has(packet) and packet.to.has(id)
+  proved require @pending.has(packet) and packet.to.has(id)
   claim @stands_by(result)
 
   output = @nodes[id].receive(packet)
   proof origin.stepping(@past.history, (old @nodes)[id], packet, @nodes[id], none, @submitted)
   proof agreement.stepping(@past, old @nodes, packet, @nodes[id], output)
-
-  // Only a packet can end a recovery, so only this step could bring a lost group back.
-  proof stopping.no_step_helps(@past, old @nodes, packet, @nodes[id], output)
+  proof stopping.no_step_helps(@past, old @nodes, @pending, packet, @nodes[id], output)
   proof closing.stepping(
     @past,
     old @nodes,
@@ -127,6 +140,7 @@ pub fn Cluster.deliver(edit self, id: NodeId, packet: Packet) -> Output {
     @past.after_step(@nodes[id], output).history,
   )
   @past = proof_only(@past.after_step(@nodes[id], output))
+  @pending = proof_only(stopping.pending_after(@pending, output))
   output
 }
 
@@ -136,6 +150,7 @@ pub fn Cluster.tick(edit self, id: NodeId) -> Output {
   output = @nodes[id].tick()
   proof origin.stepping(@past.history, (old @nodes)[id], none, @nodes[id], none, @submitted)
   proof agreement.stepping(@past, old @nodes, none, @nodes[id], output)
+  proof stopping.no_step_helps(@past, old @nodes, @pending, none, @nodes[id], output)
   proof closing.stepping(
     @past,
     old @nodes,
@@ -143,6 +158,7 @@ pub fn Cluster.tick(edit self, id: NodeId) -> Output {
     @past.after_step(@nodes[id], output).history,
   )
   @past = proof_only(@past.after_step(@nodes[id], output))
+  @pending = proof_only(stopping.pending_after(@pending, output))
   output
 }
 
@@ -150,11 +166,12 @@ pub fn Cluster.tick(edit self, id: NodeId) -> Output {
 // machine would read its nonce from.
 pub fn Cluster.wipe(edit self, id: NodeId) {
   // By `stopping.wiping_half_loses_it`, half of the nodes or more that are wiped in a row are lost.
-  claim stopping.is_just_wiped(@nodes[id], @sent()) and @sent() == (old self).sent()
+  claim stopping.is_just_wiped(@nodes[id], @pending) and @pending == old @pending
   claim identical(@nodes, (old @nodes).with_item_at(id, @nodes[id]))
 
   blank = Node.restarted(id, @nodes.size, @nodes[id].nonce + 1)
   proof agreement.wiping(@past, @nodes, blank)
+  proof stopping.no_wipe_helps(@nodes, @pending, blank)
   @past = proof_only(@past.after_wipe(blank))
   @nodes[id] = blank
 }
@@ -162,4 +179,33 @@ pub fn Cluster.wipe(edit self, id: NodeId) {
 // How many nodes have their memory.
 pub fn Cluster.remembering(self) -> Size { @nodes.count(each => each.role is not :recovering(_)) }
 
-pub fn Cluster.has_stopped(self) -> Bool { not is_majority(@remembering(), @nodes.size) }
+pub fn Cluster.has_majority(self) -> Bool {
+  claim if result { not @has_lost_a_group() }
+
+  prove every group: List<NodeId> {
+    if @has_lost(group) {
+      2 * @nodes.count(each => each.role is not :recovering(_)) <= @nodes.size
+    }
+  } by {
+    induction.count_is_tally(
+      @nodes,
+      @nodes.size,
+      each => each.role is not :recovering(_),
+      id => not group.has(id),
+    )
+    stopping.split_the_nodes(@nodes.size, id => group.has(id), id => not group.has(id))
+  }
+
+  is_majority(@remembering(), @nodes.size)
+}
+
+// Brings `has_stopped` up to date. No older packet than these may be delivered afterward.
+pub fn Cluster.look_for_stop(edit self, in_flight: [Frozen<Packet>]) {
+  proved require every packet in in_flight { @pending.has(packet.value) }
+  claim @has_stopped == @has_lost_a_group()
+  claim @pending == outlook.unwrapped(in_flight) and identical(@nodes, old @nodes)
+
+  proof stopping.no_loss_helps(@nodes, @pending, outlook.unwrapped(in_flight))
+  @pending = proof_only(outlook.unwrapped(in_flight))
+  @has_stopped = outlook.has_stopped(@nodes, in_flight)
+}

@@ -33,6 +33,10 @@ pub type Network {
 }
   claim every transit in @in_flight.items() { @given.has(transit.cargo) }
 
+pub spec fn Network.carries(self, cargo: Cargo) -> Bool {
+  any transit in @in_flight.items() { transit.cargo == cargo }
+}
+
 pub fn Network.new(node_count: NodeCount, seed: Int) -> Network {
   Network { sides: List.filled(node_count, 0), rng: random.new(seed) }
 }
@@ -49,6 +53,9 @@ pub fn Network.heal(edit self) {
 
 pub fn Network.send(edit self, now: Millis, cargo: Cargo) {
   claim @given == old @given + [cargo]
+  claim every other: Cargo {
+    if @carries(other) { other == cargo or (old self).carries(other) }
+  }
 
   @given = proof_only(@given + [cargo])
   if @is_cut(cargo) or @rng.below(100) < @loss { return }
@@ -58,6 +65,9 @@ pub fn Network.send(edit self, now: Millis, cargo: Cargo) {
 
 fn Network.launch(edit self, now: Millis, take cargo: Cargo) {
   proved require @given.has(cargo)
+  claim every other: Cargo {
+    if @carries(other) { other == old cargo or (old self).carries(other) }
+  }
 
   due = now + @rng.between(@delay.least, @delay.most)
   @in_flight.push(Transit { due, order: @launched, cargo }, arrives_before)
@@ -67,7 +77,10 @@ fn Network.launch(edit self, now: Millis, take cargo: Cargo) {
 // The next thing that has arrived by `now`. What meets a partition on its way is lost.
 pub fn Network.receive(edit self, now: Millis) -> Cargo? {
   // It makes nothing up.
-  claim if result is some(cargo) { @given.has(cargo) }
+  claim if result is some(cargo) { @given.has(cargo) and (old self).carries(cargo) }
+  claim every cargo: Cargo {
+    if @carries(cargo) { (old self).carries(cargo) }
+  }
 
   while @in_flight.peek() is some(first) and first.due <= now {
     transit = @in_flight.pop(arrives_before) else panic("it has a first")
@@ -75,6 +88,20 @@ pub fn Network.receive(edit self, now: Millis) -> Cargo? {
   }
 
   none
+}
+
+// The packets that are on their way between nodes.
+pub fn Network.packets(self) -> List<Frozen<Packet>> {
+  claim every packet in result {
+    any to: NodeId { @carries(:packet(to, packet)) }
+  }
+
+  claim every cargo: Cargo {
+    if @carries(cargo) and cargo is :packet(_, packet) { result.has(packet) }
+  }
+
+  @in_flight.unordered()
+    .filter_map(transit => if transit.cargo is :packet(_, packet) { copy packet } else { none })
 }
 
 fn Network.is_cut(self, cargo: Cargo) -> Bool {

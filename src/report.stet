@@ -6,14 +6,15 @@ import ./simulation { Event, Happening, Simulation }
 
 pub fn event_line(event: Event) -> Text { line(event.at, happening(event.what)) }
 
-// A line for each node, and one more if the queue has stopped.
+// A line for each node, and one more if no majority has its memory.
 pub fn status_lines(world: Simulation) -> List<Text> {
   nodes = world.cluster.nodes
   var lines = nodes.map(each => "node {each.id} is {condition(each, world.is_on[each.id])}")
-  if world.cluster.has_stopped() {
+  if not world.cluster.has_majority() {
+    outlook = if world.cluster.has_stopped { "has stopped" } else { "may stop" }
     lost = nodes.size - world.cluster.remembering()
     lines.push(
-      "the queue has stopped: memory is lost on {lost} of {nodes.size.with_noun("node", "nodes")}"
+      "the queue {outlook}: memory is lost on {lost} of {nodes.size.with_noun("node", "nodes")}"
     )
   }
 

@@ -39,7 +39,9 @@ pub type Simulation {
   events: List<Event>,
   receipts: ProofOnly<List<Receipt>> = proof_only([]),
 }
-  claim every cargo in @network.given { is_genuine(cargo, @cluster) }
+  claim every cargo: Cargo {
+    if @network.carries(cargo) { is_genuine(cargo, @cluster) }
+  }
   claim @names.size == @clients.size and every id, each in @clients { each.id == id }
   claim every name, id in @client_ids { id < @names.size and @names[id] == name }
   claim every id, name in @names { @client_ids.get(name) == id }
@@ -100,7 +102,7 @@ spec fn is_not_overtaken(receipt: Receipt, committed: [Request]) -> Bool {
 
 spec fn is_genuine(cargo: Cargo, cluster: Cluster) -> Bool {
   match cargo {
-    :packet(to, packet) => cluster.sent().has(packet) and packet.to.has(to)
+    :packet(to, packet) => cluster.pending.has(packet) and packet.to.has(to)
     :reply(_, reply) => is_right(reply, cluster.committed())
     :request(_, _) => true
   }
@@ -126,6 +128,7 @@ pub fn Simulation.take_events(edit self) -> List<Event> {
 
 // Carries out a line of a script.
 pub fn Simulation.run(edit self, command: Command) {
+  claim if command is :status { @cluster.has_stopped == @cluster.has_lost_a_group() }
   claim every name: Text? {
     @handed_to(name)
       == if command is :request(asker, operation) and asker == name {
@@ -148,7 +151,7 @@ pub fn Simulation.run(edit self, command: Command) {
     :duplication(percent) => @network.duplication = percent
     :delay(delay) => @network.delay = delay
     :wait(millis) => @wait(millis)
-    :status => {}  // It changes nothing. The caller prints the status.
+    :status => @look_for_stop()  // The caller prints the status.
   }
 }
 
@@ -196,8 +199,15 @@ fn Simulation.wait_for(edit self, name: Text?) -> Bool {
 
 // Waits until every request is answered and every running node has recovered, or patience runs out.
 pub fn Simulation.settle(edit self) {
+  claim @cluster.has_stopped == @cluster.has_lost_a_group()
+
   since = @now
   while @is_busy() and not @has_stalled(since) { @advance() }
+  @look_for_stop()
+}
+
+fn Simulation.look_for_stop(edit self) {
+  if not @cluster.has_majority() { @cluster.look_for_stop(@network.packets()) }
 }
 
 // The requests that haven't been answered, each with its client's name.
@@ -254,7 +264,7 @@ fn Simulation.tick(edit self) {
 }
 
 fn Simulation.arrive(edit self, cargo: Cargo) {
-  proved require @network.given.has(cargo)
+  proved require @network.given.has(cargo) and is_genuine(cargo, @cluster)
 
   match cargo {
     :request(to, request) => if @is_on[to] { @send_output(to, @cluster.submit(to, request)) }

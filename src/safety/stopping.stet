@@ -1,11 +1,14 @@
-// The proof that if half of the nodes or more are wiped at once, they never recover. Each of them
+// The proof that a stop is for good. Half of the nodes or more have lost their memory, each of them
 // needs a response from one of the others, and none of them will give one.
+//
+// `pending` is all the packets that may yet be delivered.
 import ../node { Node, Output }
 import ../protocol { NodeId, Packet }
 import ./agreement { Past }
+import ./closing { are_recovering }
 import ./history { entry_for }
 import ./induction { count_is_tally }
-import ./ledger { majorities_meet, tally }
+import ./ledger { most, most_implies, tally }
 import ./steps
 
 pub spec fn responds_to(packet: Packet, node: Node) -> Bool {
@@ -13,15 +16,19 @@ pub spec fn responds_to(packet: Packet, node: Node) -> Bool {
 }
 
 // It has been wiped, and nobody has responded to it since.
-pub spec fn is_just_wiped(node: Node, sent: [Packet]) -> Bool {
-  node.is_blank() and every packet in sent { not responds_to(packet, node) }
+pub spec fn is_just_wiped(node: Node, pending: [Packet]) -> Bool {
+  node.is_blank() and every packet in pending { not responds_to(packet, node) }
 }
 
-// It's recovering, and has had no response from `group`, and none is on its way.
-spec fn is_stranded(node: Node, sent: [Packet], group: [NodeId]) -> Bool {
-  node.role is :recovering(reports)
-    and every peer in group { entry_for(reports, peer) is none }
-    and every packet in sent { not (group.has(packet.from) and responds_to(packet, node)) }
+// It has the peer's response to its request to recover, or that's on its way.
+pub spec fn has_response(node: Node, peer: NodeId, pending: [Packet]) -> Bool {
+  (node.role is :recovering(reports) and entry_for(reports, peer) is not none)
+    or any packet in pending { packet.from == peer and responds_to(packet, node) }
+}
+
+// It can't hear from a majority, unless one of the group recovers first.
+pub spec fn is_stranded(node: Node, pending: [Packet], group: [NodeId]) -> Bool {
+  not most(node.node_count, peer => not group.has(peer) or has_response(node, peer, pending))
 }
 
 pub spec fn is_half_or_more(group: [NodeId], node_count: Size) -> Bool {
@@ -29,29 +36,130 @@ pub spec fn is_half_or_more(group: [NodeId], node_count: Size) -> Bool {
 }
 
 // The rest are no majority, and each of the group is waiting for the others.
-pub spec fn is_lost(nodes: [Node], sent: [Packet], group: [NodeId]) -> Bool {
+pub spec fn is_lost(nodes: [Node], pending: [Packet], group: [NodeId]) -> Bool {
   Size.of(nodes.size) is some(node_count)
     and is_half_or_more(group, node_count)
-    and every id in group { id < nodes.size and is_stranded(nodes[id], sent, group) }
+    and are_recovering(nodes, group)
+    and every id in group { is_stranded(nodes[id], pending, group) }
 }
 
-pub proof fn wiping_half_loses_it(nodes: List<Node>, sent: List<Packet>, group: List<NodeId>) {
+// Each node is in its place.
+pub spec fn are_numbered(nodes: [Node]) -> Bool {
+  every id in 0..nodes.size { nodes[id].id == id and nodes[id].node_count == nodes.size }
+}
+
+// No node passes both tests.
+pub proof fn share_the_nodes(node_count: Size, one: fn(NodeId) -> Bool, other: fn(NodeId) -> Bool) {
+  require every id in 0..node_count { not (one(id) and other(id)) }
+  claim tally(node_count, one) + tally(node_count, other) <= node_count
+
+  if node_count > 0 { share_the_nodes(node_count - 1, one, other) }
+}
+
+// Each node passes one of them.
+pub proof fn split_the_nodes(node_count: Size, one: fn(NodeId) -> Bool, other: fn(NodeId) -> Bool) {
+  require every id in 0..node_count { one(id) != other(id) }
+  claim tally(node_count, one) + tally(node_count, other) == node_count
+
+  if node_count > 0 { split_the_nodes(node_count - 1, one, other) }
+}
+
+pub proof fn wiping_half_loses_it(nodes: List<Node>, pending: List<Packet>, group: List<NodeId>) {
+  require are_numbered(nodes)
   require Size.of(nodes.size) is some(node_count) and is_half_or_more(group, node_count)
-  require every id in group { id < nodes.size and is_just_wiped(nodes[id], sent) }
-  claim is_lost(nodes, sent, group)
+  require every id in group { id < nodes.size and is_just_wiped(nodes[id], pending) }
+  claim is_lost(nodes, pending, group)
+
+  prove every id in group { is_stranded(nodes[id], pending, group) } by {
+    having_nothing_strands(nodes[id], pending, group)
+  }
 }
 
-pub proof fn no_step_helps(past: Past, nodes: [Node], heard: Packet?, node: Node, output: Output) {
-  require past.explains(nodes), node.id < nodes.size
-  require if heard is some(packet) { past.sent.has(packet) and packet.to.has(node.id) }
-  require steps.is_step(nodes[node.id], heard, node, output)
+proof fn having_nothing_strands(node: Node, pending: [Packet], group: [NodeId]) {
+  require is_half_or_more(group, node.node_count), is_just_wiped(node, pending)
+  claim is_stranded(node, pending, group)
+
+  share_the_nodes(
+    node.node_count,
+    id => group.has(id),
+    peer => not group.has(peer) or has_response(node, peer, pending),
+  )
+}
+
+// It stays stranded in a larger group, and if it gets nothing new from that group.
+pub proof fn stays_stranded(
+  before: Node,
+  pending: [Packet],
+  group: [NodeId],
+  after: Node,
+  next_pending: [Packet],
+  next_group: [NodeId],
+) {
+  require is_stranded(before, pending, group), after.node_count == before.node_count
+  require every peer in group {
+    next_group.has(peer)
+      and if has_response(after, peer, next_pending) { has_response(before, peer, pending) }
+  }
+
+  claim is_stranded(after, next_pending, next_group)
+
+  most_implies(
+    before.node_count,
+    peer => not next_group.has(peer) or has_response(after, peer, next_pending),
+    peer => not group.has(peer) or has_response(before, peer, pending),
+  )
+}
+
+pub proof fn no_loss_helps(nodes: [Node], pending: [Packet], fewer: [Packet]) {
+  require every packet in fewer { pending.has(packet) }
   claim every group: List<NodeId> {
-    if is_lost(nodes, past.sent, group) {
-      is_lost(nodes.with_item_at(node.id, node), past.after_step(node, output).sent, group)
+    if is_lost(nodes, pending, group) { is_lost(nodes, fewer, group) }
+  } by {
+    prove every id in group { is_stranded(nodes[id], fewer, group) } by {
+      stays_stranded(nodes[id], pending, group, nodes[id], fewer, group)
+    }
+  }
+}
+
+pub proof fn no_wipe_helps(nodes: [Node], pending: [Packet], blank: Node) {
+  require are_numbered(nodes), blank.id < nodes.size, blank.node_count == nodes.size
+  require is_just_wiped(blank, pending)
+  claim every group: List<NodeId> {
+    if is_lost(nodes, pending, group) {
+      is_lost(nodes.with_item_at(blank.id, blank), pending, group)
     }
   } by {
+    having_nothing_strands(blank, pending, group)
+  }
+}
+
+pub spec fn pending_after(pending: [Packet], output: Output) -> [Packet] {
+  if output.packet is some(packet) { pending + [packet] } else { pending }
+}
+
+pub proof fn no_step_helps(
+  past: Past,
+  nodes: [Node],
+  pending: [Packet],
+  heard: Packet?,
+  node: Node,
+  output: Output,
+) {
+  require past.explains(nodes), node.id < nodes.size
+  require if heard is some(packet) { pending.has(packet) and packet.to.has(node.id) }
+  require steps.is_step(nodes[node.id], heard, node, output)
+
+  spec next_nodes = nodes.with_item_at(node.id, node)
+  spec next_pending = pending_after(pending, output)
+  claim every group: List<NodeId> {
+    if is_lost(nodes, pending, group) { is_lost(next_nodes, next_pending, group) }
+  } by {
     if group.has(node.id) {
-      stays_recovering(nodes[node.id], heard, node, past.sent, group)
+      stays_recovering(nodes[node.id], heard, node, pending, group)
+    }
+
+    prove every id in group { is_stranded(next_nodes[id], next_pending, group) } by {
+      stays_stranded(nodes[id], pending, group, next_nodes[id], next_pending, group)
     }
   }
 }
@@ -60,25 +168,22 @@ proof fn stays_recovering(
   before: Node,
   heard: Packet?,
   after: Node,
-  sent: [Packet],
+  pending: [Packet],
   group: [NodeId],
 ) {
-  require is_stranded(before, sent, group), is_half_or_more(group, before.node_count)
+  require is_stranded(before, pending, group)
   require before.role is :recovering(reports) and reports.size == before.node_count
-  require if heard is some(packet) { sent.has(packet) and packet.to.has(before.id) }
+  require if heard is some(packet) { pending.has(packet) and packet.to.has(before.id) }
   require steps.may_become(before, heard, after)
-  claim is_stranded(after, sent, group)
+  claim after.is_recovering()
+  claim every peer: NodeId {
+    if has_response(after, peer, pending) { has_response(before, peer, pending) }
+  }
 
-  known = steps.known_reports(before, heard)
   count_is_tally(
-    known,
+    steps.known_reports(before, heard),
     before.node_count,
     each => each is not none,
-    peer => entry_for(known, peer) is not none,
-  )
-  majorities_meet(
-    before.node_count,
-    id => group.has(id),
-    peer => entry_for(known, peer) is not none,
+    peer => not group.has(peer) or has_response(before, peer, pending),
   )
 }
