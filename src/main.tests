@@ -159,3 +159,16 @@ test "half of an even cluster stops it at once, and fewer don't" with scenarios 
       == ["pop -> empty", "pop -> no answer yet", "pop -> never answered"]
   })
 }
+
+test "it has stopped once no view can start, though a majority had responded" with scenarios {
+  input = "loss 0%\npush 1 a\nrestart 0\nwait 50ms\nrestart 1\nstatus\nwait 200ms\nstatus\npop\n"
+  with_tool(() => {
+    result = run_command("", input: input)
+    expect lines_with("the queue", result) == [
+      "the queue may stop: memory is lost on 2 of 3 nodes",
+      "the queue has stopped: memory is lost on 2 of 3 nodes",
+      "the queue has stopped: memory is lost on 2 of 3 nodes",
+    ]
+    expect lines_with("pop", result) == ["pop -> no answer yet", "pop -> never answered"]
+  })
+}

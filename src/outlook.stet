@@ -3,8 +3,9 @@
 import ./node { Node }
 import ./protocol { NodeCount, NodeId, Packet, is_majority }
 import ./safety/closing { are_recovering }
+import ./safety/leaderless { is_leaderless }
 import ./safety/ledger { most, tally }
-import ./safety/stopping { are_numbered, has_response, is_lost, is_stranded, responds_to }
+import ./safety/stopping { are_numbered, are_stranded, is_lost, is_stranded, responds_to }
 
 pub spec fn unwrapped(in_flight: [Frozen<Packet>]) -> [Packet] { in_flight.map(each => each.value) }
 
@@ -15,7 +16,8 @@ pub fn has_stopped(nodes: [Node], in_flight: [Frozen<Packet>]) -> Bool {
   spec pending = unwrapped(in_flight)
   claim result == any lost: List<NodeId> { is_lost(nodes, pending, lost) }
 
-  group = stranded_nodes(nodes, in_flight)
+  has_no_leader = has_no_leader_to_come(nodes, in_flight)
+  group = if has_no_leader { recovering_nodes(nodes) } else { stranded_nodes(nodes, in_flight) }
   has_rest = is_most(nodes.size, id => not group.has(id))
   proof stopping.split_the_nodes(nodes.size, id => group.has(id), id => not group.has(id))
   prove if not has_rest { is_lost(nodes, pending, group) }
@@ -28,27 +30,57 @@ pub fn has_stopped(nodes: [Node], in_flight: [Frozen<Packet>]) -> Bool {
   not has_rest
 }
 
+fn recovering_nodes(nodes: [Node]) -> List<NodeId> {
+  proved require are_numbered(nodes)
+  claim are_recovering(nodes, result)
+  claim every id in 0..nodes.size {
+    if nodes[id].is_recovering() { result.has(id) }
+  }
+
+  nodes.filter_map(each => if each.role is :recovering(_) { each.id } else { none })
+}
+
+fn has_no_leader_to_come(nodes: [Node], in_flight: [Frozen<Packet>]) -> Bool {
+  require nodes.size >= 1
+  claim result == is_leaderless(nodes, unwrapped(in_flight))
+
+  if nodes.any(each => each.role is :primary(_) | :backup) { return false }
+  if in_flight.any(packet => packet.message is :start_view(_) | :recovery_response(_, _)) {
+    return false
+  }
+
+  voters = Set.of(in_flight.filter_map(packet => if packet.message is :do_view_change(_, _) {
+    packet.from
+  } else {
+    none
+  }))
+
+  not is_most(nodes.size, id => {
+    (id < nodes.size and nodes[id].role is not :recovering(_))
+      or nodes.any(each => each.role is :electing(_, votes) and votes.get(id) is some(some(_)))
+      or voters.has(id)
+  })
+}
+
 // The recovering nodes, less those that may recover, and those that they could then help to.
 fn stranded_nodes(nodes: [Node], in_flight: [Frozen<Packet>]) -> List<NodeId> {
   proved require are_numbered(nodes)
 
   claim are_recovering(nodes, result)
-  claim every id in result { is_stranded(nodes[id], unwrapped(in_flight), result) }
-  claim holds_all_lost(result, nodes, unwrapped(in_flight))
+  claim are_stranded(nodes, unwrapped(in_flight), result)
+  claim holds_all_stranded(result, nodes, unwrapped(in_flight))
 
   pending: ProofOnly<List<Packet>> = proof_only(unwrapped(in_flight))
   coming = responses_in_flight(nodes, in_flight)
-  var group = nodes.filter_map(each => if each.role is :recovering(_) { each.id } else { none })
-  prove every id in 0..nodes.size {
-    if nodes[id].is_recovering() { group.has(id) }
-  }
-
+  var group = recovering_nodes(nodes)
   loop {
-    invariant are_recovering(nodes, group) and holds_all_lost(group, nodes, pending)
+    invariant are_recovering(nodes, group) and holds_all_stranded(group, nodes, pending)
 
     at = group.find_where(id => may_recover(nodes[id], group, coming, pending)) else return group
     prove every lost: List<NodeId> {
-      if is_lost(nodes, pending, lost) { not lost.has(group[at]) }
+      if are_recovering(nodes, lost) and are_stranded(nodes, pending, lost) {
+        not lost.has(group[at])
+      }
     } by {
       if lost.has(group[at]) {
         stopping.stays_stranded(nodes[group[at]], pending, lost, nodes[group[at]], pending, group)
@@ -59,9 +91,9 @@ fn stranded_nodes(nodes: [Node], in_flight: [Frozen<Packet>]) -> List<NodeId> {
   }
 }
 
-spec fn holds_all_lost(group: [NodeId], nodes: [Node], pending: [Packet]) -> Bool {
+spec fn holds_all_stranded(group: [NodeId], nodes: [Node], pending: [Packet]) -> Bool {
   every lost: List<NodeId> {
-    if is_lost(nodes, pending, lost) {
+    if are_recovering(nodes, lost) and are_stranded(nodes, pending, lost) {
       every id in lost { group.has(id) }
     }
   }

@@ -216,6 +216,7 @@ pub spec fn known_reports(node: Node, heard: Packet?) -> [Report?] {
 pub spec fn recovers(before: Node, heard: Packet?, after: Node) -> Bool {
   reports = known_reports(before, heard)
   before.is_recovering()
+    and heard?.message is some(:recovery_response(_, _))
     and is_majority_of(reports, before.node_count)
     and every each in reports {
       if each is some(report) { report.view <= after.view }
@@ -254,7 +255,8 @@ pub spec fn may_send(node: Node, heard: Packet?, packet: Packet) -> Bool {
       and entry_for(roll, node.id) == node.nonce
       and is_own_vote(node, vote)
     :start_view(snapshot) => is_own_snapshot(node, snapshot)
-    :recovery_response(nonce, snapshot) => heard is some(request)
+    :recovery_response(nonce, snapshot) => node.role is :primary(_) | :backup
+      and heard is some(request)
       and request.message is :recovery(asked)
       and nonce == asked
       and packet.to == [request.from]

@@ -1,5 +1,6 @@
 // The proof that a stop is for good. Half of the nodes or more have lost their memory, each of them
-// needs a response from one of the others, and none of them will give one.
+// needs a response from one of the others, and none of them will give one. leaderless.stet has a
+// second way to stop.
 //
 // `pending` is all the packets that may yet be delivered.
 import ../node { Node, Output }
@@ -8,6 +9,7 @@ import ./agreement { Past }
 import ./closing { are_recovering }
 import ./history { entry_for }
 import ./induction { count_is_tally }
+import ./leaderless { is_leaderless, stays_leaderless }
 import ./ledger { most, most_implies, tally }
 import ./steps
 
@@ -31,16 +33,20 @@ pub spec fn is_stranded(node: Node, pending: [Packet], group: [NodeId]) -> Bool 
   not most(node.node_count, peer => not group.has(peer) or has_response(node, peer, pending))
 }
 
+pub spec fn are_stranded(nodes: [Node], pending: [Packet], group: [NodeId]) -> Bool {
+  every id in group { id < nodes.size and is_stranded(nodes[id], pending, group) }
+}
+
 pub spec fn is_half_or_more(group: [NodeId], node_count: Size) -> Bool {
   2 * tally(node_count, id => group.has(id)) >= node_count
 }
 
-// The rest are no majority, and each of the group is waiting for the others.
+// The rest are no majority. Each of the group is waiting for the others, or for a view to start.
 pub spec fn is_lost(nodes: [Node], pending: [Packet], group: [NodeId]) -> Bool {
   Size.of(nodes.size) is some(node_count)
     and is_half_or_more(group, node_count)
     and are_recovering(nodes, group)
-    and every id in group { is_stranded(nodes[id], pending, group) }
+    and (is_leaderless(nodes, pending) or are_stranded(nodes, pending, group))
 }
 
 // Each node is in its place.
@@ -115,8 +121,12 @@ pub proof fn no_loss_helps(nodes: [Node], pending: [Packet], fewer: [Packet]) {
   claim every group: List<NodeId> {
     if is_lost(nodes, pending, group) { is_lost(nodes, fewer, group) }
   } by {
-    prove every id in group { is_stranded(nodes[id], fewer, group) } by {
-      stays_stranded(nodes[id], pending, group, nodes[id], fewer, group)
+    if is_leaderless(nodes, pending) {
+      stays_leaderless(nodes, pending, nodes, fewer)
+    } else {
+      prove every id in group { is_stranded(nodes[id], fewer, group) } by {
+        stays_stranded(nodes[id], pending, group, nodes[id], fewer, group)
+      }
     }
   }
 }
@@ -129,7 +139,11 @@ pub proof fn no_wipe_helps(nodes: [Node], pending: [Packet], blank: Node) {
       is_lost(nodes.with_item_at(blank.id, blank), pending, group)
     }
   } by {
-    having_nothing_strands(blank, pending, group)
+    if is_leaderless(nodes, pending) {
+      stays_leaderless(nodes, pending, nodes.with_item_at(blank.id, blank), pending)
+    } else {
+      having_nothing_strands(blank, pending, group)
+    }
   }
 }
 
@@ -154,12 +168,16 @@ pub proof fn no_step_helps(
   claim every group: List<NodeId> {
     if is_lost(nodes, pending, group) { is_lost(next_nodes, next_pending, group) }
   } by {
-    if group.has(node.id) {
-      stays_recovering(nodes[node.id], heard, node, pending, group)
-    }
+    if is_leaderless(nodes, pending) {
+      leaderless.stepping(past, nodes, pending, heard, node, output)
+    } else {
+      if group.has(node.id) {
+        stays_recovering(nodes[node.id], heard, node, pending, group)
+      }
 
-    prove every id in group { is_stranded(next_nodes[id], next_pending, group) } by {
-      stays_stranded(nodes[id], pending, group, next_nodes[id], next_pending, group)
+      prove every id in group { is_stranded(next_nodes[id], next_pending, group) } by {
+        stays_stranded(nodes[id], pending, group, next_nodes[id], next_pending, group)
+      }
     }
   }
 }
