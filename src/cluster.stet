@@ -29,7 +29,7 @@ pub type Cluster {
   claim every each in @nodes { each.log.service.history.is_prefix_of(@past.committed) }
   // Nothing that's committed is ever undone, even if every node that knew of it is wiped.
   claim every method { (old self).committed().is_prefix_of(@committed()) }
-  // A group that has been lost never recovers. `wipe` says how one is lost.
+  // A group that has been lost never recovers. `wiping_half_loses_it` says how one is lost.
   claim every method {
     every group: List<NodeId> {
       if (old self).has_lost(group) { @has_lost(group) }
@@ -54,6 +54,26 @@ pub spec fn Cluster.committed(self) -> [Request] { @past.committed }
 
 pub spec fn Cluster.has_lost(self, group: [NodeId]) -> Bool {
   stopping.is_lost(@nodes, @pending, group)
+}
+
+pub spec fn Cluster.is_just_wiped(self, id: NodeId) -> Bool {
+  id < @nodes.size and stopping.is_just_wiped(@nodes[id], @pending)
+}
+
+// A step of the node `actor` has done nothing for another that was wiped.
+pub spec fn Cluster.leaves_wiped(self, before: Cluster, actor: NodeId) -> Bool {
+  every id in 0..@nodes.size {
+    if id != actor and before.is_just_wiped(id) { @is_just_wiped(id) }
+  }
+}
+
+// Half of the nodes or more are lost if there's a moment when all of them have just been wiped.
+pub proof fn wiping_half_loses_it(cluster: Cluster, group: List<NodeId>) {
+  require stopping.is_half_or_more(group, cluster.nodes.size)
+  require every id in group { cluster.is_just_wiped(id) }
+  claim cluster.has_lost(group)
+
+  stopping.wiping_half_loses_it(cluster.nodes, cluster.pending, group)
 }
 
 pub spec fn Cluster.has_lost_a_group(self) -> Bool {
@@ -105,7 +125,7 @@ pub fn Cluster.new(node_count: NodeCount) -> Cluster {
 }
 
 pub fn Cluster.submit(edit self, id: NodeId, request: Request) -> Output {
-  claim @stands_by(result)
+  claim @stands_by(result) and @leaves_wiped(old self, id)
   claim @submitted == old @submitted + [request]
 
   output = @nodes[id].submit(request)
@@ -127,7 +147,7 @@ pub fn Cluster.submit(edit self, id: NodeId, request: Request) -> Output {
 pub fn Cluster.deliver(edit self, id: NodeId, packet: Packet) -> Output {
   // The network may do anything with a packet but forge it or take it to the wrong node.
   proved require @pending.has(packet) and packet.to.has(id)
-  claim @stands_by(result)
+  claim @stands_by(result) and @leaves_wiped(old self, id)
 
   output = @nodes[id].receive(packet)
   proof origin.stepping(@past.history, (old @nodes)[id], packet, @nodes[id], none, @submitted)
@@ -145,7 +165,7 @@ pub fn Cluster.deliver(edit self, id: NodeId, packet: Packet) -> Output {
 }
 
 pub fn Cluster.tick(edit self, id: NodeId) -> Output {
-  claim @stands_by(result)
+  claim @stands_by(result) and @leaves_wiped(old self, id)
 
   output = @nodes[id].tick()
   proof origin.stepping(@past.history, (old @nodes)[id], none, @nodes[id], none, @submitted)
@@ -165,8 +185,7 @@ pub fn Cluster.tick(edit self, id: NodeId) -> Output {
 // Replaces the node with a blank one. Counting its lives stands in for the clock that a real
 // machine would read its nonce from.
 pub fn Cluster.wipe(edit self, id: NodeId) {
-  // By `stopping.wiping_half_loses_it`, half of the nodes or more that are wiped in a row are lost.
-  claim stopping.is_just_wiped(@nodes[id], @pending) and @pending == old @pending
+  claim @is_just_wiped(id) and @leaves_wiped(old self, id) and @pending == old @pending
   claim identical(@nodes, (old @nodes).with_item_at(id, @nodes[id]))
 
   blank = Node.restarted(id, @nodes.size, @nodes[id].nonce + 1)

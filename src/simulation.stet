@@ -4,6 +4,7 @@ import ./cluster { Cluster }
 import ./network { Cargo, Millis, Network }
 import ./node { Output }
 import ./protocol { NodeCount, NodeId, View }
+import ./safety/stopping { is_half_or_more }
 import ./script { Command }
 import ./service { Answer, Operation, Reply, Request, is_right }
 
@@ -42,6 +43,9 @@ pub type Simulation {
   claim every cargo: Cargo {
     if @network.carries(cargo) { is_genuine(cargo, @cluster) }
   }
+  claim @is_on.size == @cluster.nodes.size
+  // A node that's down remembers nothing, and has asked for nothing.
+  claim every id in 0..@is_on.size { @is_on[id] or @cluster.is_just_wiped(id) }
   claim @names.size == @clients.size and every id, each in @clients { each.id == id }
   claim every name, id in @client_ids { id < @names.size and @names[id] == name }
   claim every id, name in @names { @client_ids.get(name) == id }
@@ -67,6 +71,15 @@ pub type Simulation {
 // All that the script has asked of this client, in order.
 pub spec fn Simulation.handed_to(self, name: Text?) -> [Operation] {
   if @client_ids.get(name) is some(id) and id < @clients.size { @clients[id].handed } else { [] }
+}
+
+// These nodes have just been wiped, as have all that had been before.
+spec fn Simulation.has_wiped(self, before: Simulation, ids: [NodeId]) -> Bool {
+  @is_on.size == before.is_on.size
+    and every id in ids { @cluster.is_just_wiped(id) }
+    and every id in 0..@is_on.size {
+      if before.cluster.is_just_wiped(id) { @cluster.is_just_wiped(id) }
+    }
 }
 
 spec fn is_reached(request: Request, clients: [Client]) -> Bool {
@@ -128,6 +141,18 @@ pub fn Simulation.take_events(edit self) -> List<Event> {
 
 // Carries out a line of a script.
 pub fn Simulation.run(edit self, command: Command) {
+  // One line that leaves half of the nodes or more wiped, with those that were down, stops the
+  // queue.
+  claim every group: List<NodeId> {
+    if command is :crash(ids) | :restart(ids)
+        and is_half_or_more(group, @is_on.size)
+        and every id in group { ids.has(id) or old @is_on.get(id) == false } {
+      @cluster.has_lost(group)
+    }
+  } by {
+    cluster.wiping_half_loses_it(@cluster, group)
+  }
+
   claim if command is :status { @cluster.has_stopped == @cluster.has_lost_a_group() }
   claim every name: Text? {
     @handed_to(name)
@@ -143,8 +168,16 @@ pub fn Simulation.run(edit self, command: Command) {
       @request(name, operation)
       if name is none and not @wait_for(none) { @note(:gave_up_waiting(operation)) }
     }
-    :crash(ids) => for id in ids { @crash(id) }
-    :restart(ids) => for id in ids { @restart(id) }
+    :crash(ids) => for at, id in ids {
+      invariant @has_wiped(old self, ids[..at])
+
+      @crash(id)
+    }
+    :restart(ids) => for at, id in ids {
+      invariant @has_wiped(old self, ids[..at])
+
+      @restart(id)
+    }
     :partition(ids) => @network.partition(ids)
     :heal => @network.heal()
     :loss(percent) => @network.loss = percent
@@ -168,6 +201,8 @@ fn Simulation.request(edit self, name: Text?, take operation: Operation) {
 }
 
 fn Simulation.crash(edit self, id: NodeId) {
+  claim @has_wiped(old self, [id])
+
   if not @is_on[id] { return }
   @cluster.wipe(id)
   @is_on[id] = false
@@ -176,6 +211,8 @@ fn Simulation.crash(edit self, id: NodeId) {
 
 // A node that's running crashes first.
 fn Simulation.restart(edit self, id: NodeId) {
+  claim @has_wiped(old self, [id])
+
   @crash(id)
   @is_on[id] = true
   @note(:restarted(id))

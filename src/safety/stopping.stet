@@ -17,9 +17,15 @@ pub spec fn responds_to(packet: Packet, node: Node) -> Bool {
   packet.to.has(node.id) and packet.message is :recovery_response(nonce, _) and nonce == node.nonce
 }
 
-// It has been wiped, and nobody has responded to it since.
+spec fn is_request_of(packet: Packet, node: Node) -> Bool {
+  packet.from == node.id and packet.message is :recovery(nonce) and nonce == node.nonce
+}
+
+// It has been wiped, and hasn't yet asked to recover.
 pub spec fn is_just_wiped(node: Node, pending: [Packet]) -> Bool {
-  node.is_blank() and every packet in pending { not responds_to(packet, node) }
+  node.is_blank() and every packet in pending {
+    not is_request_of(packet, node) and not responds_to(packet, node)
+  }
 }
 
 // It has the peer's response to its request to recover, or that's on its way.
