@@ -4,7 +4,7 @@ import ./node { Node, Output }
 import ./outlook
 import ./protocol { NodeCount, NodeId, Packet, is_majority }
 import ./safety/agreement { Past }
-import ./safety/closing
+import ./safety/closing { Requests }
 import ./safety/induction
 import ./safety/origin
 import ./safety/stopping
@@ -37,7 +37,7 @@ pub type Cluster {
   }
   // And nothing is committed after that but what had been submitted before it.
   claim every method {
-    every earlier: List<Request> {
+    every earlier: Requests {
       if (old self).is_closed_after(earlier) { @is_closed_after(earlier) }
     }
   }
@@ -81,31 +81,34 @@ pub spec fn Cluster.has_lost_a_group(self) -> Bool {
 }
 
 // A group has been lost, and no node of it has ever held a request that isn't among `earlier`.
-pub spec fn Cluster.is_closed_after(self, earlier: [Request]) -> Bool {
-  any group: List<NodeId> { @has_lost(group) and @has_held_only(group, earlier) }
+pub spec fn Cluster.is_closed_after(self, earlier: Requests) -> Bool {
+  any group: List<NodeId> { @has_lost(group) and @has_held_only(group, earlier.list) }
 }
 
 pub spec fn Cluster.has_held_only(self, group: [NodeId], requests: [Request]) -> Bool {
   closing.has_held_only(@past.history.ledger, group, requests)
 }
 
-pub proof fn losing_closes_it(cluster: Cluster, group: List<NodeId>) {
-  require cluster.has_lost(group)
-  claim cluster.is_closed_after(cluster.submitted)
+pub proof fn losing_closes_it(cluster: Cluster) {
+  require cluster.has_lost_a_group()
+  claim cluster.is_closed_after(Requests { list: cluster.submitted })
 
-  prove cluster.has_held_only(group, cluster.submitted)
+  // Each node's log is part of some primary's.
+  prove every group: List<NodeId> {
+    if cluster.has_lost(group) { cluster.has_held_only(group, cluster.submitted) }
+  }
 }
 
-pub proof fn closed_commits_nothing_new(cluster: Cluster, earlier: [Request]) {
+pub proof fn closed_commits_nothing_new(cluster: Cluster, earlier: Requests) {
   require cluster.is_closed_after(earlier)
-  claim every request in cluster.committed() { earlier.has(request) }
+  claim every request in cluster.committed() { earlier.list.has(request) }
 
   prove every group: List<NodeId> {
-    if cluster.has_lost(group) and cluster.has_held_only(group, earlier) {
-      every request in cluster.committed() { earlier.has(request) }
+    if cluster.has_lost(group) and cluster.has_held_only(group, earlier.list) {
+      every request in cluster.committed() { earlier.list.has(request) }
     }
   } by {
-    closing.half_has_held_all(cluster.past, cluster.nodes, group, earlier)
+    closing.half_has_held_all(cluster.past, cluster.nodes, group, earlier.list)
   }
 }
 

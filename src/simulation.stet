@@ -4,6 +4,7 @@ import ./cluster { Cluster }
 import ./network { Cargo, Millis, Network }
 import ./node { Output }
 import ./protocol { NodeCount, NodeId, View }
+import ./safety/closing { Requests }
 import ./safety/stopping { is_half_or_more }
 import ./script { Command }
 import ./service { Answer, Operation, Reply, Request, is_right }
@@ -67,6 +68,15 @@ pub type Simulation {
   }
   // A request that's first sent after another was answered is never committed ahead of it.
   claim every receipt in @receipts { is_not_overtaken(receipt, @cluster.committed()) }
+  // A stop is for good. safety/finality.stet says what follows from that.
+  claim every method {
+    if old @cluster.has_stopped { @cluster.has_stopped }
+  }
+  claim every method {
+    every earlier: Requests {
+      if (old @cluster).is_closed_after(earlier) { @cluster.is_closed_after(earlier) }
+    }
+  }
 
 // All that the script has asked of this client, in order.
 pub spec fn Simulation.handed_to(self, name: Text?) -> [Operation] {

@@ -180,3 +180,47 @@ test "to several clients, a cluster that's split and restarted is one queue, in 
     onlooker.expect_one_queue()
   }
 }
+
+// Nodes restart within a few milliseconds of each other, so that crashes fall inside recoveries.
+fn hasty_command(edit rng: random.Rng, node_count: NodeCount, line: Size) -> Command {
+  match rng.below(4) {
+    0 => :restart([rng.below(node_count)])
+    1 => any_command(edit rng, node_count, line)
+    else => :wait(rng.below(40))
+  }
+}
+
+test "once it says that the queue has stopped, it always does, and answers nothing new" {
+  set_time_limit(120s)
+  node_count = each(3..=5)
+  var close_calls = 0
+  for seed in 0..150 {
+    var rng = random.new(seed), onlooker = Onlooker { simulation: Simulation(node_count, seed) }
+    var was_in_doubt = false
+    for line in 0..200 {
+      onlooker.run(hasty_command(edit rng, node_count, line))
+      onlooker.run(:status)
+      if onlooker.simulation.cluster.has_stopped { break }
+      is_in_doubt = not onlooker.simulation.cluster.has_majority()
+      if was_in_doubt and not is_in_doubt { close_calls += 1 }
+      was_in_doubt = is_in_doubt
+    }
+
+    expect onlooker.simulation.cluster.has_stopped
+    var simulation = take onlooker.simulation
+    down = List<NodeId>.filled_by(node_count, id => id).filter(id => not simulation.is_on[id])
+    for command in [Command.heal, :loss(0), :restart(down), :request("late", :pop)] {
+      simulation.run(command)
+    }
+
+    for _ in 0..20 {
+      simulation.run(:wait(25))
+      simulation.run(:status)
+      expect simulation.cluster.has_stopped and not simulation.cluster.has_majority()
+    }
+
+    expect simulation.unanswered().has(("late", :pop))
+  }
+
+  expect close_calls > 0  // Some of the runs did come back from having no majority.
+}

@@ -8,6 +8,9 @@ import ./history { History }
 import ./ledger { Ledger, majorities_meet, most_implies }
 import ./stopping { is_half_or_more }
 
+// An `every` over this covers lists of any length, which one over a List doesn't.
+pub spec data Requests { list: [Request] }
+
 // No node of the group has ever had anything but these in its log.
 pub spec fn has_held_only(ledger: Ledger, group: [NodeId], requests: [Request]) -> Bool {
   every id in group {
@@ -28,10 +31,10 @@ pub proof fn stepping(past: Past, nodes: [Node], node: Node, next: History) {
   require past.explains(nodes), node.id < nodes.size, past.history.leads_to(next, node.id)
   require if node.is_recovering() { next == past.history }
   claim every group: List<NodeId> {
-    every requests: List<Request> {
+    every requests: Requests {
       if are_recovering(nodes.with_item_at(node.id, node), group)
-          and has_held_only(past.history.ledger, group, requests) {
-        has_held_only(next.ledger, group, requests)
+          and has_held_only(past.history.ledger, group, requests.list) {
+        has_held_only(next.ledger, group, requests.list)
       }
     }
   }
