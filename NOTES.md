@@ -26,21 +26,25 @@
    last crash.
 6. If a majority loses its memory at once, the queue stops. It never pretends to be empty.
 7. While a majority has its memory and can talk, requests are answered and restarted nodes recover.
+8. Nothing is committed that no client asked for, and an answer is printed beside its own request.
+9. A request that's sent after another was answered takes effect after it.
+10. Once the report says that the queue has stopped, no request that's made later is answered.
 
 ## Other rules
 - A majority is more than half of all the nodes, and a recovering node needs that many *others*. So
   the queue stops when half of an even cluster is wiped, and a cluster of 1 or 2 survives no crash.
 - The nodes start together, in view 0, knowing that the queue is empty. Only a restart recovers.
 - "Oldest" means the first to be committed. One client's requests are run in its order, one at a
-  time, and those of different clients in any order.
+  time, and those of different clients in any order if they overlap.
 - A priority is any 64-bit whole number. Names may repeat, and runs of spaces in one become one.
 - The script stops waiting after 5 s in which no client got an answer, and prints "no answer yet".
   The request stays in line and is still sent, so it may be answered later.
 - After the last line, the run goes on until all is answered and every running node has recovered,
   or until 5 s pass with no answer. A request that's "never answered" may still have taken effect.
 - Clients reach every node across a partition, but their packets too are lost and delayed.
-- While no majority has its memory, `status` says that the queue "has stopped" if that's certain,
-  and otherwise that it "may stop", since what was sent before a crash may yet let a node recover.
+- A request that reached a node before a stop may still be answered after it.
+- `status` may go on saying "may stop" of a queue that never will answer, if a deposed primary has
+  outlived all the nodes that knew of a later view.
 - A backup hears of a commit a little after the primary, so `status` may show it behind.
 - Nodes tick every 10 ms. One gives up on a silent primary after 100 ms, and waits twice as long
   each time until a view has run for a while. A client asks again every 50 ms.

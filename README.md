@@ -64,6 +64,9 @@ gives the same run. It exits with 0 if every request was answered, 1 if not, and
 
 A word that begins with `#` starts a comment.
 
+While no majority has its memory, `status` adds a line. "The queue has stopped" is for good. "The
+queue may stop" means that it isn't certain, as what was sent before a crash may let a node recover.
+
 ## What's proved
 
 These hold for any number of nodes, and whatever is lost, delayed, duplicated or wiped. They assume
@@ -71,31 +74,41 @@ that packets aren't forged, and that the nonce which tags a node's request to re
 each restart. Both are proved of the simulation.
 
 - No two nodes disagree about what's committed, and nothing that's committed is ever undone.
+- Nothing is committed but a request that the script handed to that client, unchanged.
 - Every reply that a client takes is what one queue would give if it ran the committed requests in
   order. So a pop gives the highest priority, the oldest on ties, and "empty" only if it is.
+- Each answer goes to the report with the client and the operation that were committed.
+- A request that's first sent after another was answered is never committed ahead of it. A client
+  sends each of its own only once the one before has been answered.
 - A request that's sent again under the same number is run only once.
 - A recovering node sends nothing but its request to recover, so it neither acknowledges nor votes.
   It heeds only responses that bear its own nonce, and needs them from a majority.
-- If a majority is wiped at the same moment, none of those nodes ever recovers.
+- If a `crash` or `restart` leaves half of the nodes or more wiped, counting those that were down,
+  the queue stops: none of them ever recovers, and the run ends by finding that it has stopped.
+- After a stop, nothing is committed or answered that hadn't reached a node before it. A request
+  that had may still be answered.
+- Once `status` finds that the queue has stopped, it has, in that sense, and it's never taken back.
 
-The claims are in src/cluster.stet, node.stet, service.stet and queue.stet. The argument is in
-src/safety/, whose files number its parts.
+The claims are in src/simulation.stet, cluster.stet, node.stet, client.stet, service.stet and
+queue.stet. The argument is in src/safety/, where the files on agreement number its parts, and
+finality.stet puts the claims on stopping together. The proofs begin at a script that has been read,
+and end at the events and the verdict that the report is given.
 
 ## What's only tested
 
 - That requests do get answered and nodes do recover, while a majority remembers and can talk. The
   proofs would allow a cluster that never does anything.
-- That what's committed is what the clients sent, and that no new request is answered once a
-  majority has been wiped.
-- The clients, the network's rates, reading scripts and printing the report.
+- That every answer is reported, and only once.
+- That "may stop" gives way to "has stopped" or to a recovery. It doesn't always: see NOTES.md.
+- When clients ask again, the network's rates, reading scripts, and putting the report into words.
 - That nothing panics. A node checks at run time that a new log keeps what it has committed.
 
 ## Where things are
 
 src/node.stet has the rules that a node follows, with view_change.stet and recovery.stet, and
 protocol.stet has its messages. None of them touches a clock or a network. simulation.stet joins the
-nodes to network.stet and client.stet. A view change has one more round than the paper's, and
-NOTES.md says why.
+nodes to network.stet and client.stet, and outlook.stet works out whether the queue has stopped. A
+view change has one more round than the paper's, and NOTES.md says why.
 
 The log is never trimmed, and a view change or a recovery sends all of it, at every tick until it
 gets through. A million requests take about 6 s and 600 MB, but a log of 100,000 takes 1.7 GB if a
