@@ -4,7 +4,7 @@ import ./node { Node }
 import ./protocol { NodeCount, NodeId, Packet, is_majority }
 import ./safety/closing { are_recovering }
 import ./safety/leaderless { is_leaderless }
-import ./safety/ledger { most, tally }
+import ./safety/ledger { most }
 import ./safety/stopping { are_numbered, are_stranded, is_lost, is_stranded, responds_to }
 
 pub spec fn unwrapped(in_flight: [Frozen<Packet>]) -> [Packet] { in_flight.map(each => each.value) }
@@ -157,8 +157,6 @@ pub fn is_most(node_count: NodeCount, passes: fn(NodeId) -> Bool) -> Bool {
 
   var count: Size = 0
   for id in 0..node_count {
-    invariant count == tally(id, passes)
-
     if passes(id) { count += 1 }
   }
 

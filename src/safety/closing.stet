@@ -76,5 +76,4 @@ proof fn half_has_held_choice(
     id => ledger.held(id, view) >= size or ledger.floor(id) <= view,
   )
   prove ledger.may_be_chosen(view, size)
-  prove view == later or ledger.inherits(later, view, size)
 }

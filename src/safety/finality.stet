@@ -13,6 +13,7 @@ pub fn play_on_after_a_stop(edit world: Simulation, later: [Command]) {
   claim world.cluster.has_stopped
   claim every request in world.cluster.committed() { earlier.list.has(request) }
 
+  // So far, the lost nodes have held only what has been submitted.
   proof cluster.losing_closes_it(world.cluster)
   for command in later {
     invariant world.cluster.is_closed_after(earlier)

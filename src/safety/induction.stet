@@ -40,6 +40,7 @@ pub proof fn step_is_sound(history: History, before: Node, heard: Packet?, after
   require is_sound_start(history, before, heard, after), steps.may_become(before, heard, after)
   claim is_sound_end(history, after)
 
+  // There's a case for each role that the node may end in.
   if after.role is :recovering(_) { reports_are_true(history, before, heard) }
   if after.role is :changing(joined) { joining(history, before, heard, after, joined) }
   if after.role is :electing(roll, votes) {

@@ -5,7 +5,7 @@ import ../protocol { NodeId, Packet }
 import ./agreement { Past }
 import ./history { entry_for }
 import ./induction { count_is_tally }
-import ./ledger { most, most_implies }
+import ./ledger { most }
 import ./steps
 import ./stopping { pending_after }
 
@@ -48,12 +48,6 @@ pub proof fn stays_leaderless(
   }
 
   claim is_leaderless(next_nodes, next_pending)
-
-  most_implies(
-    nodes.size,
-    id => may_vote(next_nodes, next_pending, id),
-    id => may_vote(nodes, pending, id),
-  )
 }
 
 pub proof fn stepping(
@@ -71,10 +65,6 @@ pub proof fn stepping(
   claim is_leaderless(nodes.with_item_at(node.id, node), pending_after(pending, output))
 
   before = nodes[node.id]
-  votes = steps.known_votes(before, heard)
-  prove every id in 0..nodes.size {
-    if entry_for(votes, id) is not none { may_vote(nodes, pending, id) }
-  }
 
   if before.role is :electing(roll, _) and node.role is :primary(_) {
     count_is_tally(roll, nodes.size, each => each is not none, id => may_vote(nodes, pending, id))
@@ -82,9 +72,6 @@ pub proof fn stepping(
 
   prove node.role is not :primary(_) | :backup
   prove node.is_recovering() == before.is_recovering()
-  prove every id in 0..nodes.size {
-    if holds_vote(node, id) { may_vote(nodes, pending, id) }
-  }
 
   stays_leaderless(
     nodes,

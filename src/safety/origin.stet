@@ -30,8 +30,6 @@ pub proof fn stepping(
 
   if after.role is :primary(_) {
     if before.role is :electing(roll, _) {
-      induction.votes_are_true(history, before, heard, roll)
-
       // A new primary starts with the best vote's log, which is a copy of an earlier primary's.
       votes = steps.known_votes(before, heard)
       prove every best: Vote {
@@ -42,7 +40,5 @@ pub proof fn stepping(
     }
 
     prove every entry in after.log.entries { submitted.has(entry) }
-  } else {
-    prove history_after(history, after).ledger.reigns == history.ledger.reigns
   }
 }

@@ -10,7 +10,7 @@ import ./closing { are_recovering }
 import ./history { entry_for }
 import ./induction { count_is_tally }
 import ./leaderless { is_leaderless, stays_leaderless }
-import ./ledger { most, most_implies, tally }
+import ./ledger { most, tally }
 import ./steps
 
 pub spec fn responds_to(packet: Packet, node: Node) -> Bool {
@@ -114,12 +114,6 @@ pub proof fn stays_stranded(
   }
 
   claim is_stranded(after, next_pending, next_group)
-
-  most_implies(
-    before.node_count,
-    peer => not next_group.has(peer) or has_response(after, peer, next_pending),
-    peer => not group.has(peer) or has_response(before, peer, pending),
-  )
 }
 
 pub proof fn no_loss_helps(nodes: [Node], pending: [Packet], fewer: [Packet]) {
@@ -147,8 +141,6 @@ pub proof fn no_wipe_helps(nodes: [Node], pending: [Packet], blank: Node) {
   } by {
     if is_leaderless(nodes, pending) {
       stays_leaderless(nodes, pending, nodes.with_item_at(blank.id, blank), pending)
-    } else {
-      having_nothing_strands(blank, pending, group)
     }
   }
 }
