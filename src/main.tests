@@ -172,3 +172,14 @@ test "it has stopped once no view can start, though a majority had responded" wi
     expect lines_with("pop", result) == ["pop -> no answer yet", "pop -> never answered"]
   })
 }
+
+test "a new primary isn't shown as empty while it commits an answered push again" with scenarios {
+  with_tool(() => {
+    expect lines_with(" with 0 ", run_command("--seed 0", input: "push 1 a\nrestart 0\n")) == [
+      "node 0 recovers into view 1, with 0 items and 1 request pending",
+      "node 0 is a backup in view 1, with 0 items and 1 request pending",
+      "node 1 is the primary of view 1, with 0 items and 1 request pending",
+      "node 2 is a backup in view 1, with 0 items and 1 request pending",
+    ]
+  })
+}
