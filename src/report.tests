@@ -1,3 +1,4 @@
+import random
 import ./queue { Item }
 import ./script
 
@@ -20,4 +21,33 @@ test "the request beside an answer reads back as the one that was answered" (
   (asked, told) = happening(:answered(name, operation, given)).cut_text(" -> ")
   expect script.parse(asked).commands == [:request(name, operation)]
   expect told == "other (priority {answer_priority})"
+}
+
+// The number that comes before this word, or 0 if the line doesn't have the word.
+fn number_before(noun: Str, text: Str) -> Int {
+  words = text.words().list()
+  at = words.find_where(word => word.starts_with(noun)) else return 0
+  words[at - 1].to_int() else panic("a noun follows its number")
+}
+
+// Every request has been answered when this looks, so a reader knows how many items there are.
+test "a primary or a recovered node shows the true count, give or take what it says is pending" {
+  node_count = each(3..=5)
+  for seed in 0..20 {
+    var rng = random.new(seed), world = Simulation(node_count, seed), size = 0
+    for _ in 0..20 {
+      is_push = rng.chance(0.6)
+      world.run(:request(none, if is_push { :push(Item { priority: 0, name: "a" }) } else { :pop }))
+      size = if is_push { size + 1 } else { max(size - 1, 0) }
+      world.run(:restart([rng.below(node_count)]))
+      world.settle()
+
+      lines = world.take_events().map(event => event_line(event)) + status_lines(world)
+      shown = lines.filter(text => text.contains("recovers") or text.contains("is the primary"))
+      expect shown.size == 2
+      for text in shown {
+        expect (number_before("item", text) - size).abs() <= number_before("request", text)
+      }
+    }
+  }
 }
