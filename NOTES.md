@@ -45,7 +45,7 @@
 - A request that reached a node before a stop may still be answered after it.
 - `status` may go on saying "may stop" of a queue that never will answer, if a deposed primary has
   outlived all the nodes that knew of a later view.
-- A backup hears of a commit a little after the primary, so `status` may show it behind.
+- A request is answered once a majority holds it, so `status` may show the other nodes without it.
 - Nodes tick every 10 ms. One gives up on a silent primary after 100 ms, and waits twice as long
   each time until a view has run for a while. A client asks again every 50 ms.
 - Crashing a node that's down does nothing.

@@ -64,6 +64,9 @@ gives the same run. It exits with 0 if every request was answered, 1 if not, and
 
 A word that begins with `#` starts a comment.
 
+A node "with 2 items and 1 request pending" has 2 items in its queue, and holds one more request that
+it doesn't yet know to be committed. That request may have been answered already.
+
 While no majority has its memory, `status` adds a line. "The queue has stopped" is for good. "The
 queue may stop" means that it isn't certain, as what was sent before a crash may let a node recover.
 

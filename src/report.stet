@@ -1,4 +1,5 @@
 // The words in which a run is reported.
+import ./log { Contents }
 import ./network { Millis }
 import ./node { Node }
 import ./service { Answer, Operation }
@@ -37,7 +38,7 @@ fn happening(what: Happening) -> Text {
     :view_started(view, primary) => "view {view} starts, with node {primary} as primary"
     :crashed(id) => "node {id} crashes and loses its memory"
     :restarted(id) => "node {id} restarts and begins to recover"
-    :recovered(id, view, count) => "node {id} recovers into view {view}, with {items(count)}"
+    :recovered(id, view, held) => "node {id} recovers into view {view}, with {contents(held)}"
   }
 }
 
@@ -59,7 +60,7 @@ fn answer(given: Answer) -> Text {
 
 fn condition(each: Node, is_on: Bool) -> Text {
   if not is_on { return "down" }
-  queued = items(each.log.service.queue.size())
+  queued = contents(each.log.contents())
   match each.role {
     :primary(_) => "the primary of view {each.view}, with {queued}"
     :backup => "a backup in view {each.view}, with {queued}"
@@ -68,4 +69,8 @@ fn condition(each: Node, is_on: Bool) -> Text {
   }
 }
 
-fn items(count: Size) -> Text { count.with_noun("item", "items") }
+fn contents(held: Contents) -> Text {
+  items = held.items.with_noun("item", "items")
+  if held.pending == 0 { return items }
+  "{items} and {held.pending.with_noun("request", "requests")} pending"
+}

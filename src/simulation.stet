@@ -1,6 +1,7 @@
 // Runs a cluster and its clients over the simulated network, and notes what happens.
 import ./client { Client }
 import ./cluster { Cluster }
+import ./log { Contents }
 import ./network { Cargo, Millis, Network }
 import ./node { Output }
 import ./protocol { NodeCount, NodeId, View }
@@ -21,7 +22,7 @@ pub type Happening =
   | view_started(view: View, primary: NodeId)
   | crashed(NodeId)
   | restarted(NodeId)
-  | recovered(id: NodeId, view: View, items: Size)
+  | recovered(id: NodeId, view: View, contents: Contents)
 
 pub data Event { at: Millis, what: Happening }
 
@@ -325,7 +326,7 @@ fn Simulation.arrive(edit self, cargo: Cargo) {
       if was_electing and receiver.role is :primary(_) {
         @note(:view_started(receiver.view, to))
       } else if was_recovering and receiver.role is :backup {
-        @note(:recovered(to, receiver.view, receiver.log.service.queue.size()))
+        @note(:recovered(to, receiver.view, receiver.log.contents()))
       }
     }
   }
