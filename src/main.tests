@@ -183,3 +183,10 @@ test "a new primary isn't shown as empty while it commits an answered push again
     ]
   })
 }
+
+test "a pop is answered when the primary and the next twelve in line are down" with scenarios {
+  input = "nodes 27\npush 1 a\ncrash 0 1 2 3 4 5 6 7 8 9 10 11 12\npop\n"
+  with_tool(() => {
+    expect lines_with("pop", run_command("", input: input)) == ["pop -> a (priority 1)"]
+  })
+}
