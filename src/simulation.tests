@@ -224,3 +224,34 @@ test "once it says that the queue has stopped, it always does, and answers nothi
 
   expect close_calls > 0  // Some of the runs did come back from having no majority.
 }
+
+// Has these nodes fail in one of the three ways, and expects the rest to answer within a second.
+fn expect_failover(edit simulation: Simulation, edit rng: random.Rng, failing: List<NodeId>) {
+  simulation.run(match rng.below(3) {
+    0 => :crash(failing)
+    1 => :restart(failing)
+    else => :partition(failing)
+  })
+
+  since = simulation.now
+  simulation.request(none, :pop)
+  expect simulation.wait_for(none) and simulation.now - since <= 1000
+}
+
+// The primary is always among them. The longer the run of nodes after it, the harder it is.
+fn any_minority(edit rng: random.Rng, node_count: NodeCount, primary: NodeId) -> List<NodeId> {
+  size = (node_count - 1) / 2
+  var in_line = List<NodeId>.filled_by(node_count, step => (primary + step) % node_count)
+  rng.shuffle(edit in_line[rng.between(1, size)..])
+  copy in_line[..size]
+}
+
+test "whichever minority fails, the rest answer within a second" {
+  set_time_limit(120s)
+  node_count = each(3, 4, 5, 8, 15, 40)
+  for seed in 0..20 {
+    var rng = random.new(seed), simulation = Simulation(node_count, seed)
+    failing = any_minority(edit rng, node_count, primary: 0)
+    expect_failover(edit simulation, edit rng, failing)
+  }
+}
