@@ -48,6 +48,7 @@
 - A request is answered once a majority holds it, so `status` may show the other nodes without it.
 - Nodes tick every 10 ms. One gives up on a silent primary after 100 ms, and waits twice as long
   each time until a view has run for a while. A client asks again every 50 ms.
+- When a view fails to start, the nodes skip the views whose primaries they didn't hear from.
 - Crashing a node that's down does nothing.
 - A script with a mistake isn't run at all. The number in a time has to fit in 32 bits. The limit of
   255 nodes is there because a view change has every node tell every other.

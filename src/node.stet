@@ -149,7 +149,7 @@ pub fn Node.tick(edit self) -> Output {
   }
 
   if @role is :primary(_) | :backup { @timer.rest() }
-  if @expects_primary() and @timer.wait() { @join(@view + 1) }
+  if @expects_primary() and @timer.wait() { @join(@next_view()) }
   Output { packet: @reminder() }
 }
 

@@ -25,6 +25,19 @@ fn Node.expects_primary(self) -> Bool {
   }
 }
 
+// Where to go on giving up. After a view change that failed, it's the next view whose primary took
+// part in that one. Trying each silent node in turn would double the wait for each of them.
+fn Node.next_view(self) -> View {
+  claim result > @view
+
+  var view: View = @view + 1
+  if @role is :changing(joined) | :electing(joined, _) {
+    while joined[primary_of(view, @node_count)] is none { view += 1 }
+  }
+
+  view
+}
+
 fn present<T>(by_node: [T?]) -> Size { by_node.count(each => each is not none) }
 
 fn Node.vote(self) -> Vote { Vote { last_normal: @last_normal, entries: @log.entries } }
