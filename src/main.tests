@@ -190,3 +190,11 @@ test "a pop is answered when the primary and the next twelve in line are down" w
     expect lines_with("pop", run_command("", input: input)) == ["pop -> a (priority 1)"]
   })
 }
+
+test "each push is answered in time, as one primary after another is cut off" with scenarios {
+  rounds = List<Text>.filled_by(20, round => "heal\npartition {round % 3}\npush 1 a\n")
+  with_tool(() => {
+    expect lines_with("push", run_command("", input: rounds.join("")))
+      == List<Text>.filled(20, "push 1 a -> ok")
+  })
+}
