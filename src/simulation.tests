@@ -225,14 +225,7 @@ test "once it says that the queue has stopped, it always does, and answers nothi
   expect close_calls > 0  // Some of the runs did come back from having no majority.
 }
 
-// Has these nodes fail in one of the three ways, and expects the rest to answer within a second.
-fn expect_failover(edit simulation: Simulation, edit rng: random.Rng, failing: List<NodeId>) {
-  simulation.run(match rng.below(3) {
-    0 => :crash(failing)
-    1 => :restart(failing)
-    else => :partition(failing)
-  })
-
+fn expect_prompt_answer(edit simulation: Simulation) {
   since = simulation.now
   simulation.request(none, :pop)
   expect simulation.wait_for(none) and simulation.now - since <= 1000
@@ -252,6 +245,28 @@ test "whichever minority fails, the rest answer within a second" {
   for seed in 0..20 {
     var rng = random.new(seed), simulation = Simulation(node_count, seed)
     failing = any_minority(edit rng, node_count, primary: 0)
-    expect_failover(edit simulation, edit rng, failing)
+    simulation.run(match rng.below(3) {
+      0 => :crash(failing)
+      1 => :restart(failing)
+      else => :partition(failing)
+    })
+
+    expect_prompt_answer(edit simulation)
+  }
+}
+
+test "however many minorities have failed before, the rest answer within a second" {
+  set_time_limit(120s)
+  node_count = each(3, 4, 5, 8)
+  for seed in 0..5 {
+    var rng = random.new(seed), simulation = Simulation(node_count, seed), primary: NodeId = 0
+    for _ in 0..40 {
+      // A restart would have a node forget its past, so those that fail come back as they were.
+      simulation.run(:partition(any_minority(edit rng, node_count, primary)))
+      expect_prompt_answer(edit simulation)
+      primary = simulation.clients[0].primary
+      simulation.run(:heal)
+      simulation.wait(rng.below(100))
+    }
   }
 }
