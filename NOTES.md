@@ -47,7 +47,8 @@
   outlived all the nodes that knew of a later view.
 - A request is answered once a majority holds it, so `status` may show the other nodes without it.
 - Nodes tick every 10 ms. One gives up on a silent primary after 100 ms, and waits twice as long
-  each time until a view has run for a while. A client asks again every 50 ms.
+  each time, until a view starts quickly or runs for a while. So after a long spell of heavy loss or
+  delay, the first view change may take seconds. A client asks again every 50 ms.
 - When a view fails to start, the nodes skip the views whose primaries they didn't hear from.
 - Crashing a node that's down does nothing.
 - A script with a mistake isn't run at all. The number in a time has to fit in 32 bits. The limit of

@@ -148,7 +148,12 @@ pub fn Node.tick(edit self) -> Output {
     identical(self, old self) and result.only_asks_to_recover()
   }
 
-  if @role is :primary(_) | :backup { @timer.rest() }
+  match @role {
+    :primary(_) | :backup => @timer.rest()
+    :changing(_) | :electing(_, _) => @timer.linger()
+    :recovering(_) => {}
+  }
+
   if @expects_primary() and @timer.wait() { @join(@next_view()) }
   Output { packet: @reminder() }
 }

@@ -3,11 +3,15 @@
 // How many ticks a node waits when all has been well.
 pub const timeout_ticks = 10
 
+// A node's patience need be no more than this many times what its last view change took.
+const margin = 4
+
 pub type Timer {
   // This doubles each time it runs out, so that a view does start on a slow network.
   patience: Size = timeout_ticks,
   waited: Size = 0,
-  // How many ticks the node has spent in a view that's running.
+  // How many ticks the node has spent in this view before it started, and since.
+  lead_time: Size = 0,
   calm: Size = 0,
   has_asked: Bool = false,
 }
@@ -16,6 +20,7 @@ pub fn Timer.new() -> Timer { Timer {} }
 
 pub fn Timer.restart(edit self) {
   @waited = 0
+  @lead_time = 0
   @calm = 0
 }
 
@@ -33,10 +38,18 @@ pub fn Timer.wait(edit self) -> Bool {
   true
 }
 
+// Counts a tick in a view that hasn't started.
+pub fn Timer.linger(edit self) { @lead_time += 1 }
+
 // Counts a tick in a running view. That a view has started isn't enough to go back to the short
-// timeout, since another node may have given up on it already, and the news be on its way.
+// timeout, since another node may have given up on it already, and the news be on its way. But one
+// that started quickly shows that the last primary was at fault, and not the network.
 pub fn Timer.rest(edit self) {
   @has_asked = false
+  if @calm == 0 {
+    @patience = (margin * @lead_time).clamp(timeout_ticks, @patience)
+  }
+
   @calm += 1
   if @calm >= 2 * @patience { @patience = timeout_ticks }
 }
