@@ -20,3 +20,10 @@ expect 1 0
 # Each push comes from a client that's never heard from again.
 crowd 200000 | awk '{ print; print "pop" }' > script
 expect 0 400000
+
+# Whatever a crowd meets, and whatever follows it, the cost is the sum of the two.
+for trouble in 'heal' 'partition 0' 'restart 0' 'crash 2' 'loss 30%'; do
+  { echo "$trouble"; crowd 100000; printf 'wait 2s\nheal\nwait 10000s\n'; } > script
+  awk 'BEGIN { for (i = 0; i < 50000; i++) print "last: pop" }' >> script
+  expect 0 150000
+done
