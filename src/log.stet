@@ -1,11 +1,21 @@
 // A node's list of requests. The first part is committed and has been run, and the rest may still
 // be replaced by a new primary.
-import ./service { Reply, Request, Service }
+import ./service { Reply, Request, Service, is_repeat }
 
-pub type Log { pub readonly entries: List<Request>, pub readonly service: Service }
+pub type Log {
+  pub readonly entries: List<Request>,
+  pub readonly service: Service,
+  // The highest number that each client has among the entries.
+  highest: Map<Size, Size> = Map(),
+}
+  claim every request: Request { covers(@highest, request) == is_repeat(@entries, request) }
   claim @service.history.is_prefix_of(@entries)
   // What has been committed stays so.
   claim every method { (old @service.history).is_prefix_of(@service.history) }
+
+fn covers(highest: Map<Size, Size>, request: Request) -> Bool {
+  highest.get(request.client) is some(number) and number >= request.number
+}
 
 pub fn Log.new() -> Log { Log { entries: [], service: Service.new() } }
 
@@ -21,26 +31,48 @@ pub fn Log.contents(self) -> Contents {
   Contents { items: @service.queue.size(), pending: @size() - @committed() }
 }
 
-// Whether this request is in the log already, waiting to be committed.
-pub fn Log.is_pending(self, request: Request) -> Bool {
-  @entries[@committed()..].any(entry => {
-    entry.client == request.client and entry.number == request.number
-  })
+// Whether this request is in the log already, or a later one from its client.
+pub fn Log.has(self, request: Request) -> Bool {
+  claim result == is_repeat(@entries, request)
+
+  covers(@highest, request)
 }
 
-pub fn Log.append(edit self, take request: Request) { @entries.push(request) }
+pub fn Log.append(edit self, take request: Request) {
+  note(edit @highest, [request])
+  @entries.push(request)
+}
+
+fn note(edit highest: Map<Size, Size>, entries: [Request]) {
+  claim every request: Request {
+    covers(highest, request) == (covers(old highest, request) or is_repeat(entries, request))
+  }
+
+  for at, entry in entries {
+    invariant every request: Request {
+      covers(highest, request)
+        == (covers(old highest, request) or is_repeat(entries[..at], request))
+    }
+
+    if not covers(highest, entry) { highest[entry.client] = entry.number }
+  }
+}
 
 // `entries` is a part of a longer log, from position `first`. Adds those that this one lacks.
 pub fn Log.extend(edit self, first: Size, entries: [Request]) {
   require first <= @entries.size
 
   known = @entries.size - first
-  if known < entries.size { @entries.extend(entries[known..]) }
+  if known >= entries.size { return }
+  note(edit @highest, entries[known..])
+  @entries.extend(entries[known..])
 }
 
 pub fn Log.replace(edit self, take entries: List<Request>) {
   require @committed() <= entries.size and entries[..@committed()] == @entries[..@committed()]
 
+  @highest.clear()
+  note(edit @highest, entries)
   @entries = entries
 }
 

@@ -10,10 +10,11 @@ fn log_of(entries: [Request]) -> Log {
 
 test "a request is run only once it's committed" {
   var log = log_of([push(0, 0, "a"), pop(1, 0)])
-  expect log.is_pending(push(0, 0, "a")) and log.service.queue.size() == 0
+  expect log.has(push(0, 0, "a")) and log.service.queue.size() == 0
 
   expect log.commit(1).map(reply => reply.answer) == [:pushed]
-  expect not log.is_pending(push(0, 0, "a")) and log.is_pending(pop(1, 0))
+  expect log.service.past_reply(push(0, 0, "a")) is not none
+  expect log.has(pop(1, 0)) and log.service.past_reply(pop(1, 0)) is none
   expect log.commit(2).map(reply => reply.answer) == [:popped(item("a"))]
 
   expect log.commit(1).is_empty()
@@ -33,6 +34,7 @@ test "what isn't committed can be replaced" {
   var log = log_of([push(0, 0, "a"), push(1, 0, "b")])
   _ = log.commit(1)
   log.replace([push(0, 0, "a"), pop(2, 0)])
+  expect log.has(pop(2, 0)) and not log.has(push(1, 0, "b"))
   expect log.commit(2).map(reply => reply.answer) == [:popped(item("a"))]
 }
 

@@ -86,8 +86,9 @@ pub fn Node.submit(edit self, request: Request) -> Output {
   claim steps.logs_only(old self, request, self)
   claim if (old self).is_recovering() { identical(self, old self) and result == Output {} }
 
-  if @role is not :primary(_) or @log.is_pending(request) { return Output {} }
+  if @role is not :primary(_) { return Output {} }
   if @log.service.past_reply(request) is some(reply) { return Output { replies: [reply] } }
+  if @log.has(request) { return Output {} }  // It's waiting to be committed.
 
   first = @log.size()
   @log.append(request)
