@@ -37,6 +37,8 @@ pub type Simulation {
   clients: List<Client> = [],
   names: List<Text?> = [],
   client_ids: Map<Text?, Size> = Map(),
+  // The clients that are waiting for an answer. The others take no time, however many they are.
+  waiting: Set<Size> = Set(),
   pub readonly now: Millis = 0,
   last_answer_at: Millis = 0,
   events: List<Event>,
@@ -51,6 +53,9 @@ pub type Simulation {
   claim @names.size == @clients.size and every id, each in @clients { each.id == id }
   claim every name, id in @client_ids { id < @names.size and @names[id] == name }
   claim every id, name in @names { @client_ids.get(name) == id }
+  claim every id: Size {
+    @waiting.has(id) == (id < @clients.size and not @clients[id].backlog.is_empty())
+  }
   // Only a line of the script gives a client something to ask.
   claim every method except [run, request] {
     every name: Text? { @handed_to(name) == (old self).handed_to(name) }
@@ -208,7 +213,7 @@ fn Simulation.request(edit self, name: Text?, take operation: Operation) {
 
   id = @client_ids.get(name) else @add_client(name)
   @clients[id].add(operation)
-  if @clients[id].backlog.size == 1 { @send_request(id) }
+  if @waiting.add(id) { @send_request(id) }
 }
 
 fn Simulation.crash(edit self, id: NodeId) {
@@ -273,7 +278,7 @@ fn Simulation.has_stalled(self, since: Millis) -> Bool {
 }
 
 fn Simulation.is_busy(self) -> Bool {
-  @clients.any(each => not each.backlog.is_empty())
+  not @waiting.is_empty()
     or @cluster.nodes.any(each => @is_on[each.id] and each.role is :recovering(_))
 }
 
@@ -305,7 +310,7 @@ fn Simulation.tick(edit self) {
     if @is_on[id] { @send_output(id, @cluster.tick(id)) }
   }
 
-  for client_id in 0..@clients.size {
+  for client_id in @waiting.keys() {
     request = @clients[client_id].tick() else continue
     for to in 0..@is_on.size { @network.send(@now, :request(to, request)) }
   }
@@ -340,6 +345,7 @@ fn Simulation.receive_reply(edit self, from: NodeId, reply: Reply) {
 
   operation = @clients[reply.client].accept(from, reply) else return
   @receipts = proof_only(@receipts + [Receipt { reply, given: @network.given }])
+  if @clients[reply.client].backlog.is_empty() { @waiting.swap_remove(reply.client) }
   @last_answer_at = @now
   @note(:answered(@names[reply.client], operation, reply.answer))
   @send_request(reply.client)
