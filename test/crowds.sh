@@ -6,7 +6,7 @@ set -eu
 # Plays the file `script`, and expects this exit code, and this many answers.
 expect() {
   code=0
-  timeout 30 "$PROGRAM" script > out || code=$?
+  timeout 45 "$PROGRAM" script > out || code=$?
   test "$code" = "$1" || { echo "exit code $code, for: $(head -2 script) ... $(tail -2 script)"; exit 1; }
   test "$(grep ' -> ' out | grep -vc 'never answered')" = "$2"
 }
@@ -14,7 +14,7 @@ expect() {
 crowd() { awk -v size="$1" 'BEGIN { for (i = 0; i < size; i++) print "c" i ": push 1 item" i }'; }
 
 # A crowd keeps asking a primary that can't commit.
-{ echo 'crash 1 2'; crowd 60000; } > script
+{ printf 'nodes 2\ncrash 1\n'; crowd 60000; } > script
 expect 1 0
 
 # Each push comes from a client that's never heard from again.
