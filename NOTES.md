@@ -11,9 +11,20 @@
   it has crashed since. "A recovering node never counts" is read as: from its crash until it has
   recovered, it acknowledges nothing, votes for nothing and helps nobody else recover. So if a node
   had its peers' answers on their way when the next one crashed, it still recovers, with all the
-  data, and the queue goes on.
+  data, and the queue goes on. A partition can stretch that out: after `restart 2`, `partition 1 2`,
+  `wait 50ms`, `partition 2` and `restart 1`, two of three are without memory until a `heal`, however
+  late, and then both recover. The alternative is to let a response expire.
 - **Is a stop for good?** Yes. The spec gives no way to start again, and nodes without memory can't
   tell a new queue from a lost one.
+- **Is "may stop" good enough for every dead queue?** `status` says it for ever if a deposed primary
+  has outlived all the nodes that knew of a later view, as after `partition 0`, `pop`, `restart 1`,
+  `wait 50ms`, `restart 2` and `heal`. Nothing is answered. To say "has stopped" there would take a
+  third kind of stop in the proof.
+- **How long a log, on how slow a network?** The spec gives no sizes. The whole log is sent at every
+  tick of a recovery, so memory grows as the log times the delay: README.md has figures. The
+  alternative is to send the queue in place of the log, and to ask less often.
+- **Should a name be able to hold a word that begins with `#`?** It can't, so `push 1 fix bug #42`
+  pushes "fix bug", with no warning. The alternative is to allow comments only on lines of their own.
 
 ## Rules that must always hold
 1. Once a push or a pop has been answered, no crash, lost message or new primary undoes it, and no
@@ -41,14 +52,14 @@
   The request stays in line and is still sent, so it may be answered later.
 - After the last line, the run goes on until all is answered and every running node has recovered,
   or until 5 s pass with no answer. A request that's "never answered" may still have taken effect.
+- The nodes that a `partition` names reach each other, even if an earlier one had parted them.
 - Clients reach every node across a partition, but their packets too are lost and delayed.
 - A request that reached a node before a stop may still be answered after it.
-- `status` may go on saying "may stop" of a queue that never will answer, if a deposed primary has
-  outlived all the nodes that knew of a later view.
 - A request is answered once a majority holds it, so `status` may show the other nodes without it.
 - Nodes tick every 10 ms. One gives up on a silent primary after 100 ms, and waits twice as long
   each time, until a view starts quickly or runs for a while. So after a long spell of heavy loss or
   delay, the first view change may take seconds. A client asks again every 50 ms.
+- Where delays differ by a second or more, views go on changing, with requests answered in between.
 - When a view fails to start, the nodes skip the views whose primaries they didn't hear from.
 - Crashing a node that's down does nothing.
 - A script with a mistake isn't run at all. The number in a time has to fit in 32 bits. The limit of

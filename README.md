@@ -86,8 +86,9 @@ each restart. Both are proved of the simulation.
 - A request that's sent again under the same number is run only once.
 - A recovering node sends nothing but its request to recover, so it neither acknowledges nor votes.
   It heeds only responses that bear its own nonce, and needs them from a majority.
-- If a `crash` or `restart` leaves half of the nodes or more wiped, counting those that were down,
-  the queue stops: none of them ever recovers, and the run ends by finding that it has stopped.
+- If the nodes that one `crash` or `restart` names, with those that are down, make half or more, the
+  queue stops: none of them ever recovers, and the run ends by finding that it has stopped. A node
+  that was already recovering doesn't count here, since it may have heard enough to finish.
 - After a stop, nothing is committed or answered that hadn't reached a node before it. A request
   that had may still be answered.
 - Once `status` finds that the queue has stopped, it has, in that sense, and it's never taken back.
@@ -100,8 +101,10 @@ and end at the events and the verdict that the report is given.
 ## What's only tested
 
 - That requests do get answered and nodes do recover, while a majority remembers and can talk. The
-  proofs would allow a cluster that never does anything.
-- That every answer is reported, and only once.
+  proofs would allow a cluster that never does anything. On the default network, the tests allow a
+  failover one second, whichever minority fails and however many have before.
+- That every answer is reported, and only once, and that the exit code says if any is missing.
+- The counts of items and pending requests in the report.
 - That "may stop" gives way to "has stopped" or to a recovery. It doesn't always: see NOTES.md.
 - When clients ask again, the network's rates, reading scripts, and putting the report into words.
 - That nothing panics. A node checks at run time that a new log keeps what it has committed.
@@ -114,5 +117,5 @@ nodes to network.stet and client.stet, and outlook.stet works out whether the qu
 view change has one more round than the paper's, and NOTES.md says why.
 
 The log is never trimmed, and a view change or a recovery sends all of it, at every tick until it
-gets through. A million requests take about 6 s and 600 MB, but a log of 100,000 takes 1.7 GB if a
-node recovers while packets take a second each.
+gets through. A million requests take about 4 s and 500 MB, but a log of 100,000 takes over 1 GB
+if a node recovers while packets take a second each, and more if they take longer.
