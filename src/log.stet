@@ -48,12 +48,7 @@ fn note(edit highest: Map<Size, Size>, entries: [Request]) {
     covers(highest, request) == (covers(old highest, request) or is_repeat(entries, request))
   }
 
-  for at, entry in entries {
-    invariant every request: Request {
-      covers(highest, request)
-        == (covers(old highest, request) or is_repeat(entries[..at], request))
-    }
-
+  for entry in entries {
     if not covers(highest, entry) { highest[entry.client] = entry.number }
   }
 }
