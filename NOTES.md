@@ -1,25 +1,6 @@
 # Notes
 
 ## Open questions about the spec
-- **Recovery as it's usually told can lose a committed request.** A node votes for a new view,
-  crashes, and relearns the *old* view from peers that haven't heard of the new one. Its vote is
-  still in the network, so it supports two primaries at once. Tagging the recovery request doesn't
-  prevent that. So a view change here has one more round than the paper's: the new primary first
-  hears from a majority, and then asks exactly those nodes for their votes, which they give only if
-  they haven't restarted in between.
-- **Does what a node said before it crashed still count?** Here it does, since nobody can tell that
-  it has crashed since. "A recovering node never counts" is read as: from its crash until it has
-  recovered, it acknowledges nothing, votes for nothing and helps nobody else recover. So if a node
-  had its peers' answers on their way when the next one crashed, it still recovers, with all the
-  data, and the queue goes on. A partition can stretch that out: after `restart 2`, `partition 1 2`,
-  `wait 50ms`, `partition 2` and `restart 1`, two of three are without memory until a `heal`, however
-  late, and then both recover. The alternative is to let a response expire.
-- **Is a stop for good?** Yes. The spec gives no way to start again, and nodes without memory can't
-  tell a new queue from a lost one.
-- **Is "may stop" good enough for every dead queue?** `status` says it for ever if a deposed primary
-  has outlived all the nodes that knew of a later view, as after `partition 0`, `pop`, `restart 1`,
-  `wait 50ms`, `restart 2` and `heal`. Nothing is answered. To say "has stopped" there would take a
-  third kind of stop in the proof.
 - **How long a log, on how slow a network?** The spec gives no sizes. The whole log is sent at every
   tick of a recovery, so memory grows as the log times the delay: README.md has figures. The
   alternative is to send the queue in place of the log, and to ask less often.
@@ -44,6 +25,16 @@
 ## Other rules
 - A majority is more than half of all the nodes, and a recovering node needs that many *others*. So
   the queue stops when half of an even cluster is wiped, and a cluster of 1 or 2 survives no crash.
+- A view change has one more round than the paper's: the new primary first hears from a majority, and
+  then asks exactly those nodes for their votes, which they give only if they haven't restarted in
+  between. Otherwise a node could vote, crash, relearn the *old* view, and support two primaries.
+- What a node said before it crashed still counts. From its crash until it has recovered, it
+  acknowledges nothing, votes for nothing and helps nobody else recover.
+- A response to a recovery never expires. After `restart 2`, `partition 1 2`, `wait 50ms`,
+  `partition 2` and `restart 1`, two of three are without memory until a `heal`, however late, and
+  then both recover, with all the data.
+- A stop is for good. Nodes without memory can't tell a new queue from a lost one.
+- "May stop" is enough for a dead queue whose deposed primary survives. README.md gives that limit.
 - The nodes start together, in view 0, knowing that the queue is empty. Only a restart recovers.
 - "Oldest" means the first to be committed. One client's requests are run in its order, one at a
   time, and those of different clients in any order if they overlap.

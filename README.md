@@ -69,6 +69,9 @@ it doesn't yet know to be committed. That request may have been answered already
 
 While no majority has its memory, `status` adds a line. "The queue has stopped" is for good. "The
 queue may stop" means that it isn't certain, as what was sent before a crash may let a node recover.
+It says "may stop" for ever of a dead queue whose deposed primary has outlived all the nodes that
+knew of a later view, as after `partition 0`, `pop`, `restart 1`, `wait 50ms`, `restart 2` and
+`heal`. Nothing is answered there either.
 
 ## What's proved
 
@@ -105,7 +108,7 @@ and end at the events and the verdict that the report is given.
   failover one second, whichever minority fails and however many have before.
 - That every answer is reported, and only once, and that the exit code says if any is missing.
 - The counts of items and pending requests in the report.
-- That "may stop" gives way to "has stopped" or to a recovery. It doesn't always: see NOTES.md.
+- That "may stop" gives way to "has stopped" or to a recovery. It doesn't always, as said above.
 - When clients ask again, the network's rates, reading scripts, and putting the report into words.
 - That nothing panics. A node checks at run time that a new log keeps what it has committed.
 
