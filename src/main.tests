@@ -198,3 +198,77 @@ test "each push is answered in time, as one primary after another is cut off" wi
       == List<Text>.filled(20, "push 1 a -> ok")
   })
 }
+
+const perfect_network = "loss 0%\nduplication 0%\ndelay 1ms\n"
+
+test "two names that differ only after a # come back whole" with scenarios {
+  input = perfect_network + "push 1 fix bug #42\npush 1 fix bug #43\npop\npop\nwait 100ms\n"
+  expected = """
+      0.000  view 0 starts, with node 0 as primary
+      0.004  push 1 fix bug #42 -> ok
+      0.008  push 1 fix bug #43 -> ok
+      0.012  pop -> fix bug #42 (priority 1)
+      0.016  pop -> fix bug #43 (priority 1)
+      0.116  node 0 is the primary of view 0, with 0 items
+      0.116  node 1 is a backup in view 0, with 0 items
+      0.116  node 2 is a backup in view 0, with 0 items
+    """
+  with_tool(() => {
+    expect run_command("", input: input) == CommandResult { exit_code: 0, stdout: expected + "\n" }
+  })
+}
+
+test "only a # by itself ends a name" with scenarios {
+  pushes = "push 1 #42\npush 2 a #note ## b# # the rest #is dropped\npush 3 c #\n"
+  with_tool(() => {
+    result = run_command("", input: perfect_network + pushes + "pop\npop\npop\nwait 100ms\n")
+    expect result.exit_code == 0
+    expect lines_with("->", result) == [
+      "push 1 #42 -> ok",
+      "push 2 a #note ## b# -> ok",
+      "push 3 c -> ok",
+      "pop -> c (priority 3)",
+      "pop -> a #note ## b# (priority 2)",
+      "pop -> #42 (priority 1)",
+    ]
+  })
+}
+
+test "outside a name, any word that begins with # starts a comment" with scenarios {
+  input = """
+    #push 9 not #this
+    nodes 3 #three
+    loss 0%
+    duplication 0%
+    delay 1ms
+      #ann: push 9 nor this
+    ann: push 1 order #7   for  #b # urgent
+    wait 20ms #let it land
+    bob: pop #push 1 x
+    wait 100ms
+    """
+  with_tool(() => {
+    result = run_command("", input: input)
+    expect result.exit_code == 0
+    expect lines_with("->", result)
+      == ["ann: push 1 order #7 for #b -> ok", "bob: pop -> order #7 for #b (priority 1)"]
+  })
+}
+
+test "a name with a # outlives its primary" with scenarios {
+  input = perfect_network
+    + "push 1 deploy #7\npush 2 #9\nwait 92ms\ncrash 0\nwait 1s\nrestart 0\nwait 100ms\npop\npop\n"
+  with_tool(() => {
+    result = run_command("", input: input)
+    expect lines_with("recovers", result) == ["node 0 recovers into view 1, with 2 items"]
+    expect lines_with("pop", result) == ["pop -> #9 (priority 2)", "pop -> deploy #7 (priority 1)"]
+  })
+}
+
+test "a push whose comment comes before its name is a mistake" with scenarios {
+  (input, line) = each(("push 1 a #1\npush 1 # 42\n", 2), ("push #1 a\n", 1))
+  stderr = "diskless-queue: line {line}: expected a whole number as the priority, and then a name\n"
+  with_tool(() => {
+    expect run_command("", input: input) == CommandResult { exit_code: 2, stderr }
+  })
+}
