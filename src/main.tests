@@ -1,4 +1,5 @@
 // These tests run the real main on a simulated machine.
+import random
 import server/scenarios { CommandResult, run_command }
 
 const tour: [u8] = embed "../examples/tour.txt"
@@ -270,5 +271,31 @@ test "a push whose comment comes before its name is a mistake" with scenarios {
   stderr = "diskless-queue: line {line}: expected a whole number as the priority, and then a name\n"
   with_tool(() => {
     expect run_command("", input: input) == CommandResult { exit_code: 2, stderr }
+  })
+}
+
+// Words are built from pieces that mean something elsewhere in a script or a report.
+const pieces: List<Text> = ["#", "a", "7", "-", ":", "%", "push", "pop", "é", "\"", "\\", "->"]
+
+fn any_word(edit rng: random.Rng) -> Text {
+  List<Text>.filled_by(rng.between(1, 3), _ => copy pieces[rng.below(pieces.size)]).join("")
+}
+
+test "a pop gives back the whole name that was pushed" (seed: Int) with scenarios {
+  var rng = random.new(seed), input = copy perfect_network, expected = List<Text>()
+  for priority in -10..10 {
+    var words = List<Text>.filled_by(rng.between(1, 5), _ => any_word(edit rng))
+    words.retain(word => word != "#")
+    if words.is_empty() { continue }
+
+    name = words.join(" ")
+    client = ["", "ann: ", "push: ", "a#: "][rng.below(4)]
+    comment = ["", " #", " # {any_word(edit rng)} #"][rng.below(3)]
+    input.add("{client}push {priority} {name}{comment}\nwait 10ms\npop #{any_word(edit rng)}\n")
+    expected.push("pop -> {name} (priority {priority})")
+  }
+
+  with_tool(() => {
+    expect lines_with("(priority", run_command("", input: input)) == expected
   })
 }
