@@ -4,8 +4,6 @@
 - **How long a log, on how slow a network?** The spec gives no sizes. The whole log is sent at every
   tick of a recovery, so memory grows as the log times the delay: README.md has figures. The
   alternative is to send the queue in place of the log, and to ask less often.
-- **Should a name be able to hold a word that begins with `#`?** It can't, so `push 1 fix bug #42`
-  pushes "fix bug", with no warning. The alternative is to allow comments only on lines of their own.
 
 ## Rules that must always hold
 1. Once a push or a pop has been answered, no crash, lost message or new primary undoes it, and no
@@ -21,6 +19,7 @@
 8. Nothing is committed that no client asked for, and an answer is printed beside its own request.
 9. A request that's sent after another was answered takes effect after it.
 10. Once the report says that the queue has stopped, no request that's made later is answered.
+11. A pop gives back the whole name that I pushed.
 
 ## Other rules
 - A majority is more than half of all the nodes, and a recovering node needs that many *others*. So

@@ -62,7 +62,10 @@ gives the same run. It exits with 0 if every request was answered, 1 if not, and
 | `wait 250ms`, `wait 3s` | Lets time pass. |
 | `status` | Describes each node. The end of a run does so too. |
 
-A word that begins with `#` starts a comment.
+A word that begins with `#` starts a comment, except after a push's priority. There a comment begins
+only at a word that is `#` alone, and any other word is part of the name. So `push 1 a #note` pushes
+"a #note", and `push 1 a # note` pushes "a". A named client's push is read the same way, and a push
+with no name before its comment is a mistake.
 
 A node "with 2 items and 1 request pending" has 2 items in its queue, and holds one more request that
 it doesn't yet know to be committed. That request may have been answered already.

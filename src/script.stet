@@ -43,7 +43,7 @@ pub fn parse(text: Str) -> Script {
   var node_count: NodeCount? = none, commands = List<Command>()
   for index, line in text.lines() {
     all_words = line.words().list()
-    words = all_words[..all_words.find_where(word => word.starts_with("#")) else all_words.size]
+    words = all_words[..comment_start(all_words)]
     if words.is_empty() { continue }
 
     {
@@ -60,6 +60,21 @@ pub fn parse(text: Str) -> Script {
   }
 
   Script { node_count: node_count else default_node_count, commands }
+}
+
+// A word that begins with # starts a comment, but after a push's priority only # alone does.
+fn comment_start(words: [Str]) -> Size {
+  name_start = match words {
+    ["push", ..] => 2
+    [client, "push", ..] if client.ends_with(":") => 3
+    else => words.size
+  }
+
+  for at, word in words {
+    if word == "#" or (at < name_start and word.starts_with("#")) { return at }
+  }
+
+  words.size
 }
 
 fn parse_command(words: [Str], node_count: NodeCount) -> Command {

@@ -52,9 +52,12 @@ test "each mistake is named" {
     "push a 1",
     "push 1.5 a",
     "push 9223372036854775808 a",
-    "push 1 #a",
+    "push 1 # a",
+    "push #1 a",
+    "ann: push 1 #",
+    "ann: push #1 a",
   ].all(text => is_refused(:bad_push, text))
-  expect ["ann:", ": pop", "ann: heal"].all(text => is_refused(:bad_client, text))
+  expect ["ann:", ": pop", "ann: heal", "ann: #push 1 a"].all(text => is_refused(:bad_client, text))
   expect ["nodes", "nodes 0", "nodes 256", "nodes 3 3"].all(
     text => is_refused(:bad_node_count, text)
   )
