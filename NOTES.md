@@ -1,9 +1,7 @@
 # Notes
 
 ## Open questions about the spec
-- **How long a log, on how slow a network?** The spec gives no sizes. The whole log is sent at every
-  tick of a recovery, so memory grows as the log times the delay: README.md has figures. The
-  alternative is to send the queue in place of the log, and to ask less often.
+None.
 
 ## Rules that must always hold
 1. Once a push or a pop has been answered, no crash, lost message or new primary undoes it, and no
@@ -15,11 +13,13 @@
 5. A recovering node believes only the replies to its own request, and not those from before its
    last crash.
 6. If a majority loses its memory at once, the queue stops. It never pretends to be empty.
-7. While a majority has its memory and can talk, requests are answered and restarted nodes recover.
+7. While a majority has its memory and can talk, requests are answered and restarted nodes recover,
+   however many packets were lost before.
 8. Nothing is committed that no client asked for, and an answer is printed beside its own request.
 9. A request that's sent after another was answered takes effect after it.
 10. Once the report says that the queue has stopped, no request that's made later is answered.
 11. A pop gives back the whole name that I pushed.
+12. A slower network costs me time, and not memory in proportion.
 
 ## Other rules
 - A majority is more than half of all the nodes, and a recovering node needs that many *others*. So

@@ -122,6 +122,5 @@ protocol.stet has its messages. None of them touches a clock or a network. simul
 nodes to network.stet and client.stet, and outlook.stet works out whether the queue has stopped. A
 view change has one more round than the paper's, and NOTES.md says why.
 
-The log is never trimmed, and a view change or a recovery sends all of it, at every tick until it
-gets through. A million requests take about 4 s and 500 MB, but a log of 100,000 takes over 1 GB
-if a node recovers while packets take a second each, and more if they take longer.
+The log is never trimmed, and a view change or a recovery sends all of it, again and again until it
+gets through. But those packets share one copy of it, which is excerpt.stet's job.

@@ -1,5 +1,6 @@
 // A node's list of requests. The first part is committed and has been run, and the rest may still
 // be replaced by a new primary.
+import ./excerpt { Excerpt }
 import ./service { Reply, Request, Service, is_repeat }
 
 pub type Log {
@@ -7,7 +8,10 @@ pub type Log {
   pub readonly service: Service,
   // The highest number that each client has among the entries.
   highest: Map<Size, Size> = Map(),
+  // The entries as packets carry them. It's brought up to date only when one is sent.
+  shared: Excerpt = Excerpt.new(),
 }
+  claim @shared.requests.is_prefix_of(@entries)
   claim every request: Request { covers(@highest, request) == is_repeat(@entries, request) }
   claim @service.history.is_prefix_of(@entries)
   // What has been committed stays so.
@@ -54,21 +58,36 @@ fn note(edit highest: Map<Size, Size>, entries: [Request]) {
 }
 
 // `entries` is a part of a longer log, from position `first`. Adds those that this one lacks.
-pub fn Log.extend(edit self, first: Size, entries: [Request]) {
+pub fn Log.extend(edit self, first: Size, entries: Excerpt) {
   require first <= @entries.size
 
   known = @entries.size - first
   if known >= entries.size { return }
-  note(edit @highest, entries[known..])
-  @entries.extend(entries[known..])
+  missing = entries.after(known).list()
+  note(edit @highest, missing)
+  @entries.append(missing)
 }
 
-pub fn Log.replace(edit self, take entries: List<Request>) {
-  require @committed() <= entries.size and entries[..@committed()] == @entries[..@committed()]
+pub fn Log.replace(edit self, whole: Excerpt) {
+  entries = whole.list()
+  if entries.size < @committed() or entries[..@committed()] != @entries[..@committed()] {
+    panic("a new log keeps what's committed")
+  }
 
   @highest.clear()
   note(edit @highest, entries)
   @entries = entries
+  @shared = whole
+}
+
+// The entries from position `first`, to send. None is copied twice, however often it's sent.
+pub fn Log.excerpt(edit self, first: Size) -> Excerpt {
+  require first <= @entries.size
+  claim result.requests == @entries[first..]
+  claim @entries == old @entries and identical(@service, old @service)
+
+  while @shared.size < @entries.size { @shared.push(@entries[@shared.size]) }
+  @shared.after(first)
 }
 
 // Runs the requests up to `count` that haven't been run, and returns their replies.

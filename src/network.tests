@@ -12,6 +12,13 @@ fn between(from: NodeId, to: NodeId) -> Cargo {
   :packet(to, Frozen.of(Packet { from, to: [to], view: 0, message: :prepare_ok(0) }))
 }
 
+fn is_between(cargo: Cargo?, from: NodeId, to: NodeId) -> Bool {
+  cargo is some(:packet(receiver, packet))
+    and (receiver, packet.from, packet.view) == (to, from, 0)
+    and packet.to == [to]
+    and packet.message is :prepare_ok(0)
+}
+
 // Sends requests numbered from 0, and returns the numbers that come out.
 fn carry(edit network: Network, count: Size) -> List<Size> {
   for number in 0..count { network.send(0, :request(0, pop(0, number))) }
@@ -24,7 +31,7 @@ test "nothing arrives before its time" {
   var network = perfect()
   network.send(10, between(0, 1))
   expect network.receive(14) is none
-  expect network.receive(15) == between(0, 1)
+  expect is_between(network.receive(15), 0, 1)
   expect network.receive(1000) is none
 }
 
@@ -52,11 +59,11 @@ test "a partition stops what's on its way and what's sent, until it heals" {
   network.send(0, between(0, 1))
   network.partition([1, 2])
   network.send(0, between(1, 2))
-  expect network.receive(5) == between(1, 2)
+  expect is_between(network.receive(5), 1, 2)
 
   network.send(5, between(2, 0))
   network.heal()
   network.send(5, between(0, 2))
-  expect network.receive(10) == between(0, 2)
+  expect is_between(network.receive(10), 0, 2)
   expect network.receive(1000) is none
 }

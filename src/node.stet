@@ -1,5 +1,6 @@
 // The rules that each node follows. A node has no clock and no network: it's told of a request, a
 // packet or a tick, and returns what to send.
+import ./excerpt { Excerpt }
 import ./log { Log }
 import ./protocol { Message, NodeCount, NodeId, Nonce, Packet, Roll, Snapshot, View, Vote }
 import ./protocol { is_majority, primary_of }
@@ -160,7 +161,7 @@ pub fn Node.tick(edit self) -> Output {
 }
 
 // What a node says at every tick, since any packet may be lost.
-fn Node.reminder(self) -> Packet? {
+fn Node.reminder(edit self) -> Packet? {
   match @role {
     :primary(_) => @to_all(@prepare_from(@log.size()))
     :backup => none
@@ -170,11 +171,11 @@ fn Node.reminder(self) -> Packet? {
   }
 }
 
-fn Node.prepare_from(self, first: Size) -> Message {
-  :prepare(first, copy @log.entries[first..], @log.committed())
+fn Node.prepare_from(edit self, first: Size) -> Message {
+  :prepare(first, @log.excerpt(first), @log.committed())
 }
 
-fn Node.on_prepare(edit self, first: Size, entries: [Request], committed: Size) -> Packet? {
+fn Node.on_prepare(edit self, first: Size, entries: Excerpt, committed: Size) -> Packet? {
   @timer.hear_primary()
   if @role is not :backup { return none }
   if first > @log.size() {
@@ -203,7 +204,7 @@ fn held_by_majority(held: [Size], committed: Size) -> Size {
   most
 }
 
-fn Node.on_get_state(self, asker: NodeId, size: Size) -> Packet? {
+fn Node.on_get_state(edit self, asker: NodeId, size: Size) -> Packet? {
   if @role is not :primary(_) { return none }
   @to_one(asker, @prepare_from(size))
 }

@@ -57,7 +57,7 @@ test "a backup asks once in a tick for what it has missed, however many gaps it 
   after_gap = copy bench.intercept(0, 1)[1..]
   for _ in 0..2 {
     bench.deliver(after_gap)
-    expect bench.intercept(1, 0).map(each => each.packet.message) == [:get_state(0)]
+    expect bench.intercept(1, 0).map(each => each.packet.message) is [:get_state(0)]
     bench.tick(1)
   }
 }
@@ -235,5 +235,5 @@ test "a node that has restarted since it joined a view isn't one of its voters" 
   expect bench.nodes[1].role is :electing(_, _)
 
   bench.pass(1, 2)
-  expect bench.intercept(2, 1).map(each => each.packet.message) == [:start_view_change(1)]
+  expect bench.intercept(2, 1).map(each => each.packet.message) is [:start_view_change(1)]
 }

@@ -1,5 +1,5 @@
 // What the nodes say to each other, and the arithmetic that they all share.
-import ./service { Request }
+import ./excerpt { Excerpt }
 
 // Nodes are numbered from 0.
 pub type NodeId = Size
@@ -14,13 +14,13 @@ pub type Nonce = Size
 pub type Roll = List<Nonce?>
 
 // A node's log, and the last view in which it followed a primary or was one.
-pub data Vote { last_normal: View, entries: List<Request> }
+pub data Vote { last_normal: View, entries: Excerpt }
 
-pub data Snapshot { entries: List<Request>, committed: Size }
+pub data Snapshot { entries: Excerpt, committed: Size }
 
 pub type Message =
   // From the primary: the end of its log, from position `first`. With no entries it's a heartbeat.
-  | prepare(first: Size, entries: List<Request>, committed: Size)
+  | prepare(first: Size, entries: Excerpt, committed: Size)
   // To the primary: I hold this much of your log.
   | prepare_ok(size: Size)
   // To the primary: I've missed something, so send me what comes after this much.

@@ -29,7 +29,7 @@ fn Node.recovery_request(self, reports: [Report?]) -> Packet {
   Packet { from: @id, to, view: 0, message: :recovery(@nonce) }
 }
 
-fn Node.on_recovery(self, asker: NodeId, nonce: Nonce) -> Packet? {
+fn Node.on_recovery(edit self, asker: NodeId, nonce: Nonce) -> Packet? {
   match @role {
     :primary(_) => @to_one(asker, :recovery_response(nonce, @snapshot()))
     :backup => @to_one(asker, :recovery_response(nonce, none))

@@ -40,7 +40,7 @@ fn Node.next_view(self) -> View {
 
 fn present<T>(by_node: [T?]) -> Size { by_node.count(each => each is not none) }
 
-fn Node.vote(self) -> Vote { Vote { last_normal: @last_normal, entries: @log.entries } }
+fn Node.vote(edit self) -> Vote { Vote { last_normal: @last_normal, entries: @log.excerpt(0) } }
 
 fn Node.on_start_view_change(edit self, from: NodeId, nonce: Nonce) -> Packet? {
   require from != @id
@@ -60,7 +60,7 @@ fn Node.on_start_view_change(edit self, from: NodeId, nonce: Nonce) -> Packet? {
   @to_all(:call_votes(roll))
 }
 
-fn Node.on_call_votes(self, roll: Roll) -> Packet? {
+fn Node.on_call_votes(edit self, roll: Roll) -> Packet? {
   if @role is not :changing(_) or roll[@id] != @nonce { return none }
   @to_primary(:do_view_change(roll, @vote()))
 }
@@ -89,8 +89,8 @@ fn best_vote(votes: [Vote?]) -> Vote {
   cast.max_by(vote => (vote.last_normal, vote.entries.size)) else panic("a majority has voted")
 }
 
-fn Node.snapshot(self) -> Snapshot {
-  Snapshot { entries: @log.entries, committed: @log.committed() }
+fn Node.snapshot(edit self) -> Snapshot {
+  Snapshot { entries: @log.excerpt(0), committed: @log.committed() }
 }
 
 fn Node.on_start_view(edit self, snapshot: Snapshot) -> Packet? {

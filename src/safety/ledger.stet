@@ -149,7 +149,7 @@ pub spec fn Ledger.covers(self, id: NodeId, view: View, last_normal: View, size:
 pub spec fn Ledger.is_binding(self, id: NodeId, view: View, vote: Vote) -> Bool {
   @floor(id) >= view
     and vote.last_normal < view
-    and @is_copy(vote.last_normal, vote.entries)
+    and @is_copy(vote.last_normal, vote.entries.requests)
     and every earlier: View {
       if earlier < view { @covers(id, earlier, vote.last_normal, vote.entries.size) }
     }
@@ -206,12 +206,11 @@ pub proof fn appending(ledger: Ledger, view: View, log: List<Request>) {
 pub proof fn starting(ledger: Ledger, view: View, best: Vote) {
   require ledger.is_sound(), ledger.may_start(view, best)
 
-  spec next = ledger.with_log(view, best.entries)
+  spec next = ledger.with_log(view, best.entries.requests)
   claim next.is_sound() and ledger.leads_to(next)
 
   node_count = ledger.node_count
   old_views_stay_sound(ledger, next)
-  most_implies(node_count, id => ledger.is_binding(id, view, best), id => next.floor(id) >= view)
   prove every earlier: View {
     every size: Size {
       if earlier < view and size > 0 and next.may_be_chosen(earlier, size) {
@@ -228,7 +227,7 @@ proof fn best_has_choices(ledger: Ledger, view: View, best: Vote, earlier: View,
   require ledger.is_sound(), ledger.may_start(view, best)
   require earlier < view, size > 0, ledger.may_be_chosen(earlier, size)
   claim size <= best.entries.size and size <= ledger.log(earlier).size
-  claim best.entries[..size] == ledger.log(earlier)[..size]
+  claim best.entries.requests[..size] == ledger.log(earlier)[..size]
 
   majorities_meet(
     ledger.node_count,

@@ -33,7 +33,9 @@ pub proof fn stepping(
       // A new primary starts with the best vote's log, which is a copy of an earlier primary's.
       votes = steps.known_votes(before, heard)
       prove every best: Vote {
-        if steps.is_best(best, votes) { history.ledger.is_copy(best.last_normal, best.entries) }
+        if steps.is_best(best, votes) {
+          history.ledger.is_copy(best.last_normal, best.entries.requests)
+        }
       } by {
         induction.best_may_start(history, before, roll, votes, best)
       }

@@ -79,7 +79,7 @@ pub spec fn knows_of_joining(
 }
 
 pub spec fn is_own_vote(node: Node, vote: Vote) -> Bool {
-  vote.last_normal == node.last_normal and vote.entries == node.log.entries
+  vote.last_normal == node.last_normal and vote.entries.requests == node.log.entries
 }
 
 pub spec fn calls_votes(
@@ -139,7 +139,9 @@ pub spec fn wins(before: Node, heard: Packet?, after: Node, held: [Size]) -> Boo
   votes = known_votes(before, heard)
   before.role is :electing(roll, _)
     and every id in 0..roll.size { roll[id] is none or entry_for(votes, id) is not none }
-    and any best: Vote { is_best(best, votes) and after.log.entries == best.entries }
+    and any best: Vote {
+      is_best(best, votes) and after.log.entries == best.entries.requests
+    }
     and after.view == before.view
     and after.last_normal == after.view
     and after.committed() == before.committed()
@@ -182,12 +184,13 @@ pub spec fn copies(before: Node, heard: Packet?, after: Node) -> Bool {
     and packet.view == before.view
     and packet.message is :prepare(first, entries, committed)
     and first <= size
-    and after.log.entries == before.log.entries + entries[min(size - first, entries.size)..]
+    and after.log.entries
+      == before.log.entries + entries.requests[min(size - first, entries.size)..]
     and after.committed() == max(before.committed(), committed)
 }
 
 pub spec fn adopts(before: Node, snapshot: Snapshot, after: Node) -> Bool {
-  after.log.entries == snapshot.entries
+  after.log.entries == snapshot.entries.requests
     and after.last_normal == after.view
     and after.committed() == max(before.committed(), snapshot.committed)
 }
@@ -229,7 +232,7 @@ pub spec fn recovers(before: Node, heard: Packet?, after: Node) -> Bool {
 
 pub spec fn is_own_snapshot(node: Node, snapshot: Snapshot) -> Bool {
   node.role is :primary(_)
-    and snapshot.entries == node.log.entries
+    and snapshot.entries.requests == node.log.entries
     and snapshot.committed == node.committed()
 }
 
@@ -241,7 +244,7 @@ pub spec fn may_send(node: Node, heard: Packet?, packet: Packet) -> Bool {
   not node.is_recovering() and packet.view == node.view and match packet.message {
     :prepare(first, sent, committed) => node.role is :primary(_)
       and first <= entries.size
-      and sent == entries[first..]
+      and sent.requests == entries[first..]
       and committed == node.committed()
     :prepare_ok(size) => node.role is :backup and size == entries.size
     :get_state(_) | :recovery(_) => true

@@ -47,7 +47,7 @@ pub spec fn is_true_report(
     and nonce <= life.nonce
     and if is_awaited { life.floor_at_start(peer) <= report.view }
     and if report.snapshot is some(snapshot) {
-      is_true_log(history, report.view, snapshot.entries, snapshot.committed)
+      is_true_log(history, report.view, snapshot.entries.requests, snapshot.committed)
         and if is_awaited {
           history.ledger.held(asker, report.view) <= snapshot.entries.size
         }
@@ -58,13 +58,15 @@ pub spec fn is_true(history: History, packet: Packet) -> Bool {
   from = packet.from
   view = packet.view
   from < history.node_count() and match packet.message {
-    :prepare(first, entries, committed) => is_true_prepare(history, view, first, entries, committed)
+    :prepare(first, entries, committed) =>
+      is_true_prepare(history, view, first, entries.requests, committed)
     :prepare_ok(size) => size <= history.ledger.held(from, view)
     :get_state(_) => true
     :start_view_change(nonce) => history.has_joined(from, view, nonce)
     :call_votes(roll) => history.calls.has((view, roll))
     :do_view_change(roll, vote) => is_true_vote(history, from, view, roll, vote)
-    :start_view(snapshot) => is_true_log(history, view, snapshot.entries, snapshot.committed)
+    :start_view(snapshot) =>
+      is_true_log(history, view, snapshot.entries.requests, snapshot.committed)
     :recovery(nonce) => nonce <= history.life(from).nonce
     :recovery_response(nonce, snapshot) => every asker in packet.to {
       asker < history.node_count()
