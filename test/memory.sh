@@ -1,16 +1,7 @@
 #!/bin/sh
 # Runs the built program, $PROGRAM, on slow networks, and looks at how much memory it takes.
 set -eu
-
-fail() { echo "$1, for: $case"; exit 1; }
-
-# Plays the file `script`, in which every request has to be answered, and sets `peak`, in MB.
-play() {
-  peak=$(python3 -c '
-import resource, subprocess, sys
-subprocess.run([sys.argv[1], "script"], stdout=open("out", "w"), check=True)
-print(resource.getrusage(resource.RUSAGE_CHILDREN).ru_maxrss // 1024)' "$PROGRAM") || fail 'it failed'
-}
+. "$(dirname "$0")/peak"
 
 perfect_network() { printf 'loss 0%%\nduplication 0%%\ndelay 1ms\n'; }
 
