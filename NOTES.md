@@ -49,6 +49,9 @@ None.
 - Nodes tick every 10 ms. One gives up on a silent primary after 100 ms, and waits twice as long
   each time, until a view starts quickly or runs for a while. So after a long spell of heavy loss or
   delay, the first view change may take seconds. A client asks again every 50 ms.
+- While 250,000 things or more are on their way, clients and nodes repeat themselves only four times
+  in the network's longest delay. What's new still goes at once, and so does all that a view's
+  primary says. That changes nothing at delays of up to 40 ms, and loss never lengthens the wait.
 - Where delays differ by a second or more, views go on changing, with requests answered in between.
 - When a view fails to start, the nodes skip the views whose primaries they didn't hear from.
 - Crashing a node that's down does nothing.

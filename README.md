@@ -113,6 +113,8 @@ and end at the events and the verdict that the report is given.
 - The counts of items and pending requests in the report.
 - That "may stop" gives way to "has stopped" or to a recovery. It doesn't always, as said above.
 - When clients ask again, the network's rates, reading scripts, and putting the report into words.
+  So a name is proved to come back as it was read, but that it's read whole is only tested.
+- How much memory a run takes.
 - That nothing panics. A node checks at run time that a new log keeps what it has committed.
 
 ## Where things are
@@ -122,5 +124,21 @@ protocol.stet has its messages. None of them touches a clock or a network. simul
 nodes to network.stet and client.stet, and outlook.stet works out whether the queue has stopped. A
 view change has one more round than the paper's, and NOTES.md says why.
 
-The log is never trimmed, and a view change or a recovery sends all of it, again and again until it
-gets through. But those packets share one copy of it, which is excerpt.stet's job.
+## Memory
+
+The log is never trimmed, so memory grows with the requests: a million take about 4 s and 320 MB.
+A view change, a recovery or a backup that's behind has the log sent again and again until it gets
+through, but those packets share one copy of it (excerpt.stet). This is the peak after 100,000
+requests, for a change of delay, then the line on the left, `pop` and `wait 120s`:
+
+| Delay | 1ms | 200ms | 1s | 2s |
+|-|-|-|-|-|
+| `restart 0` | 45 MB | 47 MB | 47 MB | 45 MB |
+| `crash 0` | 42 MB | 42 MB | 42 MB | 42 MB |
+| `restart 2` | 51 MB | 45 MB | 45 MB | 48 MB |
+
+When a slow network is crowded, the simulation has clients and nodes repeat themselves less often.
+At `delay 2s`, 50,000 clients at once take 190 MB, and a failover of 255 nodes takes 63 MB. That
+costs time, above all in a large cluster with uneven delays: at `delay 1ms 2s`, that failover takes
+76 simulated seconds. Heartbeats are never held back, so they still take a little for each second
+of delay, about 0.1 MB with 3 nodes.

@@ -58,10 +58,12 @@ pub fn Client.accept(edit self, from: NodeId, reply: Reply) -> Operation? {
 }
 
 // Returns the request if it's time to send it again, to every node.
-pub fn Client.tick(edit self) -> Request? {
+pub fn Client.tick(edit self, may_repeat: Bool = true) -> Request? {
   claim if result is some(request) { @has_reached(request) }
 
   if @backlog.is_empty() { return none }
   @waited += 1
-  if @waited % retry_ticks == 0 { @request() } else { none }
+  if @waited < retry_ticks or not may_repeat { return none }
+  @waited = 0
+  @request()
 }

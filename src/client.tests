@@ -25,3 +25,10 @@ test "a reply that it isn't waiting for doesn't use up a number" {
   client.add(:pop)
   expect client.request() == pop(0, 0)
 }
+
+test "a repeat that's held back goes out at the first chance" {
+  var client = Client(0)
+  client.add(:pop)
+  for _ in 0..each(4..12) { expect client.tick(may_repeat: false) is none }
+  expect client.tick() == pop(0, 0) and client.tick() is none
+}

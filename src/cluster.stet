@@ -167,10 +167,10 @@ pub fn Cluster.deliver(edit self, id: NodeId, packet: Packet) -> Output {
   output
 }
 
-pub fn Cluster.tick(edit self, id: NodeId) -> Output {
+pub fn Cluster.tick(edit self, id: NodeId, may_repeat: Bool = true) -> Output {
   claim @stands_by(result) and @leaves_wiped(old self, id)
 
-  output = @nodes[id].tick()
+  output = @nodes[id].tick(may_repeat)
   proof origin.stepping(@past.history, (old @nodes)[id], none, @nodes[id], none, @submitted)
   proof agreement.stepping(@past, old @nodes, none, @nodes[id], output)
   proof stopping.no_step_helps(@past, old @nodes, @pending, none, @nodes[id], output)

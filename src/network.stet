@@ -8,6 +8,12 @@ pub type Millis = Size
 pub type Percent = Int where 0 <= it <= 100
 pub data Delay { least: Millis, most: Millis } where least <= most
 
+// With this much on its way, the network is crowded.
+const crowded_size = 250_000
+
+// How often a crowded network takes repeats, in the time of its longest delay.
+const repeats_per_delay = 4
+
 pub type Cargo =
   | packet(to: NodeId, packet: Frozen<Packet>)
   | request(to: NodeId, request: Request)
@@ -88,6 +94,12 @@ pub fn Network.receive(edit self, now: Millis) -> Cargo? {
   }
 
   none
+}
+
+// How long senders should leave between two rounds of saying things again. At a steady rate, their
+// repeats would pile up in step with the delay.
+pub fn Network.repeat_gap(self) -> Millis {
+  if @in_flight.size < crowded_size { 0 } else { @delay.most / repeats_per_delay }
 }
 
 // The packets that are on their way between nodes.

@@ -67,3 +67,14 @@ test "a partition stops what's on its way and what's sent, until it heals" {
   expect is_between(network.receive(10), 0, 2)
   expect network.receive(1000) is none
 }
+
+test "repeats are spaced out only while it's crowded, and by the delay that it has now" {
+  var network = perfect()
+  network.delay = Delay { least: 1, most: 2000 }
+  for _ in 1..crowded_size { network.send(0, :request(0, pop(0, 0))) }
+  expect network.repeat_gap() == 0
+  network.send(0, :request(0, pop(0, 0)))
+  expect network.repeat_gap() == 500
+  network.delay = Delay { least: 1, most: 40 }
+  expect network.repeat_gap() == 10
+}

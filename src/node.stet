@@ -134,7 +134,7 @@ fn Node.take_part(edit self, packet: Packet) -> Output {
     :get_state(size) => @on_get_state(packet.from, size)
     :start_view_change(nonce) => @on_start_view_change(packet.from, nonce)
     :call_votes(roll) => @on_call_votes(roll)
-    :do_view_change(roll, vote) => @on_do_view_change(packet.from, roll, vote)
+    :do_view_change(roll, vote) => @on_do_view_change(packet.from, roll.value, vote)
     :start_view(snapshot) => @on_start_view(snapshot)
     :recovery(_) | :recovery_response(_, _) => panic("`receive` handles these")
   }
@@ -143,8 +143,8 @@ fn Node.take_part(edit self, packet: Packet) -> Output {
   Output { packet: answer }
 }
 
-// Called at a steady rate.
-pub fn Node.tick(edit self) -> Output {
+// Called at a steady rate. Without `may_repeat` it sends only what's new, unless it leads its view.
+pub fn Node.tick(edit self, may_repeat: Bool = true) -> Output {
   claim steps.is_step(old self, none, self, result) and steps.logs_only(old self, none, self)
   claim if (old self).is_recovering() {
     identical(self, old self) and result.only_asks_to_recover()
@@ -156,7 +156,10 @@ pub fn Node.tick(edit self) -> Output {
     :recovering(_) => {}
   }
 
-  if @expects_primary() and @timer.wait() { @join(@next_view()) }
+  gives_up = @expects_primary() and @timer.wait()
+  if gives_up { @join(@next_view()) }
+  leads = @role is :primary(_) | :electing(_, _)
+  if not (may_repeat or gives_up or leads) { return Output {} }
   Output { packet: @reminder() }
 }
 
@@ -166,7 +169,7 @@ fn Node.reminder(edit self) -> Packet? {
     :primary(_) => @to_all(@prepare_from(@log.size()))
     :backup => none
     :changing(_) => @to_all(:start_view_change(@nonce))
-    :electing(roll, _) => @to_all(:call_votes(roll))
+    :electing(roll, _) => @to_all(:call_votes(Frozen.of(roll)))
     :recovering(reports) => @recovery_request(reports)
   }
 }

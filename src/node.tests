@@ -237,3 +237,15 @@ test "a node that has restarted since it joined a view isn't one of its voters" 
   bench.pass(1, 2)
   expect bench.intercept(2, 1).map(each => each.packet.message) is [:start_view_change(1)]
 }
+
+test "with repeats held back, a primary still beats, and a backup says once that it has left" {
+  var primary = Node.founder(0, 3), backup = Node.founder(2, 3), blank = Node.restarted(1, 3, 1)
+  for tick in 1..=3 * timeout_ticks {
+    expect primary.tick(may_repeat: false).packet is not none
+    expect (backup.tick(may_repeat: false).packet is not none) == (tick == timeout_ticks)
+    expect blank.tick(may_repeat: false).packet is none
+  }
+
+  expect backup.tick().packet?.message is some(:start_view_change(_))
+  expect blank.tick().packet?.message is some(:recovery(_))
+}

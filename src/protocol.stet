@@ -28,9 +28,9 @@ pub type Message =
   // To all: I've left the earlier views, and I'm waiting for this one to start.
   | start_view_change(nonce: Nonce)
   // From the new primary: this majority has joined. Vote if you're still in the life that did.
-  | call_votes(roll: Roll)
-  // To the new primary, in answer to its call.
-  | do_view_change(roll: Roll, vote: Vote)
+  | call_votes(roll: Frozen<Roll>)
+  // To the new primary, in answer to its call. The votes all share the call's roll.
+  | do_view_change(roll: Frozen<Roll>, vote: Vote)
   // From the new primary: this is the view's log.
   | start_view(snapshot: Snapshot)
   // I've restarted, and know nothing.

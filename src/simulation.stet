@@ -306,12 +306,14 @@ fn Simulation.advance(edit self) {
 }
 
 fn Simulation.tick(edit self) {
+  gap = @network.repeat_gap()
+  may_repeat = gap == 0 or @now % gap < tick_millis  // That's the first tick of each gap.
   for id in 0..@is_on.size {
-    if @is_on[id] { @send_output(id, @cluster.tick(id)) }
+    if @is_on[id] { @send_output(id, @cluster.tick(id, may_repeat)) }
   }
 
   for client_id in @waiting.keys() {
-    request = @clients[client_id].tick() else continue
+    request = @clients[client_id].tick(may_repeat) else continue
     for to in 0..@is_on.size { @network.send(@now, :request(to, request)) }
   }
 }

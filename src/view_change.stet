@@ -57,11 +57,11 @@ fn Node.on_start_view_change(edit self, from: NodeId, nonce: Nonce) -> Packet? {
   var votes = List<Vote?>.filled(@node_count, none)
   votes[@id] = @vote()
   @role = :electing(roll, votes)
-  @to_all(:call_votes(roll))
+  @to_all(:call_votes(Frozen.of(roll)))
 }
 
-fn Node.on_call_votes(edit self, roll: Roll) -> Packet? {
-  if @role is not :changing(_) or roll[@id] != @nonce { return none }
+fn Node.on_call_votes(edit self, roll: Frozen<Roll>) -> Packet? {
+  if @role is not :changing(_) or roll.value[@id] != @nonce { return none }
   @to_primary(:do_view_change(roll, @vote()))
 }
 

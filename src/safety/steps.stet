@@ -103,7 +103,7 @@ pub spec fn known_votes(node: Node, heard: Packet?) -> [Vote?] {
   if heard is some(packet)
       and packet.view == node.view
       and packet.message is :do_view_change(answered, vote)
-      and answered == roll
+      and answered.value == roll
       and packet.from < votes.size {
     return votes.with_item_at(packet.from, vote)
   }
@@ -249,13 +249,13 @@ pub spec fn may_send(node: Node, heard: Packet?, packet: Packet) -> Bool {
     :prepare_ok(size) => node.role is :backup and size == entries.size
     :get_state(_) | :recovery(_) => true
     :start_view_change(nonce) => nonce == node.nonce
-    :call_votes(roll) => node.role is :electing(called, _) and roll == called
+    :call_votes(roll) => node.role is :electing(called, _) and roll.value == called
     :do_view_change(roll, vote) => node.role is :changing(_)
       and heard is some(call)
       and call.view == node.view
       and call.message is :call_votes(called)
-      and roll == called
-      and entry_for(roll, node.id) == node.nonce
+      and roll.value == called.value
+      and entry_for(roll.value, node.id) == node.nonce
       and is_own_vote(node, vote)
     :start_view(snapshot) => is_own_snapshot(node, snapshot)
     :recovery_response(nonce, snapshot) => node.role is :primary(_) | :backup

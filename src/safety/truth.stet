@@ -63,8 +63,8 @@ pub spec fn is_true(history: History, packet: Packet) -> Bool {
     :prepare_ok(size) => size <= history.ledger.held(from, view)
     :get_state(_) => true
     :start_view_change(nonce) => history.has_joined(from, view, nonce)
-    :call_votes(roll) => history.calls.has((view, roll))
-    :do_view_change(roll, vote) => is_true_vote(history, from, view, roll, vote)
+    :call_votes(roll) => history.calls.has((view, roll.value))
+    :do_view_change(roll, vote) => is_true_vote(history, from, view, roll.value, vote)
     :start_view(snapshot) =>
       is_true_log(history, view, snapshot.entries.requests, snapshot.committed)
     :recovery(nonce) => nonce <= history.life(from).nonce
