@@ -1,13 +1,16 @@
 # Notes
 
 ## Open questions about the spec
-None.
+- Is a lease's running out a "request pending" while it waits for a majority? The ticket says that it
+  needs no request, so it isn't counted: a cut-off primary goes on showing `with 1 item (1 leased)`.
+- Does "prints what it does today" cover the message for a line such as `ann: heal`? It said that
+  only push or pop may follow a client's name, which is no longer so. It now lists all six requests.
 
 ## Rules that must always hold
-1. Once a push or a pop has been answered, no crash, lost message or new primary undoes it, and no
+1. Once a request has been answered, no crash, lost message or new primary undoes it, and no
    two nodes disagree about what was committed.
-2. A pop gives me the item with the highest priority, and the oldest of those that tie. It says
-   "empty" only if there's no item.
+2. A pop or a take gives me the free item with the highest priority, and the oldest of those that
+   tie. It says "empty" only if there's no item, free or leased.
 3. My request takes effect once, however often it's sent again. No item is popped twice.
 4. A recovering node never counts toward a majority.
 5. A recovering node believes only the replies to its own request, and not those from before its
@@ -15,11 +18,18 @@ None.
 6. If a majority loses its memory at once, the queue stops. It never pretends to be empty.
 7. While a majority has its memory and can talk, requests are answered and restarted nodes recover,
    however many packets were lost before.
-8. Nothing is committed that no client asked for, and an answer is printed beside its own request.
+8. Nothing is committed that no client asked for, except that a lease runs out. An answer is printed
+   beside its own request.
 9. A request that's sent after another was answered takes effect after it.
 10. Once the report says that the queue has stopped, no request that's made later is answered.
 11. A pop gives back the whole name that I pushed.
 12. A slower network costs me time, and not memory in proportion.
+13. No two clients hold one item at once, and no client holds two.
+14. My lease never runs out before its time, whatever fails. A failover may lengthen it, but never
+    shortens or loses it.
+15. A pushed item stays, free or leased, until exactly one pop or `done` removes it.
+16. While a majority can talk under one primary, a silent worker's item comes back.
+17. Running out needs a majority, so a cut-off primary or a stopped queue frees nothing.
 
 ## Other rules
 - A majority is more than half of all the nodes, and a recovering node needs that many *others*. So
@@ -37,6 +47,13 @@ None.
 - The nodes start together, in view 0, knowing that the queue is empty. Only a restart recovers.
 - "Oldest" means the first to be committed. One client's requests are run in its order, one at a
   time, and those of different clients in any order if they overlap.
+- A lease's time counts from the commit, and not from the answer. So on a bad network a take's answer
+  may come after its lease has run out, and even after another client has been given the item.
+- A primary that finds a lease's time up puts that in the log, in one order with the requests. A
+  renew that's ahead of it there keeps the lease, and one that's behind it gets "no lease". If a
+  backup had it before a failover or a stop, it may still be committed afterward.
+- The script itself is a client, so it too holds one lease at most.
+- The number of leased items has commas, as that of items does. An attempt and a T have none.
 - A priority is any 64-bit whole number. Names may repeat, and runs of spaces in one become one.
 - The script stops waiting after 5 s in which no client got an answer, and prints "no answer yet".
   The request stays in line and is still sent, so it may be answered later.
