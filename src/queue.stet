@@ -1,9 +1,16 @@
-// The priority queue that each node has a copy of.
+// The priority queue that each node has a copy of. An item in it is free, or leased to one client.
 
 pub data Item { priority: Int, name: Text }
 
-// An item, and how many were pushed before it.
-data Slot { item: Item, arrival: Size }
+// `since` is the position in the log of the take, or of the latest renew. No two leases share one.
+pub data Lease { client: Size, since: Size }
+
+// An item, how many were pushed before it, and how many takes have been given it.
+data Slot { item: Item, arrival: Size, attempts: Size }
+
+data Loan { slot: Slot, since: Size }
+
+data Place { slot: Slot, lease: Lease? }
 
 fn goes_before(a: Slot, b: Slot) -> Bool {
   a.item.priority > b.item.priority
@@ -11,73 +18,204 @@ fn goes_before(a: Slot, b: Slot) -> Bool {
 }
 
 pub type Queue {
+  // The free items.
   heap: Heap<Slot>,
+  // The others, by the client that holds each.
+  loans: Map<Size, Loan>,
   pushes: Size,
-  // What's in the heap, oldest first.
-  line: ProofOnly<List<Slot>>,
+  // What's in either, oldest first.
+  line: ProofOnly<List<Place>>,
 }
   claim is_heap(@heap.items(), goes_before)
-  claim is_permutation(@heap.items(), @line)
-  claim every slot in @line { slot.arrival < @pushes }
+  claim every slot: Slot {
+    @heap.items().count_of(slot) == Int(@line.has(Place { slot, lease: none }))
+  }
+  claim every client, loan in @loans {
+    @line.has(Place { slot: loan.slot, lease: Lease { client, since: loan.since } })
+  }
+  claim every place in @line {
+    if place.lease is some(lease) {
+      @loans.get(lease.client) == Loan { slot: place.slot, since: lease.since }
+    }
+  }
+  claim @heap.size + @loans.size == @line.size
+  claim every place in @line { place.slot.arrival < @pushes }
   claim every later in 0..@line.size {
-    every earlier in 0..later { @line[earlier].arrival < @line[later].arrival }
+    every earlier in 0..later { @line[earlier].slot.arrival < @line[later].slot.arrival }
   }
 
-// The items that have been pushed and not popped, oldest first.
-pub spec fn Queue.waiting(self) -> [Item] { @line.map(slot => slot.item) }
+// An item as the claims see it.
+pub spec data Job { item: Item, attempts: Int, lease: Lease? }
 
-// Whether the item at `at` has the highest priority, and is the oldest of those that do.
-pub spec fn is_next(waiting: [Item], at: Int) -> Bool {
-  0 <= at < waiting.size
-    and every other in 0..waiting.size { waiting[other].priority <= waiting[at].priority }
-    and every older in 0..at { waiting[older].priority < waiting[at].priority }
+// The items that have been pushed and not removed, oldest first.
+pub spec fn Queue.jobs(self) -> [Job] {
+  @line.map(place => Job {
+    item: place.slot.item,
+    attempts: place.slot.attempts,
+    lease: place.lease,
+  })
 }
 
-// Where that item is.
-pub spec fn next_position(waiting: [Item]) -> Int {
-  require not waiting.is_empty()
-  claim is_next(waiting, result)
+// Whether the item at `at` is free, has the highest priority of those that are, and is the oldest
+// of those that tie.
+pub spec fn is_next(jobs: [Job], at: Int) -> Bool {
+  0 <= at < jobs.size and jobs[at].lease is none and every other in 0..jobs.size {
+    if jobs[other].lease is none {
+      jobs[other].item.priority < jobs[at].item.priority
+        or (jobs[other].item.priority == jobs[at].item.priority and at <= other)
+    }
+  }
+}
 
-  last = waiting.size - 1
-  if last == 0 { return 0 }
-  best = next_position(waiting[..last])
-  if waiting[last].priority > waiting[best].priority { last } else { best }
+// Where that item is, if any is free.
+pub spec fn next_position(jobs: [Job]) -> Int? {
+  claim if result is some(at) {
+    is_next(jobs, at)
+  } else {
+    every job in jobs { job.lease is not none }
+  }
+
+  job = try jobs.last()
+  last = jobs.size - 1
+  best = next_position(jobs[..last])
+  if job.lease is not none { return best }
+  if best is some(at) and jobs[at].item.priority >= job.item.priority { at } else { last }
+}
+
+// Where the item is that this client holds, if it holds one.
+pub spec fn held_position(jobs: [Job], client: Size) -> Int? {
+  jobs.find_where(job => job.lease?.client == client)
+}
+
+pub spec fn with_lease(jobs: [Job], at: Int, lease: Lease?) -> [Job] {
+  require 0 <= at < jobs.size
+
+  jobs.with_item_at(at, Job { ..jobs[at], lease })
+}
+
+pub spec fn with_attempt(jobs: [Job], at: Int, lease: Lease) -> [Job] {
+  require 0 <= at < jobs.size
+
+  jobs.with_item_at(at, Job { item: jobs[at].item, attempts: jobs[at].attempts + 1, lease })
 }
 
 pub fn Queue.new() -> Queue {
-  claim result.waiting().is_empty()
+  claim result.jobs().is_empty()
 
-  Queue { heap: Heap(), pushes: 0, line: proof_only([]) }
+  Queue { heap: Heap(), loans: Map(), pushes: 0, line: proof_only([]) }
 }
 
+// How many items there are, free or leased.
 pub fn Queue.size(self) -> Size {
-  claim result == @waiting().size
+  claim result == @jobs().size
 
-  @heap.size
+  @heap.size + @loans.size
+}
+
+pub fn Queue.leased(self) -> Size { @loans.size }
+
+pub fn Queue.held_by(self, client: Size) -> Item? {
+  claim result == if held_position(@jobs(), client) is some(at) { @jobs()[at].item } else { none }
+
+  @loans.get(client)?.slot.item
+}
+
+// Whether the lease is still held, and hasn't been renewed.
+pub fn Queue.has_lease(self, lease: Lease) -> Bool {
+  claim result == (held_position(@jobs(), lease.client) is some(at) and @jobs()[at].lease == lease)
+
+  @loans.get(lease.client)?.since == lease.since
 }
 
 pub fn Queue.push(edit self, take item: Item) {
-  claim @waiting() == (old self).waiting() + [old item]
+  claim @jobs() == (old self).jobs() + [Job { item: old item, attempts: 0, lease: none }]
 
-  slot = Slot { item, arrival: @pushes }
-  @line = proof_only(@line + [slot])
+  slot = Slot { item, arrival: @pushes, attempts: 0 }
+  @line = proof_only(@line + [Place { slot, lease: none }])
   @heap.push(slot, goes_before)
   @pushes += 1
 }
 
 pub fn Queue.pop(edit self) -> Item? {
-  spec before = (old self).waiting()
-  claim (result is none) == before.is_empty()
-  claim if result is none { @waiting().is_empty() }
+  spec before = (old self).jobs()
 
   // The highest priority goes first, then the oldest, and all the other items stay.
-  claim if result is some(item) {
-    item == before[next_position(before)] and @waiting() == before.without(next_position(before))
+  claim if next_position(before) is some(at) {
+    result == before[at].item and @jobs() == before.without(at)
+  } else {
+    result is none and @jobs() == before
   }
 
   slot = try @heap.pop(goes_before)
-  spec at = @line.find(slot) else 0
+  spec at = @line.find(Place { slot, lease: none }) else 0
   prove is_next(before, at)
   @line = proof_only(@line.without(at))
   slot.item
+}
+
+// Leases the item that `pop` would give. Returns it, and which attempt this is.
+pub fn Queue.lend(edit self, lease: Lease) -> (Item, Size)? {
+  proved require held_position(@jobs(), lease.client) is none
+
+  spec before = (old self).jobs()
+  claim if next_position(before) is some(at) {
+    result is some((item, attempt))
+      and item == before[at].item
+      and attempt == before[at].attempts + 1
+      and @jobs() == with_attempt(before, at, lease)
+  } else {
+    result is none and @jobs() == before
+  }
+
+  var slot = try @heap.pop(goes_before)
+  spec at = @line.find(Place { slot, lease: none }) else 0
+  prove is_next(before, at)
+  slot.attempts += 1
+  @line = proof_only(@line.with_item_at(at, Place { slot, lease }))
+  @loans[lease.client] = Loan { slot, since: lease.since }
+  (slot.item, slot.attempts)
+}
+
+// Removes the client's item for good. This and the next two return whether it held one.
+pub fn Queue.finish(edit self, client: Size) -> Bool {
+  spec before = (old self).jobs()
+  claim result == (held_position(before, client) is not none)
+  claim @jobs()
+    == if held_position(before, client) is some(at) { before.without(at) } else { before }
+
+  if @loans.swap_remove(client) is none { return false }
+  @line = proof_only(@line.without(held_position(before, client) else 0))
+  true
+}
+
+// Frees the client's item, which keeps its age.
+pub fn Queue.release(edit self, client: Size) -> Bool {
+  spec before = (old self).jobs()
+  claim result == (held_position(before, client) is not none)
+  claim @jobs()
+    == if held_position(before, client) is some(at) { with_lease(before, at, none) } else { before }
+
+  loan = @loans.swap_remove(client) else return false
+  spec at = held_position(before, client) else 0
+  @line = proof_only(@line.with_item_at(at, Place { slot: loan.slot, lease: none }))
+  @heap.push(loan.slot, goes_before)
+  true
+}
+
+// Puts this lease in place of the one that its client holds.
+pub fn Queue.renew(edit self, lease: Lease) -> Bool {
+  spec before = (old self).jobs()
+  claim result == (held_position(before, lease.client) is not none)
+  claim @jobs()
+    == if held_position(before, lease.client) is some(at) {
+      with_lease(before, at, lease)
+    } else {
+      before
+    }
+
+  edit loan = @loans.get(lease.client) else return false
+  loan.since = lease.since
+  spec at = held_position(before, lease.client) else 0
+  @line = proof_only(@line.with_item_at(at, Place { slot: loan.slot, lease }))
+  true
 }

@@ -43,3 +43,39 @@ test "it agrees with a plain list" (steps: List<Step>) {
     expect queue.size() == model.size
   }
 }
+
+fn queue_of(items: [(Int, Str)]) -> Queue {
+  var queue = Queue.new()
+  for (priority, name) in items { queue.push(Item { priority, name }) }
+  queue
+}
+
+test "a leased item is counted but passed over, and is gone once it's finished" {
+  var queue = queue_of([(1, "a"), (5, "b")])
+  expect queue.lend(Lease { client: 7, since: 2 }) == (Item { priority: 5, name: "b" }, 1)
+  expect queue.size() == 2 and queue.leased() == 1 and queue.held_by(7)?.name == "b"
+  expect drain(edit queue) == ["a"] and queue.lend(Lease { client: 8, since: 3 }) is none
+
+  expect not queue.finish(8) and queue.size() == 1
+  expect queue.finish(7) and queue.size() == 0 and queue.held_by(7) is none
+}
+
+test "a released item keeps its priority, its age and its attempts" {
+  var queue = queue_of([(5, "a"), (5, "b")])
+  for attempt in 1..=3 {
+    expect queue.lend(Lease { client: attempt, since: attempt })?.1 == attempt
+    if attempt == 3 { queue.push(Item { priority: 6, name: "c" }) }
+    expect queue.release(attempt) and not queue.release(attempt)
+  }
+
+  expect drain(edit queue) == ["c", "a", "b"]
+}
+
+test "a renewed lease takes the old one's place" {
+  var queue = queue_of([(1, "a")])
+  first = Lease { client: 7, since: 1 }
+  second = Lease { client: 7, since: 2 }
+  expect not queue.renew(first) and not queue.has_lease(first)
+  expect queue.lend(first) is not none and queue.has_lease(first)
+  expect queue.renew(second) and queue.has_lease(second) and not queue.has_lease(first)
+}

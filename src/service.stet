@@ -1,5 +1,5 @@
 // What a node does with committed requests: it runs each on the queue, once.
-import ./queue { Item, Queue }
+import ./queue { Item, Job, Queue, next_position }
 
 pub type Operation = push(Item) | pop
 pub type Answer = pushed | popped(Item) | empty
@@ -18,23 +18,22 @@ pub spec fn is_repeat(earlier: [Request], request: Request) -> Bool {
 }
 
 // The items that these requests leave in the queue, oldest first. A repeat changes nothing.
-pub spec fn items_after(history: [Request]) -> [Item] {
+pub spec fn jobs_after(history: [Request]) -> [Job] {
   request = history.last() else return []
   earlier = history[..history.size - 1]
-  items = items_after(earlier)
-  if is_repeat(earlier, request) { return items }
+  jobs = jobs_after(earlier)
+  if is_repeat(earlier, request) { return jobs }
   match request.operation {
-    :push(item) => items + [item]
-    :pop => if items.is_empty() { items } else { items.without(queue.next_position(items)) }
+    :push(item) => jobs + [Job { item, attempts: 0, lease: none }]
+    :pop => if next_position(jobs) is some(at) { jobs.without(at) } else { jobs }
   }
 }
 
-pub spec fn is_answer(items: [Item], operation: Operation, answer: Answer) -> Bool {
+pub spec fn is_answer(jobs: [Job], operation: Operation, answer: Answer) -> Bool {
   match answer {
     :pushed => operation is :push(_)
-    :empty => operation is :pop and items.is_empty()
-    :popped(item) =>
-      operation is :pop and not items.is_empty() and item == items[queue.next_position(items)]
+    :empty => operation is :pop and jobs.is_empty()
+    :popped(item) => operation is :pop and next_position(jobs) is some(at) and item == jobs[at].item
   }
 }
 
@@ -45,7 +44,7 @@ pub spec fn is_right(reply: Reply, history: [Request]) -> Bool {
   request.client == reply.client
     and request.number == reply.number
     and not is_repeat(earlier, request)
-    and is_answer(items_after(earlier), request.operation, reply.answer)
+    and is_answer(jobs_after(earlier), request.operation, reply.answer)
 }
 
 pub proof fn stays_right(reply: Reply, history: [Request], longer: [Request]) {
@@ -64,7 +63,7 @@ pub type Service {
   pub readonly history: ProofOnly<List<Request>>,
 }
   claim @size == @history.size
-  claim @queue.waiting() == items_after(@history)
+  claim @queue.jobs() == jobs_after(@history)
   claim every client, reply in @latest { reply.client == client and is_right(reply, @history) }
   claim every request in @history {
     @latest.get(request.client) is some(reply) and reply.number >= request.number
