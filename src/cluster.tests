@@ -30,7 +30,7 @@ fn Adversary.observe(edit self, id: NodeId, output: Output) {
     if position == @committed.size {
       expect request == @requests[request.client] and not @expected.has(request.client)
       @committed.push(request)
-      @expected[request.client] = @model.run(request.operation)
+      @expected[request.client] = @model.run(request.client, request.operation)
     }
 
     expect request.client == @committed[position].client

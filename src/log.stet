@@ -27,12 +27,14 @@ pub fn Log.size(self) -> Size { @entries.size }
 
 pub fn Log.committed(self) -> Size { @service.size }
 
-// The queue's size, and how many more requests are in the log, waiting to be committed. Some of
-// those may have been answered already, by a primary that knew more.
-pub data Contents { items: Size, pending: Size }
+// The queue's size, how many of its items are leased, and how many more requests are in the log,
+// waiting to be committed. Some of those may have been answered already, by a primary that knew
+// more.
+pub data Contents { items: Size, leased: Size, pending: Size }
 
 pub fn Log.contents(self) -> Contents {
-  Contents { items: @service.queue.size(), pending: @size() - @committed() }
+  queue = @service.queue
+  Contents { items: queue.size(), leased: queue.leased(), pending: @size() - @committed() }
 }
 
 // Whether this request is in the log already, or a later one from its client.

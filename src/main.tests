@@ -299,3 +299,93 @@ test "a pop gives back the whole name that was pushed" (seed: Int) with scenario
     expect lines_with("(priority", run_command("", input: input)) == expected
   })
 }
+
+fn expect_report(input: Str, expected: Str, exit_code: u8) {
+  with_tool(() => {
+    expect run_command("", input: perfect_network + input)
+      == CommandResult { exit_code, stdout: "{expected}\n" }
+  })
+}
+
+test "a leased item is passed over until it's done or released" with scenarios {
+  input = """
+    push 1 laundry
+    push 5 taxes
+    ann: take 1s
+    wait 10ms
+    bob: take 2000ms #slow worker
+    wait 10ms
+    pop
+    take 1s
+    wait 20ms
+    status
+    ann: done
+    ann: done
+    wait 10ms
+    bob: release
+    wait 10ms
+    pop
+    take 1s
+    wait 100ms
+    """
+  expected = """
+      0.000  view 0 starts, with node 0 as primary
+      0.004  push 1 laundry -> ok
+      0.008  push 5 taxes -> ok
+      0.012  ann: take 1s -> taxes (priority 5, attempt 1)
+      0.022  bob: take 2s -> laundry (priority 1, attempt 1)
+      0.032  pop -> none free (2 leased)
+      0.036  take 1s -> none free (2 leased)
+      0.056  node 0 is the primary of view 0, with 2 items (2 leased)
+      0.056  node 1 is a backup in view 0, with 2 items (2 leased)
+      0.056  node 2 is a backup in view 0, with 2 items (2 leased)
+      0.060  ann: done -> ok
+      0.064  ann: done -> no lease
+      0.070  bob: release -> ok
+      0.080  pop -> laundry (priority 1)
+      0.084  take 1s -> empty
+      0.184  node 0 is the primary of view 0, with 0 items
+      0.184  node 1 is a backup in view 0, with 0 items
+      0.184  node 2 is a backup in view 0, with 0 items
+    """
+  expect_report(input, expected, exit_code: 0)
+}
+
+test "a client holds one lease, and can finish it at the last moment" with scenarios {
+  input = """
+    push 1 a #7
+    take 97ms
+    take 1s
+    wait 88ms
+    done
+    wait 100ms
+    pop
+    wait 100ms
+    """
+  expected = """
+      0.000  view 0 starts, with node 0 as primary
+      0.004  push 1 a #7 -> ok
+      0.008  take 97ms -> a #7 (priority 1, attempt 1)
+      0.012  take 1s -> already holding a #7
+      0.104  done -> ok
+      0.208  pop -> empty
+      0.308  node 0 is the primary of view 0, with 0 items
+      0.308  node 1 is a backup in view 0, with 0 items
+      0.308  node 2 is a backup in view 0, with 0 items
+    """
+  expect_report(input, expected, exit_code: 0)
+}
+
+test "a bad time or an extra word is a mistake" with scenarios {
+  (input, problem) = each(
+    ("push 1 a\ntake 1ms\nann: done\nann: renew 0s\n", "line 4: expected a time of at least 1ms"),
+    (
+      "ann: take 1s\nann: release #not mine\nann: done taxes\n",
+      "line 3: this command takes nothing",
+    ),
+  )
+  with_tool(() => {
+    result = run_command("", input: input)
+    expect result.exit_code == 2 and result.stdout == "" and result.stderr.contains(problem)
+  })
+}

@@ -1,16 +1,37 @@
-// One queue on one machine, written from the spec's words.
+// One queue on one machine, written from the words of the spec and of the ticket for leases.
 import ./queue { Item }
 import ./service { Answer, Operation }
 
-pub data Model { items: List<Item> = [] }
+pub data Kept { item: Item, holder: Size? = none, takes: Size = 0 }
 
-pub fn Model.run(edit self, operation: Operation) -> Answer {
-  if operation is :push(item) {
-    @items.push(item)
-    return :pushed
+// The oldest item comes first.
+pub data Model { items: List<Kept> = [] }
+
+pub fn Model.run(edit self, client: Size, operation: Operation) -> Answer {
+  held = @items.find_where(each => each.holder == client)
+  match operation {
+    :push(item) => {
+      @items.push(Kept { item })
+      return :pushed
+    }
+    :done | :release | :renew(_) => {
+      at = held else return :no_lease
+      if operation is :done { _ = @items.remove(at) }
+      if operation is :release { @items[at].holder = none }
+      return :ok
+    }
+    :take(_) => if held is some(at) { return :already_holding(@items[at].item) }
+    :pop => {}
   }
 
-  highest = @items.map(item => item.priority).max() else return :empty
-  oldest = @items.find_where(item => item.priority == highest) else panic("one has it")
-  :popped(@items.remove(oldest))
+  if @items.is_empty() { return :empty }
+  free = @items.filter(each => each.holder is none)
+  highest = free.map(each => each.item.priority).max() else return :none_free(@items.size)
+  oldest = @items.find_where(each => each.holder is none and each.item.priority == highest)
+    else panic("one has it")
+  if operation is :pop { return :popped(@items.remove(oldest).item) }
+
+  @items[oldest].holder = client
+  @items[oldest].takes += 1
+  :leased(@items[oldest].item, @items[oldest].takes)
 }

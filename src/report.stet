@@ -2,7 +2,7 @@
 import ./log { Contents }
 import ./network { Millis }
 import ./node { Node }
-import ./service { Answer, Operation }
+import ./service { Answer, Operation, Term }
 import ./simulation { Event, Happening, Simulation }
 
 pub fn event_line(event: Event) -> Text { line(event.at, happening(event.what)) }
@@ -47,14 +47,26 @@ fn request(client: Text?, operation: Operation) -> Text {
   match operation {
     :push(item) => "{prefix}push {item.priority} {item.name}"
     :pop => "{prefix}pop"
+    :take(term) => "{prefix}take {time(term)}"
+    :done => "{prefix}done"
+    :release => "{prefix}release"
+    :renew(term) => "{prefix}renew {time(term)}"
   }
+}
+
+fn time(term: Term) -> Text {
+  if term % 1000 == 0 { "{term / 1000}s" } else { "{term}ms" }
 }
 
 fn answer(given: Answer) -> Text {
   match given {
-    :pushed => "ok"
+    :pushed | :ok => "ok"
     :popped(item) => "{item.name} (priority {item.priority})"
+    :leased(item, attempt) => "{item.name} (priority {item.priority}, attempt {attempt})"
     :empty => "empty"
+    :none_free(leased) => "none free ({leased.with_commas()} leased)"
+    :already_holding(item) => "already holding {item.name}"
+    :no_lease => "no lease"
   }
 }
 
@@ -70,7 +82,8 @@ fn condition(each: Node, is_on: Bool) -> Text {
 }
 
 fn contents(held: Contents) -> Text {
-  items = held.items.with_noun("item", "items")
+  var items = held.items.with_noun("item", "items")
+  if held.leased > 0 { items.add(" ({held.leased.with_commas()} leased)") }
   if held.pending == 0 { return items }
   "{items} and {held.pending.with_noun("request", "requests")} pending"
 }

@@ -51,3 +51,13 @@ test "a primary or a recovered node shows the true count, give or take what it s
     }
   }
 }
+
+test "a lease's time is in seconds if that's a whole number, and large counts have commas" {
+  expect [1, 999, 1000, 1500, 2_000_000].map(term => request(none, :renew(Term(term))))
+    == ["renew 1ms", "renew 999ms", "renew 1s", "renew 1500ms", "renew 2000s"]
+  expect contents(Contents { items: 3, leased: 1, pending: 1 })
+    == "3 items (1 leased) and 1 request pending"
+  expect contents(Contents { items: 2000, leased: 1000, pending: 0 })
+    == "2,000 items (1,000 leased)"
+  expect answer(:none_free(1000)) == "none free (1,000 leased)"
+}

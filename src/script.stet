@@ -2,12 +2,14 @@
 import ./network { Delay, Millis, Percent }
 import ./protocol { NodeCount, NodeId }
 import ./queue { Item }
-import ./service { Operation }
+import ./service { Operation, Term }
 
 const default_node_count = 3
 
 // A view change has every node tell every other, so a far larger cluster wouldn't fit in memory.
 const max_node_count = 255
+
+const request_words: List<Text> = ["push", "pop", "take", "done", "release", "renew"]
 
 pub type Command =
   // Without a client's name, it's the script's own request, and the script waits for the answer.
@@ -28,12 +30,13 @@ pub table Problem | message: LogLine {
   unknown_command | "unknown command"
   extra_words     | "this command takes nothing after it"
   bad_push        | "expected a whole number as the priority, and then a name"
-  bad_client      | "expected a client's name, a colon, and then push or pop"
+  bad_client      | "expected a client's name, a colon, and then push, pop, take, done, release or renew"
   bad_node_count  | "expected a number of nodes from 1 to 255"
   late_node_count | "nodes has to be the first command"
   bad_node        | "expected one or more of the cluster's nodes, which are numbered from 0"
   bad_percent     | "expected a share from 0% to 100%"
   bad_time        | "expected a time such as 250ms or 3s"
+  bad_term        | "expected a time of at least 1ms, such as 250ms or 3s"
   bad_delay       | "expected a time, or the least and then the most"
 }
 
@@ -80,12 +83,15 @@ fn comment_start(words: [Str]) -> Size {
 fn parse_command(words: [Str], node_count: NodeCount) -> Command {
   rest = words[1..]
   if words[0].strip_suffix(":") is some(client) {
-    if client.is_empty() or rest.first() is not some("push" | "pop") { fail Problem.bad_client }
+    if client.is_empty() or rest.is_empty() or not request_words.has(rest[0]) {
+      fail Problem.bad_client
+    }
+
     return :request(client, parse_operation(rest))
   }
 
+  if request_words.has(words[0]) { return :request(none, parse_operation(words)) }
   match words[0] {
-    "push" | "pop" => :request(none, parse_operation(words))
     "crash" => :crash(parse_nodes(rest, node_count))
     "restart" => :restart(parse_nodes(rest, node_count))
     "partition" => :partition(parse_nodes(rest, node_count))
@@ -103,7 +109,11 @@ fn parse_command(words: [Str], node_count: NodeCount) -> Command {
 fn parse_operation(words: [Str]) -> Operation {
   match words {
     ["pop"] => :pop
-    ["pop", ..] => fail Problem.extra_words
+    ["done"] => :done
+    ["release"] => :release
+    ["pop" | "done" | "release", ..] => fail Problem.extra_words
+    ["take", ..] => :take(parse_term(words[1..]))
+    ["renew", ..] => :renew(parse_term(words[1..]))
     ["push", number, _, ..] => {
       priority = number.to_int() else fail Problem.bad_push
       :push(Item { priority, name: words[2..].join(" ") })
@@ -145,6 +155,12 @@ fn parse_delay(words: [Str]) -> Delay {
   most = parse_time(words[words.size - 1])
   if least > most { fail Problem.bad_delay }
   Delay { least, most }
+}
+
+fn parse_term(words: [Str]) -> Term {
+  [word] = words else fail Problem.bad_term
+  millis = parse_time(word) catch _ { fail Problem.bad_term }
+  Term.of(millis) else fail Problem.bad_term
 }
 
 // The number has to fit in 32 bits, which keeps the simulated clock far from overflowing.

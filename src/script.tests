@@ -5,6 +5,10 @@ test "every command" {
     nodes 5
     push -3 water   the plants  # and another
     ann: pop
+    take 1ms
+    ann: renew 4294967295s #the longest
+    release
+    ann: done
     crash 4 0 4
     restart 0
     partition 1 2
@@ -21,6 +25,10 @@ test "every command" {
     commands: [
       :request(none, :push(Item { priority: -3, name: "water the plants" })),
       :request("ann", :pop),
+      :request(none, :take(1)),
+      :request("ann", :renew(4_294_967_295_000)),
+      :request(none, :release),
+      :request("ann", :done),
       :crash([4, 0]),
       :restart([0]),
       :partition([1, 2]),
@@ -73,3 +81,11 @@ test "each mistake is named" {
   )
   expect ["delay", "delay 2ms 1ms", "delay 1s 2s 3s"].all(text => is_refused(:bad_delay, text))
 }
+
+test "a lease's time has to be there, alone, and at least 1ms" {
+  request = each("", "ann: ") + each("take", "renew")
+  term = each("", "0ms", "0s", "5", "s", "-1s", "1.5s", "4294967296ms", "1s 1s", "#1s")
+  expect is_refused(:bad_term, "{request} {term}")
+}
+
+expect ["done a", "release 1s", "ann: done a"].all(text => is_refused(:extra_words, text))

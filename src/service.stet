@@ -1,8 +1,21 @@
 // What a node does with committed requests: it runs each on the queue, once.
-import ./queue { Item, Job, Queue, next_position }
+import ./queue { Item, Job, Lease, Queue, held_position, next_position }
 
-pub type Operation = push(Item) | pop
-pub type Answer = pushed | popped(Item) | empty
+// How long a lease is to last, in milliseconds.
+pub type Term = Size where it >= 1
+
+pub type Operation = push(Item) | pop | take(Term) | done | release | renew(Term)
+
+pub type Answer =
+  | pushed
+  | popped(Item)
+  | leased(item: Item, attempt: Size)
+  | empty
+  | none_free(leased: Size)
+  | already_holding(Item)
+  // These two answer a done, a release or a renew.
+  | ok
+  | no_lease
 
 // A client numbers its requests in rising order, and waits for each answer before it asks again.
 pub data Request { client: Size, number: Size, operation: Operation }
@@ -22,18 +35,46 @@ pub spec fn jobs_after(history: [Request]) -> [Job] {
   request = history.last() else return []
   earlier = history[..history.size - 1]
   jobs = jobs_after(earlier)
-  if is_repeat(earlier, request) { return jobs }
+  if is_repeat(earlier, request) { jobs } else { after_request(jobs, request, earlier.size) }
+}
+
+// What a request does to the items, if it's committed at this position.
+pub spec fn after_request(jobs: [Job], request: Request, position: Int) -> [Job] {
+  next = next_position(jobs)
+  held = held_position(jobs, request.client)
+  lease = Lease { client: request.client, since: position }
   match request.operation {
     :push(item) => jobs + [Job { item, attempts: 0, lease: none }]
-    :pop => if next_position(jobs) is some(at) { jobs.without(at) } else { jobs }
+    :pop => if next is some(at) { jobs.without(at) } else { jobs }
+    :take(_) => if held is none and next is some(at) {
+      queue.with_attempt(jobs, at, lease)
+    } else {
+      jobs
+    }
+    :done => if held is some(at) { jobs.without(at) } else { jobs }
+    :release => if held is some(at) { queue.with_lease(jobs, at, none) } else { jobs }
+    :renew(_) => if held is some(at) { queue.with_lease(jobs, at, lease) } else { jobs }
   }
 }
 
-pub spec fn is_answer(jobs: [Job], operation: Operation, answer: Answer) -> Bool {
+pub spec fn is_answer(jobs: [Job], request: Request, answer: Answer) -> Bool {
+  operation = request.operation
+  next = next_position(jobs)
+  held = held_position(jobs, request.client)
+  wants_item = operation is :pop or (operation is :take(_) and held is none)
   match answer {
     :pushed => operation is :push(_)
-    :empty => operation is :pop and jobs.is_empty()
-    :popped(item) => operation is :pop and next_position(jobs) is some(at) and item == jobs[at].item
+    :popped(item) => operation is :pop and next is some(at) and item == jobs[at].item
+    :leased(item, attempt) => operation is :take(_)
+      and held is none
+      and next is some(at)
+      and item == jobs[at].item
+      and attempt == jobs[at].attempts + 1
+    :empty => wants_item and jobs.is_empty()
+    :none_free(leased) => wants_item and next is none and leased == jobs.size > 0
+    :already_holding(item) => operation is :take(_) and held is some(at) and item == jobs[at].item
+    :ok => operation is :done | :release | :renew(_) and held is not none
+    :no_lease => operation is :done | :release | :renew(_) and held is none
   }
 }
 
@@ -44,7 +85,7 @@ pub spec fn is_right(reply: Reply, history: [Request]) -> Bool {
   request.client == reply.client
     and request.number == reply.number
     and not is_repeat(earlier, request)
-    and is_answer(jobs_after(earlier), request.operation, reply.answer)
+    and is_answer(jobs_after(earlier), request, reply.answer)
 }
 
 pub proof fn stays_right(reply: Reply, history: [Request], longer: [Request]) {
@@ -98,18 +139,36 @@ pub fn Service.run(edit self, request: Request) -> Reply? {
 
   if not is_new { return none }
 
-  answer = perform(edit @queue, request.operation)
+  answer = perform(edit @queue, request, position)
   reply = Reply { client: request.client, number: request.number, position, answer }
   @latest[request.client] = reply
   reply
 }
 
-fn perform(edit items: Queue, operation: Operation) -> Answer {
-  match operation {
+fn perform(edit items: Queue, request: Request, position: Size) -> Answer {
+  claim items.jobs() == after_request((old items).jobs(), request, position)
+  claim is_answer((old items).jobs(), request, result)
+
+  client = request.client
+  lease = Lease { client, since: position }
+  match request.operation {
     :push(item) => {
       items.push(item)
       :pushed
     }
-    :pop => if items.pop() is some(item) { :popped(item) } else { :empty }
+    :pop => if items.pop() is some(item) { :popped(item) } else { nothing_to_give(items) }
+    :take(_) => {
+      if items.held_by(client) is some(item) { return :already_holding(item) }
+      (item, attempt) = items.lend(lease) else return nothing_to_give(items)
+      :leased(item, attempt)
+    }
+    :done => if items.finish(client) { :ok } else { :no_lease }
+    :release => if items.release(client) { :ok } else { :no_lease }
+    :renew(_) => if items.renew(lease) { :ok } else { :no_lease }
   }
+}
+
+// The answer when no item is free.
+fn nothing_to_give(items: Queue) -> Answer {
+  if items.size() == 0 { :empty } else { :none_free(items.size()) }
 }

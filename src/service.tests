@@ -1,3 +1,4 @@
+import ./model { Model }
 import ./samples { item, pop, push }
 
 test "a pop that's sent twice takes one item, and its reply is kept" {
@@ -25,4 +26,29 @@ test "each client has its own numbers" {
   _ = service.run(push(0, 7, "a"))
   expect service.past_reply(push(1, 7, "a")) is none
   expect service.run(push(1, 7, "a"))?.position == 1
+}
+
+type Few = Int where 0 <= it <= 2
+type Step = push(Few) | pop | take | done | release | renew
+
+test "it answers as a plain list would, though each request comes twice" (
+  steps: List<(Few, Step)>,
+) {
+  var service = Service.new(), model = Model {}
+  for number, (client, step) in steps {
+    operation: Operation = match step {
+      :push(priority) => :push(Item { priority, name: "{number}" })
+      :pop => :pop
+      :take => :take(1)
+      :done => :done
+      :release => :release
+      :renew => :renew(1)
+    }
+
+    request = Request { client, number, operation }
+    expect service.run(request)?.answer == model.run(client, operation)
+    expect service.run(request) is none
+    expect service.queue.size() == model.items.size
+    expect service.queue.leased() == model.items.count(each => each.holder is not none)
+  }
 }

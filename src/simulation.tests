@@ -39,7 +39,7 @@ test "to one client, a cluster whose nodes keep restarting is one queue" (
     }
 
     simulation.request(none, operation)
-    expected.push((none, operation, model.run(operation)))
+    expected.push((none, operation, model.run(0, operation)))
   }
 
   simulation.settle()
@@ -130,7 +130,8 @@ fn Onlooker.expect_one_queue(self) {
     next = left.find_where(at => @calls[at].name == name) else panic("nobody sent this")
     call = @calls[left.remove(next)]
     expect left.all(at => at >= call.sent_after)
-    expect request.operation == call.operation and model.run(call.operation) == call.answer
+    expect request.operation == call.operation
+      and model.run(request.client, call.operation) == call.answer
   }
 
   expect left.is_empty()
