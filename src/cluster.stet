@@ -4,17 +4,17 @@ import ./node { Node, Output }
 import ./outlook
 import ./protocol { NodeCount, NodeId, Packet, is_majority }
 import ./safety/agreement { Past }
-import ./safety/closing { Requests }
+import ./safety/closing { Entries }
 import ./safety/induction
 import ./safety/origin
 import ./safety/stopping
-import ./service { Request, is_right }
+import ./service { Entry, Request, is_right }
 
 pub type Cluster {
   pub readonly nodes: List<Node>,
   past: ProofOnly<Past>,
   // Every request that has reached a node.
-  pub readonly submitted: ProofOnly<List<Request>> = proof_only([]),
+  pub readonly submitted: ProofOnly<List<Entry>> = proof_only([]),
   // The packets that have been sent, and that the network may still have.
   pub readonly pending: ProofOnly<List<Packet>> = proof_only([]),
   // What `look_for_stop` last found.
@@ -24,7 +24,7 @@ pub type Cluster {
   claim every packet in @pending { @past.sent.has(packet) }
   claim origin.has_logged_only(@past.history.ledger, @submitted)
   // Nothing is committed but what was submitted, with the same client, number and operation.
-  claim every request in @past.committed { @submitted.has(request) }
+  claim every entry in @past.committed { @submitted.has(entry) }
   // No two nodes disagree about what's committed.
   claim every each in @nodes { each.log.service.history.is_prefix_of(@past.committed) }
   // Nothing that's committed is ever undone, even if every node that knew of it is wiped.
@@ -37,7 +37,7 @@ pub type Cluster {
   }
   // And nothing is committed after that but what had been submitted before it.
   claim every method {
-    every earlier: Requests {
+    every earlier: Entries {
       if (old self).is_closed_after(earlier) { @is_closed_after(earlier) }
     }
   }
@@ -50,7 +50,7 @@ pub type Cluster {
   claim every method except [submit] { @submitted == old @submitted }
 
 // All that any node has ever committed, in order.
-pub spec fn Cluster.committed(self) -> [Request] { @past.committed }
+pub spec fn Cluster.committed(self) -> [Entry] { @past.committed }
 
 pub spec fn Cluster.has_lost(self, group: [NodeId]) -> Bool {
   stopping.is_lost(@nodes, @pending, group)
@@ -80,18 +80,18 @@ pub spec fn Cluster.has_lost_a_group(self) -> Bool {
   any group: List<NodeId> { @has_lost(group) }
 }
 
-// A group has been lost, and no node of it has ever held a request that isn't among `earlier`.
-pub spec fn Cluster.is_closed_after(self, earlier: Requests) -> Bool {
+// A group has been lost, and no node of it has ever held an entry that isn't among `earlier`.
+pub spec fn Cluster.is_closed_after(self, earlier: Entries) -> Bool {
   any group: List<NodeId> { @has_lost(group) and @has_held_only(group, earlier.list) }
 }
 
-pub spec fn Cluster.has_held_only(self, group: [NodeId], requests: [Request]) -> Bool {
-  closing.has_held_only(@past.history.ledger, group, requests)
+pub spec fn Cluster.has_held_only(self, group: [NodeId], entries: [Entry]) -> Bool {
+  closing.has_held_only(@past.history.ledger, group, entries)
 }
 
 pub proof fn losing_closes_it(cluster: Cluster) {
   require cluster.has_lost_a_group()
-  claim cluster.is_closed_after(Requests { list: cluster.submitted })
+  claim cluster.is_closed_after(Entries { list: cluster.submitted })
 
   // Each node's log is part of some primary's.
   prove every group: List<NodeId> {
@@ -99,13 +99,13 @@ pub proof fn losing_closes_it(cluster: Cluster) {
   }
 }
 
-pub proof fn closed_commits_nothing_new(cluster: Cluster, earlier: Requests) {
+pub proof fn closed_commits_nothing_new(cluster: Cluster, earlier: Entries) {
   require cluster.is_closed_after(earlier)
-  claim every request in cluster.committed() { earlier.list.has(request) }
+  claim every entry in cluster.committed() { earlier.list.has(entry) }
 
   prove every group: List<NodeId> {
     if cluster.has_lost(group) and cluster.has_held_only(group, earlier.list) {
-      every request in cluster.committed() { earlier.list.has(request) }
+      every entry in cluster.committed() { earlier.list.has(entry) }
     }
   } by {
     closing.half_has_held_all(cluster.past, cluster.nodes, group, earlier.list)
@@ -129,11 +129,18 @@ pub fn Cluster.new(node_count: NodeCount) -> Cluster {
 
 pub fn Cluster.submit(edit self, id: NodeId, request: Request) -> Output {
   claim @stands_by(result) and @leaves_wiped(old self, id)
-  claim @submitted == old @submitted + [request]
+  claim @submitted == old @submitted + [Entry.request(request)]
 
   output = @nodes[id].submit(request)
-  @submitted = proof_only(@submitted + [request])
-  proof origin.stepping(@past.history, (old @nodes)[id], none, @nodes[id], request, @submitted)
+  @submitted = proof_only(@submitted + [Entry.request(request)])
+  proof origin.stepping(
+    @past.history,
+    (old @nodes)[id],
+    none,
+    @nodes[id],
+    [:request(request)],
+    @submitted,
+  )
   proof agreement.stepping(@past, old @nodes, none, @nodes[id], output)
   proof stopping.no_step_helps(@past, old @nodes, @pending, none, @nodes[id], output)
   proof closing.stepping(
@@ -153,7 +160,7 @@ pub fn Cluster.deliver(edit self, id: NodeId, packet: Packet) -> Output {
   claim @stands_by(result) and @leaves_wiped(old self, id)
 
   output = @nodes[id].receive(packet)
-  proof origin.stepping(@past.history, (old @nodes)[id], packet, @nodes[id], none, @submitted)
+  proof origin.stepping(@past.history, (old @nodes)[id], packet, @nodes[id], [], @submitted)
   proof agreement.stepping(@past, old @nodes, packet, @nodes[id], output)
   proof stopping.no_step_helps(@past, old @nodes, @pending, packet, @nodes[id], output)
   proof closing.stepping(
@@ -171,7 +178,7 @@ pub fn Cluster.tick(edit self, id: NodeId, may_repeat: Bool = true) -> Output {
   claim @stands_by(result) and @leaves_wiped(old self, id)
 
   output = @nodes[id].tick(may_repeat)
-  proof origin.stepping(@past.history, (old @nodes)[id], none, @nodes[id], none, @submitted)
+  proof origin.stepping(@past.history, (old @nodes)[id], none, @nodes[id], [], @submitted)
   proof agreement.stepping(@past, old @nodes, none, @nodes[id], output)
   proof stopping.no_step_helps(@past, old @nodes, @pending, none, @nodes[id], output)
   proof closing.stepping(

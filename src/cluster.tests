@@ -26,7 +26,7 @@ type Adversary {
 fn Adversary.observe(edit self, id: NodeId, output: Output) {
   log = @cluster.nodes[id].log
   for position in 0..log.committed() {
-    request = log.entries[position]
+    :request(request) = log.entries[position] else panic("nobody has taken a lease")
     if position == @committed.size {
       expect request == @requests[request.client] and not @expected.has(request.client)
       @committed.push(request)

@@ -1,71 +1,71 @@
-// A run of a log's requests, as a packet carries it. Copying one copies no request, and one that
+// A run of a log's entries, as a packet carries it. Copying one copies no entry, and one that
 // grows still shares the rest with its copies. So the log is held once, however many packets with
 // it are on their way.
-import ./service { Request }
+import ./service { Entry }
 
-data Link { earlier: Frozen<Link>?, request: Request }
+data Link { earlier: Frozen<Link>?, entry: Entry }
 
 // It's the last `size` links of a chain, which may go back further.
 pub type Excerpt {
   last: Frozen<Link>?,
   pub readonly size: Size,
-  pub readonly requests: ProofOnly<List<Request>>,
+  pub readonly contents: ProofOnly<List<Entry>>,
 }
-  claim @size == @requests.size and ends_with(@last, @requests)
+  claim @size == @contents.size and ends_with(@last, @contents)
 
-spec fn ends_with(last: Frozen<Link>?, requests: [Request]) -> Bool {
-  request = requests.last() else return true
+spec fn ends_with(last: Frozen<Link>?, contents: [Entry]) -> Bool {
+  entry = contents.last() else return true
   last is some(link)
-    and link.request == request
-    and ends_with(link.earlier, requests[..requests.size - 1])
+    and link.entry == entry
+    and ends_with(link.earlier, contents[..contents.size - 1])
 }
 
-proof fn ends_with_less(last: Frozen<Link>?, requests: [Request], count: Size) {
-  require ends_with(last, requests), count <= requests.size
-  claim ends_with(last, requests[count..])
+proof fn ends_with_less(last: Frozen<Link>?, contents: [Entry], count: Size) {
+  require ends_with(last, contents), count <= contents.size
+  claim ends_with(last, contents[count..])
 
-  if count < requests.size and last is some(link) {
-    ends_with_less(link.earlier, requests[..requests.size - 1], count)
+  if count < contents.size and last is some(link) {
+    ends_with_less(link.earlier, contents[..contents.size - 1], count)
   }
 }
 
 pub fn Excerpt.new() -> Excerpt {
-  claim result.requests.is_empty()
+  claim result.contents.is_empty()
 
-  Excerpt { last: none, size: 0, requests: proof_only([]) }
+  Excerpt { last: none, size: 0, contents: proof_only([]) }
 }
 
-pub fn Excerpt.push(edit self, take request: Request) {
-  claim @requests == old @requests + [old request]
+pub fn Excerpt.push(edit self, take entry: Entry) {
+  claim @contents == old @contents + [old entry]
 
-  @requests = proof_only(@requests + [request])
-  @last = Frozen.of(Link { earlier: @last, request })
+  @contents = proof_only(@contents + [entry])
+  @last = Frozen.of(Link { earlier: @last, entry })
   @size += 1
 }
 
-// All but the first `count` requests.
+// All but the first `count` entries.
 pub fn Excerpt.after(self, count: Size) -> Excerpt {
   require count <= @size
-  claim result.requests == @requests[count..]
+  claim result.contents == @contents[count..]
 
-  proof ends_with_less(@last, @requests, count)
-  Excerpt { last: @last, size: @size - count, requests: proof_only(@requests[count..]) }
+  proof ends_with_less(@last, @contents, count)
+  Excerpt { last: @last, size: @size - count, contents: proof_only(@contents[count..]) }
 }
 
-// Copies the requests out, oldest first.
-pub fn Excerpt.list(self) -> List<Request> {
-  claim result == @requests
+// Copies the entries out, oldest first.
+pub fn Excerpt.list(self) -> List<Entry> {
+  claim result == @contents
 
-  var requests = List<Request>(), next = @last
-  while requests.size < @size {
-    invariant requests.size <= @size and ends_with(next, @requests[..@size - requests.size])
-    invariant every at, request in requests { request == @requests[@size - 1 - at] }
+  var contents = List<Entry>(), next = @last
+  while contents.size < @size {
+    invariant contents.size <= @size and ends_with(next, @contents[..@size - contents.size])
+    invariant every at, entry in contents { entry == @contents[@size - 1 - at] }
 
     link = next else panic("the chain is long enough")
-    requests.push(link.request)
+    contents.push(link.entry)
     next = link.earlier
   }
 
-  requests.reverse()
-  requests
+  contents.reverse()
+  contents
 }

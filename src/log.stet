@@ -1,25 +1,30 @@
-// A node's list of requests. The first part is committed and has been run, and the rest may still
+// A node's list of entries. The first part is committed and has been run, and the rest may still
 // be replaced by a new primary.
 import ./excerpt { Excerpt }
-import ./service { Reply, Request, Service, is_repeat }
+import ./service { Entry, Reply, Request, Service, is_repeat }
 
 pub type Log {
-  pub readonly entries: List<Request>,
+  pub readonly entries: List<Entry>,
   pub readonly service: Service,
   // The highest number that each client has among the entries.
   highest: Map<Size, Size> = Map(),
+  // How many requests are waiting to be committed. An expiry isn't a request.
+  pending: Size = 0,
   // The entries as packets carry them. It's brought up to date only when one is sent.
   shared: Excerpt = Excerpt.new(),
 }
-  claim @shared.requests.is_prefix_of(@entries)
+  claim @shared.contents.is_prefix_of(@entries)
   claim every request: Request { covers(@highest, request) == is_repeat(@entries, request) }
   claim @service.history.is_prefix_of(@entries)
+  claim @pending == requests_among(@entries[@service.size..])
   // What has been committed stays so.
   claim every method { (old @service.history).is_prefix_of(@service.history) }
 
 fn covers(highest: Map<Size, Size>, request: Request) -> Bool {
   highest.get(request.client) is some(number) and number >= request.number
 }
+
+fn requests_among(entries: [Entry]) -> Size { entries.count(entry => entry is :request(_)) }
 
 pub fn Log.new() -> Log { Log { entries: [], service: Service.new() } }
 
@@ -34,7 +39,7 @@ pub data Contents { items: Size, leased: Size, pending: Size }
 
 pub fn Log.contents(self) -> Contents {
   queue = @service.queue
-  Contents { items: queue.size(), leased: queue.leased(), pending: @size() - @committed() }
+  Contents { items: queue.size(), leased: queue.leased(), pending: @pending }
 }
 
 // Whether this request is in the log already, or a later one from its client.
@@ -44,18 +49,21 @@ pub fn Log.has(self, request: Request) -> Bool {
   covers(@highest, request)
 }
 
-pub fn Log.append(edit self, take request: Request) {
-  note(edit @highest, [request])
-  @entries.push(request)
+pub fn Log.append(edit self, take entry: Entry) {
+  note(edit @highest, [entry])
+  if entry is :request(_) { @pending += 1 }
+  @entries.push(entry)
 }
 
-fn note(edit highest: Map<Size, Size>, entries: [Request]) {
+fn note(edit highest: Map<Size, Size>, entries: [Entry]) {
   claim every request: Request {
     covers(highest, request) == (covers(old highest, request) or is_repeat(entries, request))
   }
 
   for entry in entries {
-    if not covers(highest, entry) { highest[entry.client] = entry.number }
+    if entry is :request(request) and not covers(highest, request) {
+      highest[request.client] = request.number
+    }
   }
 }
 
@@ -67,6 +75,7 @@ pub fn Log.extend(edit self, first: Size, entries: Excerpt) {
   if known >= entries.size { return }
   missing = entries.after(known).list()
   note(edit @highest, missing)
+  @pending += requests_among(missing)
   @entries.append(missing)
 }
 
@@ -78,6 +87,7 @@ pub fn Log.replace(edit self, whole: Excerpt) {
 
   @highest.clear()
   note(edit @highest, entries)
+  @pending = requests_among(entries[@committed()..])
   @entries = entries
   @shared = whole
 }
@@ -85,14 +95,14 @@ pub fn Log.replace(edit self, whole: Excerpt) {
 // The entries from position `first`, to send. None is copied twice, however often it's sent.
 pub fn Log.excerpt(edit self, first: Size) -> Excerpt {
   require first <= @entries.size
-  claim result.requests == @entries[first..]
+  claim result.contents == @entries[first..]
   claim @entries == old @entries and identical(@service, old @service)
 
   while @shared.size < @entries.size { @shared.push(@entries[@shared.size]) }
   @shared.after(first)
 }
 
-// Runs the requests up to `count` that haven't been run, and returns their replies.
+// Runs the entries up to `count` that haven't been run, and returns their replies.
 pub fn Log.commit(edit self, count: Size) -> List<Reply> {
   require count <= @entries.size
   claim @entries == old @entries
@@ -101,9 +111,13 @@ pub fn Log.commit(edit self, count: Size) -> List<Reply> {
 
   var replies = List<Reply>()
   while @service.size < count {
-    latest = @service.run(@entries[@service.size])
-
-    if latest is some(reply) { replies.push(reply) }
+    match @entries[@service.size] {
+      :request(request) => {
+        @pending -= 1
+        if @service.run(request) is some(reply) { replies.push(reply) }
+      }
+      :expiry(lease) => @service.expire(lease)
+    }
   }
 
   replies

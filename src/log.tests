@@ -1,15 +1,18 @@
 import sim
 import tasks
-import ./samples { item, pop, push }
+import ./queue { Lease }
+import ./samples { item, lease, pop, push }
 
-fn log_of(entries: [Request]) -> Log {
+fn entries_of(requests: [Request]) -> List<Entry> { requests.map(each => Entry.request(each)) }
+
+fn log_of(requests: [Request]) -> Log {
   var log = Log.new()
-  for entry in entries { log.append(entry) }
+  for entry in entries_of(requests) { log.append(entry) }
   log
 }
 
-fn excerpt_of(entries: [Request]) -> Excerpt {
-  var log = log_of(entries)
+fn excerpt_of(requests: [Request]) -> Excerpt {
+  var log = log_of(requests)
   log.excerpt(0)
 }
 
@@ -32,7 +35,7 @@ test "extending adds only what's missing" (first: u8, size: u8) {
   to = from + Int(size) % 4
   var log = log_of(whole[..3])
   log.extend(from, excerpt_of(whole[from..to]))
-  expect log.entries == whole[..max(3, to)]
+  expect log.entries == entries_of(whole[..max(3, to)])
 }
 
 test "what isn't committed can be replaced" {
@@ -47,8 +50,9 @@ test "an excerpt is of the log as it was then" {
   var log = log_of([push(0, 0, "a"), push(1, 0, "b")])
   early = log.excerpt(1)
   log.replace(excerpt_of([push(0, 0, "a"), pop(2, 0)]))
-  log.append(pop(3, 0))
-  expect log.excerpt(1).list() == [pop(2, 0), pop(3, 0)] and early.list() == [push(1, 0, "b")]
+  log.append(:request(pop(3, 0)))
+  expect log.excerpt(1).list() == entries_of([pop(2, 0), pop(3, 0)])
+  expect early.list() == entries_of([push(1, 0, "b")])
 }
 
 fn replace_a_committed_request() {
@@ -60,4 +64,18 @@ fn replace_a_committed_request() {
 test "a node would sooner crash than replace what's committed" {
   sim.allow_panics(1)
   expect tasks.isolated(replace_a_committed_request) fails tasks.StopReport { .. }
+}
+
+test "an expiry frees its item once it's committed, and is never a pending request" {
+  var log = log_of([push(0, 0, "a"), lease(1, 0, term: 5)])
+  _ = log.commit(2)
+  log.append(:expiry(Lease { client: 1, since: 1 }))
+  log.append(:request(push(0, 1, "b")))
+  expect log.contents() == Contents { items: 1, leased: 1, pending: 1 }
+
+  var other = Log.new()
+  if each(true, false) { other.replace(log.excerpt(0)) } else { other.extend(0, log.excerpt(0)) }
+  expect other.contents() == Contents { items: 0, leased: 0, pending: 3 }
+  expect other.commit(3).size == 2
+  expect other.contents() == Contents { items: 1, leased: 0, pending: 1 }
 }

@@ -84,7 +84,7 @@ pub fn Node.founder(id: NodeId, node_count: NodeCount) -> Node {
 // Handles a client's request. Only the primary takes any notice.
 pub fn Node.submit(edit self, request: Request) -> Output {
   claim steps.is_step(old self, none, self, result)
-  claim steps.logs_only(old self, request, self)
+  claim steps.logs_only(old self, [:request(request)], self)
   claim if (old self).is_recovering() { identical(self, old self) and result == Output {} }
 
   if @role is not :primary(_) { return Output {} }
@@ -92,7 +92,7 @@ pub fn Node.submit(edit self, request: Request) -> Output {
   if @log.has(request) { return Output {} }  // It's waiting to be committed.
 
   first = @log.size()
-  @log.append(request)
+  @log.append(:request(request))
   replies = @count_holder(@id, @log.size())
   Output { packet: @to_all(@prepare_from(first)), replies }
 }
@@ -100,7 +100,7 @@ pub fn Node.submit(edit self, request: Request) -> Output {
 // Handles a packet, which may be late, out of order or a duplicate.
 pub fn Node.receive(edit self, packet: Packet) -> Output {
   require packet.from < @node_count and packet.from != @id
-  claim steps.is_step(old self, packet, self, result) and steps.logs_only(old self, none, self)
+  claim steps.is_step(old self, packet, self, result) and steps.logs_only(old self, [], self)
 
   // A recovering node says nothing, and heeds only the responses that bear its own nonce.
   claim if @is_recovering() { result == Output {} }
@@ -122,7 +122,7 @@ pub fn Node.receive(edit self, packet: Packet) -> Output {
 // Handles a packet that's about a view.
 fn Node.take_part(edit self, packet: Packet) -> Output {
   proved require packet.message is not :recovery(_) | :recovery_response(_, _)
-  claim steps.is_step(old self, packet, self, result) and steps.logs_only(old self, none, self)
+  claim steps.is_step(old self, packet, self, result) and steps.logs_only(old self, [], self)
 
   if @role is :recovering(_) or packet.view < @view { return Output {} }
   has_joined = packet.view > @view
@@ -145,7 +145,7 @@ fn Node.take_part(edit self, packet: Packet) -> Output {
 
 // Called at a steady rate. Without `may_repeat` it sends only what's new, unless it leads its view.
 pub fn Node.tick(edit self, may_repeat: Bool = true) -> Output {
-  claim steps.is_step(old self, none, self, result) and steps.logs_only(old self, none, self)
+  claim steps.is_step(old self, none, self, result) and steps.logs_only(old self, [], self)
   claim if (old self).is_recovering() {
     identical(self, old self) and result.only_asks_to_recover()
   }

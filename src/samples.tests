@@ -1,6 +1,6 @@
 // Requests for tests to send.
 import ./queue { Item }
-import ./service { Request }
+import ./service { Request, Term }
 
 pub fn item(name: Str) -> Item { Item { priority: 0, name } }
 
@@ -9,3 +9,11 @@ pub fn push(client: Size, number: Size, name: Str) -> Request {
 }
 
 pub fn pop(client: Size, number: Size) -> Request { Request { client, number, operation: :pop } }
+
+pub fn lease(client: Size, number: Size, term: Term) -> Request {
+  Request { client, number, operation: :take(term) }
+}
+
+pub fn renew(client: Size, number: Size, term: Term) -> Request {
+  Request { client, number, operation: :renew(term) }
+}

@@ -1,4 +1,4 @@
-// What a node does with committed requests: it runs each on the queue, once.
+// What a node does with committed entries: it runs each on the queue, and a request only once.
 import ./queue { Item, Job, Lease, Queue, held_position, next_position }
 
 // How long a lease is to last, in milliseconds.
@@ -20,22 +20,38 @@ pub type Answer =
 // A client numbers its requests in rising order, and waits for each answer before it asks again.
 pub data Request { client: Size, number: Size, operation: Operation }
 
-// `position` is how many requests were committed before this one.
+// What a log holds. An expiry is a primary's word that a lease's time is up.
+pub type Entry = request(Request) | expiry(Lease)
+
+// `position` is how many entries were committed before this one.
 pub data Reply { client: Size, number: Size, position: Size, answer: Answer }
 
 // Whether the client has already had this request run, or a later one.
-pub spec fn is_repeat(earlier: [Request], request: Request) -> Bool {
-  any other in earlier {
-    other.client == request.client and other.number >= request.number
+pub spec fn is_repeat(earlier: [Entry], request: Request) -> Bool {
+  any entry in earlier {
+    entry is :request(other) and other.client == request.client and other.number >= request.number
   }
 }
 
-// The items that these requests leave in the queue, oldest first. A repeat changes nothing.
-pub spec fn jobs_after(history: [Request]) -> [Job] {
-  request = history.last() else return []
+// The items that these entries leave in the queue, oldest first. A repeat changes nothing.
+pub spec fn jobs_after(history: [Entry]) -> [Job] {
+  entry = history.last() else return []
   earlier = history[..history.size - 1]
   jobs = jobs_after(earlier)
-  if is_repeat(earlier, request) { jobs } else { after_request(jobs, request, earlier.size) }
+  match entry {
+    :request(request) => if is_repeat(earlier, request) {
+      jobs
+    } else {
+      after_request(jobs, request, earlier.size)
+    }
+    :expiry(lease) => after_expiry(jobs, lease)
+  }
+}
+
+// An expiry frees nothing if the lease has been renewed or ended since the primary logged it.
+pub spec fn after_expiry(jobs: [Job], lease: Lease) -> [Job] {
+  at = held_position(jobs, lease.client) else return jobs
+  if jobs[at].lease == lease { queue.with_lease(jobs, at, none) } else { jobs }
 }
 
 // What a request does to the items, if it's committed at this position.
@@ -79,8 +95,8 @@ pub spec fn is_answer(jobs: [Job], request: Request, answer: Answer) -> Bool {
 }
 
 // Whether this is what a single queue would reply, if it ran `history` in order.
-pub spec fn is_right(reply: Reply, history: [Request]) -> Bool {
-  request = history.get(reply.position) else return false
+pub spec fn is_right(reply: Reply, history: [Entry]) -> Bool {
+  some(:request(request)) = history.get(reply.position) else return false
   earlier = history[..reply.position]
   request.client == reply.client
     and request.number == reply.number
@@ -88,7 +104,7 @@ pub spec fn is_right(reply: Reply, history: [Request]) -> Bool {
     and is_answer(jobs_after(earlier), request, reply.answer)
 }
 
-pub proof fn stays_right(reply: Reply, history: [Request], longer: [Request]) {
+pub proof fn stays_right(reply: Reply, history: [Entry], longer: [Entry]) {
   require is_right(reply, history), history.is_prefix_of(longer)
 
   about is_right(reply, history), is_right(reply, longer)
@@ -99,15 +115,17 @@ pub type Service {
   pub readonly queue: Queue,
   // Each client's last reply, to send again if it was lost.
   latest: Map<Size, Reply>,
-  // How many requests have been run.
+  // How many entries have been run.
   pub readonly size: Size,
-  pub readonly history: ProofOnly<List<Request>>,
+  pub readonly history: ProofOnly<List<Entry>>,
 }
   claim @size == @history.size
   claim @queue.jobs() == jobs_after(@history)
   claim every client, reply in @latest { reply.client == client and is_right(reply, @history) }
-  claim every request in @history {
-    @latest.get(request.client) is some(reply) and reply.number >= request.number
+  claim every entry in @history {
+    if entry is :request(request) {
+      @latest.get(request.client) is some(reply) and reply.number >= request.number
+    }
   }
 
 pub fn Service.new() -> Service {
@@ -127,7 +145,7 @@ pub fn Service.past_reply(self, request: Request) -> Reply? {
 
 // Runs the next committed request. Returns none for a repeat.
 pub fn Service.run(edit self, request: Request) -> Reply? {
-  claim @history == old @history + [request]
+  claim @history == old @history + [Entry.request(request)]
   claim (result is none) == is_repeat(old @history, request)
   claim if result is some(reply) { reply.position == old @size and is_right(reply, @history) }
 
@@ -135,7 +153,7 @@ pub fn Service.run(edit self, request: Request) -> Reply? {
   is_new = @past_reply(request) is none
   position = @size
   @size += 1
-  @history = proof_only(earlier + [request])
+  @history = proof_only(earlier + [Entry.request(request)])
 
   if not is_new { return none }
 
@@ -143,6 +161,15 @@ pub fn Service.run(edit self, request: Request) -> Reply? {
   reply = Reply { client: request.client, number: request.number, position, answer }
   @latest[request.client] = reply
   reply
+}
+
+// Runs the next committed entry, which is this lease's expiry.
+pub fn Service.expire(edit self, lease: Lease) {
+  claim @history == old @history + [Entry.expiry(lease)]
+
+  if @queue.has_lease(lease) { _ = @queue.release(lease.client) }
+  @size += 1
+  @history = proof_only(@history + [Entry.expiry(lease)])
 }
 
 fn perform(edit items: Queue, request: Request, position: Size) -> Answer {

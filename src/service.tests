@@ -1,5 +1,5 @@
 import ./model { Model }
-import ./samples { item, pop, push }
+import ./samples { item, lease, pop, push, renew }
 
 test "a pop that's sent twice takes one item, and its reply is kept" {
   var service = Service.new()
@@ -51,4 +51,19 @@ test "it answers as a plain list would, though each request comes twice" (
     expect service.queue.size() == model.items.size
     expect service.queue.leased() == model.items.count(each => each.holder is not none)
   }
+}
+
+test "an expiry that's too late leaves a renewed lease alone, and the client's next one too" {
+  var service = Service.new()
+  _ = service.run(push(0, 0, "a"))
+  _ = service.run(lease(1, 0, term: 5))
+  expect service.run(renew(1, 1, term: 5))?.answer == :ok
+  service.expire(Lease { client: 1, since: 1 })
+  expect service.queue.leased() == 1
+
+  service.expire(Lease { client: 1, since: 2 })
+  expect service.run(renew(1, 2, term: 5))?.answer == :no_lease
+  expect service.run(lease(1, 3, term: 5))?.answer == :leased(item("a"), 2)
+  service.expire(Lease { client: 1, since: 2 })
+  expect service.queue.leased() == 1
 }

@@ -5,10 +5,10 @@ import ./log { Contents }
 import ./network { Cargo, Millis, Network }
 import ./node { Output }
 import ./protocol { NodeCount, NodeId, View }
-import ./safety/closing { Requests }
+import ./safety/closing { Entries }
 import ./safety/stopping { is_half_or_more }
 import ./script { Command }
-import ./service { Answer, Operation, Reply, Request, is_right }
+import ./service { Answer, Entry, Operation, Reply, Request, is_right }
 
 const tick_millis = 10
 
@@ -64,9 +64,9 @@ pub type Simulation {
   claim every cargo in @network.given {
     if cargo is :request(_, request) { is_reached(request, @clients) }
   }
-  claim every request in @cluster.submitted { was_sent(request, @network.given) }
-  // Nothing is committed that no client sent.
-  claim every request in @cluster.committed() { was_sent(request, @network.given) }
+  claim every entry in @cluster.submitted { was_sent(entry, @network.given) }
+  // No request is committed that no client sent.
+  claim every entry in @cluster.committed() { was_sent(entry, @network.given) }
   claim every receipt in @receipts { is_right(receipt.reply, @cluster.committed()) }
   // Each answer is reported with the client and the operation that were committed.
   claim every event in @events {
@@ -79,7 +79,7 @@ pub type Simulation {
     if old @cluster.has_stopped { @cluster.has_stopped }
   }
   claim every method {
-    every earlier: Requests {
+    every earlier: Entries {
       if (old @cluster).is_closed_after(earlier) { @cluster.is_closed_after(earlier) }
     }
   }
@@ -102,7 +102,9 @@ spec fn is_reached(request: Request, clients: [Client]) -> Bool {
   request.client < clients.size and clients[request.client].has_reached(request)
 }
 
-spec fn was_sent(request: Request, given: [Cargo]) -> Bool {
+// Whether a client sent this entry, if it's a request.
+spec fn was_sent(entry: Entry, given: [Cargo]) -> Bool {
+  :request(request) = entry else return true
   any cargo in given { cargo is :request(_, sent) and sent == request }
 }
 
@@ -110,20 +112,20 @@ spec fn is_accurate(
   what: Happening,
   receipts: [Receipt],
   names: [Text?],
-  committed: [Request],
+  committed: [Entry],
 ) -> Bool {
   :answered(name, operation, answer) = what else return true
   any receipt in receipts {
     receipt.reply.answer == answer
       and receipt.reply.client < names.size
       and names[receipt.reply.client] == name
-      and committed.get(receipt.reply.position) is some(request)
+      and committed.get(receipt.reply.position) is some(:request(request))
       and request.operation == operation
   }
 }
 
 // The answered request, and all that are committed ahead of it, had been sent before the answer.
-spec fn is_not_overtaken(receipt: Receipt, committed: [Request]) -> Bool {
+spec fn is_not_overtaken(receipt: Receipt, committed: [Entry]) -> Bool {
   receipt.reply.position < committed.size and every position in 0..=receipt.reply.position {
     was_sent(committed[position], receipt.given)
   }

@@ -125,7 +125,8 @@ fn Onlooker.read_answers(edit self) {
 fn Onlooker.expect_one_queue(self) {
   best = @simulation.cluster.nodes.max_by(each => each.log.committed()) else panic("it has a node")
   var model = Model {}, left = List<Size>.filled_by(@calls.size, at => at)
-  for request in best.log.entries[..best.log.committed()] {
+  for entry in best.log.entries[..best.log.committed()] {
+    :request(request) = entry else panic("nobody has taken a lease")
     name = @simulation.names[request.client]
     next = left.find_where(at => @calls[at].name == name) else panic("nobody sent this")
     call = @calls[left.remove(next)]

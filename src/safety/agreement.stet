@@ -2,7 +2,7 @@
 // of one list, which only grows.
 import ../node { Node, Output }
 import ../protocol { NodeCount, NodeId, Packet, Roll, View }
-import ../service { Request }
+import ../service { Entry }
 import ./history { History, Life, crashing }
 import ./induction { history_after, step_is_sound }
 import ./ledger { Ledger, Reign, decisions_are_inherited, decisions_last, tally }
@@ -16,11 +16,11 @@ pub spec data Past {
   // Every packet that was ever sent.
   sent: [Packet],
   // The most that any node has ever committed, and the view that its log was from.
-  committed: [Request],
+  committed: [Entry],
   committed_in: View,
 }
 
-spec fn is_decided_log(ledger: Ledger, view: View, entries: [Request]) -> Bool {
+spec fn is_decided_log(ledger: Ledger, view: View, entries: [Entry]) -> Bool {
   ledger.has_started(view)
     and entries.is_prefix_of(ledger.log(view))
     and ledger.is_decided(view, entries.size)
@@ -120,9 +120,9 @@ proof fn others_stay_sound(past: Past, next: History, nodes: [Node], actor: Node
 proof fn decided_logs_agree(
   ledger: Ledger,
   view: View,
-  entries: [Request],
+  entries: [Entry],
   other_view: View,
-  other: [Request],
+  other: [Entry],
 ) {
   require ledger.is_sound(),
     is_decided_log(ledger, view, entries),

@@ -2,16 +2,16 @@
 import ../cluster
 import ../script { Command }
 import ../simulation { Simulation }
-import ./closing { Requests }
+import ./closing { Entries }
 
 // Whatever the script does after a stop, its report ends by saying that the queue has stopped. And
 // nothing is committed, and so nothing is answered, that hadn't reached a node before the stop.
 pub fn play_on_after_a_stop(edit world: Simulation, later: [Command]) {
   proved require world.cluster.has_stopped or world.cluster.has_lost_a_group()
 
-  spec earlier = Requests { list: (old world).cluster.submitted }
+  spec earlier = Entries { list: (old world).cluster.submitted }
   claim world.cluster.has_stopped
-  claim every request in world.cluster.committed() { earlier.list.has(request) }
+  claim every entry in world.cluster.committed() { earlier.list.has(entry) }
 
   // So far, the lost nodes have held only what has been submitted.
   proof cluster.losing_closes_it(world.cluster)

@@ -1,7 +1,7 @@
 // The proof of agreement, part 2: why nodes need no disks. A History adds each node's current life
 // to the Ledger, and shows that a node which recovers comes back at or above its floor.
 import ../protocol { NodeCount, NodeId, Nonce, Roll, View }
-import ../service { Request }
+import ../service { Entry }
 import ./ledger { Ledger, majorities_last, majorities_meet, most, most_implies }
 
 pub spec data Life {
@@ -217,11 +217,11 @@ proof fn changing_ledger(history: History, changed: Ledger) {
   claim next.is_sound()
 }
 
-pub spec fn History.after_logging(self, view: View, log: List<Request>) -> History {
+pub spec fn History.after_logging(self, view: View, log: List<Entry>) -> History {
   History { ..self, ledger: @ledger.with_log(view, log) }
 }
 
-pub proof fn logging(history: History, view: View, log: List<Request>) {
+pub proof fn logging(history: History, view: View, log: List<Entry>) {
   spec next = history.after_logging(view, log)
 
   require history.is_sound(), next.ledger.is_sound(), history.ledger.leads_to(next.ledger)

@@ -266,7 +266,7 @@ proof fn winning(history: History, before: Node, heard: Packet?, after: Node, he
   votes = steps.known_votes(before, heard)
   if before.role is :electing(roll, _) {
     prove every best: Vote {
-      if steps.is_best(best, votes) and after.log.entries == best.entries.requests {
+      if steps.is_best(best, votes) and after.log.entries == best.entries.contents {
         history.ledger.with_log(after.view, after.log.entries).is_sound()
           and history.ledger.leads_to(history.ledger.with_log(after.view, after.log.entries))
       }

@@ -1,10 +1,10 @@
 // The proof of agreement, part 1: why it would hold if nodes had disks. A Ledger is what those
 // disks would hold. It exists only in the proof, and part 2 shows that recovery stands in for it.
 import ../protocol { NodeCount, NodeId, View, Vote }
-import ../service { Request }
+import ../service { Entry }
 
 // The log of a view's primary, and how long that was when the view started.
-pub data Reign { log: List<Request>, base: Size }
+pub data Reign { log: List<Entry>, base: Size }
 
 pub spec data Ledger {
   node_count: NodeCount,
@@ -18,7 +18,7 @@ pub spec data Ledger {
 
 pub spec fn Ledger.has_started(self, view: View) -> Bool { @reigns.has(view) }
 
-pub spec fn Ledger.log(self, view: View) -> [Request] {
+pub spec fn Ledger.log(self, view: View) -> [Entry] {
   if @reigns.get(view) is some(reign) { reign.log } else { [] }
 }
 
@@ -136,7 +136,7 @@ pub proof fn majorities_last(ledger: Ledger, next: Ledger, view: View, size: Int
 }
 
 // A log that a node of this view could have.
-pub spec fn Ledger.is_copy(self, view: View, entries: [Request]) -> Bool {
+pub spec fn Ledger.is_copy(self, view: View, entries: [Entry]) -> Bool {
   @has_started(view) and @base(view) <= entries.size and entries.is_prefix_of(@log(view))
 }
 
@@ -149,7 +149,7 @@ pub spec fn Ledger.covers(self, id: NodeId, view: View, last_normal: View, size:
 pub spec fn Ledger.is_binding(self, id: NodeId, view: View, vote: Vote) -> Bool {
   @floor(id) >= view
     and vote.last_normal < view
-    and @is_copy(vote.last_normal, vote.entries.requests)
+    and @is_copy(vote.last_normal, vote.entries.contents)
     and every earlier: View {
       if earlier < view { @covers(id, earlier, vote.last_normal, vote.entries.size) }
     }
@@ -189,12 +189,12 @@ pub proof fn holding_more(ledger: Ledger, id: NodeId, view: View, size: Size) {
 }
 
 // The view's primary now has this log. If the view is new, that's what it starts with.
-pub spec fn Ledger.with_log(self, view: View, log: List<Request>) -> Ledger {
+pub spec fn Ledger.with_log(self, view: View, log: List<Entry>) -> Ledger {
   base = if @reigns.get(view) is some(reign) { reign.base } else { log.size }
   Ledger { ..self, reigns: @reigns.with_entry(view, Reign { log, base }) }
 }
 
-pub proof fn appending(ledger: Ledger, view: View, log: List<Request>) {
+pub proof fn appending(ledger: Ledger, view: View, log: List<Entry>) {
   require ledger.is_sound(), ledger.has_started(view), ledger.log(view).is_prefix_of(log)
 
   spec next = ledger.with_log(view, log)
@@ -206,7 +206,7 @@ pub proof fn appending(ledger: Ledger, view: View, log: List<Request>) {
 pub proof fn starting(ledger: Ledger, view: View, best: Vote) {
   require ledger.is_sound(), ledger.may_start(view, best)
 
-  spec next = ledger.with_log(view, best.entries.requests)
+  spec next = ledger.with_log(view, best.entries.contents)
   claim next.is_sound() and ledger.leads_to(next)
 
   node_count = ledger.node_count
@@ -227,7 +227,7 @@ proof fn best_has_choices(ledger: Ledger, view: View, best: Vote, earlier: View,
   require ledger.is_sound(), ledger.may_start(view, best)
   require earlier < view, size > 0, ledger.may_be_chosen(earlier, size)
   claim size <= best.entries.size and size <= ledger.log(earlier).size
-  claim best.entries.requests[..size] == ledger.log(earlier)[..size]
+  claim best.entries.contents[..size] == ledger.log(earlier)[..size]
 
   majorities_meet(
     ledger.node_count,

@@ -2,7 +2,7 @@
 // make and what it may then send. The node's code is proved to do nothing else.
 import ../node { Node, Output, Report }
 import ../protocol { Message, NodeId, Nonce, Packet, Roll, Snapshot, View, Vote }
-import ../service { Request }
+import ../service { Entry }
 import ./history { entry_for }
 
 // `heard` is the packet that it was handling, if any.
@@ -79,7 +79,7 @@ pub spec fn knows_of_joining(
 }
 
 pub spec fn is_own_vote(node: Node, vote: Vote) -> Bool {
-  vote.last_normal == node.last_normal and vote.entries.requests == node.log.entries
+  vote.last_normal == node.last_normal and vote.entries.contents == node.log.entries
 }
 
 pub spec fn calls_votes(
@@ -140,7 +140,7 @@ pub spec fn wins(before: Node, heard: Packet?, after: Node, held: [Size]) -> Boo
   before.role is :electing(roll, _)
     and every id in 0..roll.size { roll[id] is none or entry_for(votes, id) is not none }
     and any best: Vote {
-      is_best(best, votes) and after.log.entries == best.entries.requests
+      is_best(best, votes) and after.log.entries == best.entries.contents
     }
     and after.view == before.view
     and after.last_normal == after.view
@@ -167,11 +167,10 @@ pub spec fn leads(before: Node, heard: Packet?, after: Node, held: [Size]) -> Bo
       or 2 * held.count(size => size >= after.committed()) > held.size)
 }
 
-// What `leads` may add: the request that the primary was given in this step, if there was one.
-pub spec fn logs_only(before: Node, given: Request?, after: Node) -> Bool {
+// What `leads` may add: the entries that the primary was given in this step, if there were any.
+pub spec fn logs_only(before: Node, given: [Entry], after: Node) -> Bool {
   if before.role is not :primary(_) or after.role is not :primary(_) { return true }
-  after.log.entries == before.log.entries
-    or (given is some(request) and after.log.entries == before.log.entries + [request])
+  after.log.entries == before.log.entries or after.log.entries == before.log.entries + given
 }
 
 // A backup adds what it lacks of its primary's entries.
@@ -185,12 +184,12 @@ pub spec fn copies(before: Node, heard: Packet?, after: Node) -> Bool {
     and packet.message is :prepare(first, entries, committed)
     and first <= size
     and after.log.entries
-      == before.log.entries + entries.requests[min(size - first, entries.size)..]
+      == before.log.entries + entries.contents[min(size - first, entries.size)..]
     and after.committed() == max(before.committed(), committed)
 }
 
 pub spec fn adopts(before: Node, snapshot: Snapshot, after: Node) -> Bool {
-  after.log.entries == snapshot.entries.requests
+  after.log.entries == snapshot.entries.contents
     and after.last_normal == after.view
     and after.committed() == max(before.committed(), snapshot.committed)
 }
@@ -232,7 +231,7 @@ pub spec fn recovers(before: Node, heard: Packet?, after: Node) -> Bool {
 
 pub spec fn is_own_snapshot(node: Node, snapshot: Snapshot) -> Bool {
   node.role is :primary(_)
-    and snapshot.entries.requests == node.log.entries
+    and snapshot.entries.contents == node.log.entries
     and snapshot.committed == node.committed()
 }
 
@@ -244,7 +243,7 @@ pub spec fn may_send(node: Node, heard: Packet?, packet: Packet) -> Bool {
   not node.is_recovering() and packet.view == node.view and match packet.message {
     :prepare(first, sent, committed) => node.role is :primary(_)
       and first <= entries.size
-      and sent.requests == entries[first..]
+      and sent.contents == entries[first..]
       and committed == node.committed()
     :prepare_ok(size) => node.role is :backup and size == entries.size
     :get_state(_) | :recovery(_) => true

@@ -2,7 +2,7 @@
 // sent stays true, so it doesn't matter how late it arrives, or how often.
 import ../node { Report }
 import ../protocol { NodeId, Nonce, Packet, Roll, View, Vote }
-import ../service { Request }
+import ../service { Entry }
 import ./history { History }
 import ./ledger { decisions_last }
 
@@ -11,7 +11,7 @@ pub spec fn is_true_prepare(
   history: History,
   view: View,
   first: Size,
-  entries: [Request],
+  entries: [Entry],
   committed: Size,
 ) -> Bool {
   log = history.ledger.log(view)
@@ -21,7 +21,7 @@ pub spec fn is_true_prepare(
     and history.ledger.is_decided(view, committed)
 }
 
-pub spec fn is_true_log(history: History, view: View, entries: [Request], committed: Size) -> Bool {
+pub spec fn is_true_log(history: History, view: View, entries: [Entry], committed: Size) -> Bool {
   history.ledger.is_copy(view, entries)
     and committed <= entries.size
     and history.ledger.is_decided(view, committed)
@@ -47,7 +47,7 @@ pub spec fn is_true_report(
     and nonce <= life.nonce
     and if is_awaited { life.floor_at_start(peer) <= report.view }
     and if report.snapshot is some(snapshot) {
-      is_true_log(history, report.view, snapshot.entries.requests, snapshot.committed)
+      is_true_log(history, report.view, snapshot.entries.contents, snapshot.committed)
         and if is_awaited {
           history.ledger.held(asker, report.view) <= snapshot.entries.size
         }
@@ -59,14 +59,14 @@ pub spec fn is_true(history: History, packet: Packet) -> Bool {
   view = packet.view
   from < history.node_count() and match packet.message {
     :prepare(first, entries, committed) =>
-      is_true_prepare(history, view, first, entries.requests, committed)
+      is_true_prepare(history, view, first, entries.contents, committed)
     :prepare_ok(size) => size <= history.ledger.held(from, view)
     :get_state(_) => true
     :start_view_change(nonce) => history.has_joined(from, view, nonce)
     :call_votes(roll) => history.calls.has((view, roll.value))
     :do_view_change(roll, vote) => is_true_vote(history, from, view, roll.value, vote)
     :start_view(snapshot) =>
-      is_true_log(history, view, snapshot.entries.requests, snapshot.committed)
+      is_true_log(history, view, snapshot.entries.contents, snapshot.committed)
     :recovery(nonce) => nonce <= history.life(from).nonce
     :recovery_response(nonce, snapshot) => every asker in packet.to {
       asker < history.node_count()
@@ -79,7 +79,7 @@ pub proof fn log_stays_true(
   history: History,
   next: History,
   view: View,
-  entries: [Request],
+  entries: [Entry],
   committed: Size,
 ) {
   require history.ledger.leads_to(next.ledger), is_true_log(history, view, entries, committed)
