@@ -389,3 +389,145 @@ test "a bad time or an extra word is a mistake" with scenarios {
     expect result.exit_code == 2 and result.stdout == "" and result.stderr.contains(problem)
   })
 }
+
+test "an item whose lease runs out keeps its age, and counts its attempts" with scenarios {
+  input = """
+    push 5 a
+    push 5 b
+    ann: take 200ms
+    wait 10ms
+    push 5 c
+    wait 300ms
+    status
+    bob: take 1s
+    wait 10ms
+    ann: done
+    ann: renew 1s
+    ann: release
+    wait 20ms
+    bob: release
+    bob: take 1500ms
+    bob: done
+    wait 20ms
+    pop
+    wait 100ms
+    """
+  expected = """
+      0.000  view 0 starts, with node 0 as primary
+      0.004  push 5 a -> ok
+      0.008  push 5 b -> ok
+      0.012  ann: take 200ms -> a (priority 5, attempt 1)
+      0.022  push 5 c -> ok
+      0.322  node 0 is the primary of view 0, with 3 items
+      0.322  node 1 is a backup in view 0, with 3 items
+      0.322  node 2 is a backup in view 0, with 3 items
+      0.326  bob: take 1s -> a (priority 5, attempt 2)
+      0.336  ann: done -> no lease
+      0.340  ann: renew 1s -> no lease
+      0.344  ann: release -> no lease
+      0.356  bob: release -> ok
+      0.360  bob: take 1500ms -> a (priority 5, attempt 3)
+      0.364  bob: done -> ok
+      0.376  pop -> b (priority 5)
+      0.476  node 0 is the primary of view 0, with 1 item
+      0.476  node 1 is a backup in view 0, with 1 item
+      0.476  node 2 is a backup in view 0, with 1 item
+    """
+  expect_report(input, expected, exit_code: 0)
+}
+
+test "a renew makes a lease longer or shorter" with scenarios {
+  input = """
+    push 1 a
+    take 200ms
+    wait 150ms
+    renew 1s
+    wait 900ms
+    bob: take 60s
+    wait 10ms
+    renew 100ms
+    wait 200ms
+    bob: take 60s
+    wait 10ms
+    done
+    wait 100ms
+    """
+  expected = """
+      0.000  view 0 starts, with node 0 as primary
+      0.004  push 1 a -> ok
+      0.008  take 200ms -> a (priority 1, attempt 1)
+      0.162  renew 1s -> ok
+      1.066  bob: take 60s -> none free (1 leased)
+      1.076  renew 100ms -> ok
+      1.280  bob: take 60s -> a (priority 1, attempt 2)
+      1.290  done -> no lease
+      1.390  node 0 is the primary of view 0, with 1 item (1 leased)
+      1.390  node 1 is a backup in view 0, with 1 item (1 leased)
+      1.390  node 2 is a backup in view 0, with 1 item (1 leased)
+    """
+  expect_report(input, expected, exit_code: 0)
+}
+
+test "leases and attempts outlive their primary, and a recovering node relearns them"
+    with scenarios {
+  input = """
+    push 2 a
+    push 1 b
+    ann: take 2s
+    wait 10ms
+    bob: take 300ms
+    wait 82ms
+    crash 0
+    wait 1s
+    restart 0
+    wait 100ms
+    cy: take 5s
+    wait 100ms
+    ann: done
+    wait 100ms
+    bob: done
+    wait 100ms
+    """
+  expected = """
+      0.000  view 0 starts, with node 0 as primary
+      0.004  push 2 a -> ok
+      0.008  push 1 b -> ok
+      0.012  ann: take 2s -> a (priority 2, attempt 1)
+      0.022  bob: take 300ms -> b (priority 1, attempt 1)
+      0.100  node 0 crashes and loses its memory
+      0.203  view 1 starts, with node 1 as primary
+      1.100  node 0 restarts and begins to recover
+      1.112  node 0 recovers into view 1, with 2 items (1 leased)
+      1.254  cy: take 5s -> b (priority 1, attempt 2)
+      1.354  ann: done -> ok
+      1.454  bob: done -> no lease
+      1.500  node 0 is a backup in view 1, with 1 item (1 leased)
+      1.500  node 1 is the primary of view 1, with 1 item (1 leased)
+      1.500  node 2 is a backup in view 1, with 1 item (1 leased)
+    """
+  expect_report(input, expected, exit_code: 0)
+}
+
+test "a stopped queue frees nothing" with scenarios {
+  input = """
+    push 1 a
+    ann: take 200ms
+    wait 96ms
+    crash 0 1
+    wait 1s
+    bob: take 1s
+    """
+  expected = """
+      0.000  view 0 starts, with node 0 as primary
+      0.004  push 1 a -> ok
+      0.008  ann: take 200ms -> a (priority 1, attempt 1)
+      0.100  node 0 crashes and loses its memory
+      0.100  node 1 crashes and loses its memory
+      6.100  bob: take 1s -> never answered
+      6.100  node 0 is down
+      6.100  node 1 is down
+      6.100  node 2 is waiting for view 1 to start, with 1 item (1 leased)
+      6.100  the queue has stopped: memory is lost on 2 of 3 nodes
+    """
+  expect_report(input, expected, exit_code: 1)
+}

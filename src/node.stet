@@ -1,11 +1,12 @@
 // The rules that each node follows. A node has no clock and no network: it's told of a request, a
 // packet or a tick, and returns what to send.
+import ./alarms { Alarms }
 import ./excerpt { Excerpt }
 import ./log { Log }
 import ./protocol { Message, NodeCount, NodeId, Nonce, Packet, Roll, Snapshot, View, Vote }
 import ./protocol { is_majority, primary_of }
 import ./safety/steps
-import ./service { Reply, Request }
+import ./service { Entry, Reply, Request }
 import ./timer { Timer }
 
 part view_change, recovery
@@ -31,6 +32,7 @@ pub type Node {
   pub readonly role: Role,
   pub readonly log: Log,
   timer: Timer,
+  alarms: Alarms = Alarms.new(),
 }
   claim @id < @node_count
   claim if @role is :changing(joined) { joined.size == @node_count and joined[@id] == @nonce }
@@ -91,8 +93,13 @@ pub fn Node.submit(edit self, request: Request) -> Output {
   if @log.service.past_reply(request) is some(reply) { return Output { replies: [reply] } }
   if @log.has(request) { return Output {} }  // It's waiting to be committed.
 
+  @propose([:request(request)])
+}
+
+// Adds these to a primary's log, and sends them to the backups. With none, that's a heartbeat.
+fn Node.propose(edit self, take entries: List<Entry>) -> Output {
   first = @log.size()
-  @log.append(:request(request))
+  for entry in take entries { @log.append(entry) }
   replies = @count_holder(@id, @log.size())
   Output { packet: @to_all(@prepare_from(first)), replies }
 }
@@ -143,9 +150,10 @@ fn Node.take_part(edit self, packet: Packet) -> Output {
   Output { packet: answer }
 }
 
-// Called at a steady rate. Without `may_repeat` it sends only what's new, unless it leads its view.
+// Called every `tick_millis`. Without `may_repeat` it sends only what's new, unless it leads its
+// view.
 pub fn Node.tick(edit self, may_repeat: Bool = true) -> Output {
-  claim steps.is_step(old self, none, self, result) and steps.logs_only(old self, [], self)
+  claim steps.is_step(old self, none, self, result)
   claim if (old self).is_recovering() {
     identical(self, old self) and result.only_asks_to_recover()
   }
@@ -156,18 +164,18 @@ pub fn Node.tick(edit self, may_repeat: Bool = true) -> Output {
     :recovering(_) => {}
   }
 
+  if @role is :primary(_) { return @propose(@alarms.tick(@log)) }
+
   gives_up = @expects_primary() and @timer.wait()
   if gives_up { @join(@next_view()) }
-  leads = @role is :primary(_) | :electing(_, _)
-  if not (may_repeat or gives_up or leads) { return Output {} }
+  if not (may_repeat or gives_up or @role is :electing(_, _)) { return Output {} }
   Output { packet: @reminder() }
 }
 
-// What a node says at every tick, since any packet may be lost.
-fn Node.reminder(edit self) -> Packet? {
+// What a node that's waiting for something says at every tick, since any packet may be lost.
+fn Node.reminder(self) -> Packet? {
   match @role {
-    :primary(_) => @to_all(@prepare_from(@log.size()))
-    :backup => none
+    :primary(_) | :backup => none
     :changing(_) => @to_all(:start_view_change(@nonce))
     :electing(roll, _) => @to_all(:call_votes(Frozen.of(roll)))
     :recovering(reports) => @recovery_request(reports)

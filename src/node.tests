@@ -1,5 +1,6 @@
 import ./bench { Bench }
-import ./samples { item, pop, push }
+import ./samples { item, lease, pop, push, renew }
+import ./service { Answer }
 import ./timer { timeout_ticks }
 
 test "a request is answered once a majority holds it, and no sooner" {
@@ -248,4 +249,67 @@ test "with repeats held back, a primary still beats, and a backup says once that
 
   expect backup.tick().packet?.message is some(:start_view_change(_))
   expect blank.tick().packet?.message is some(:recovery(_))
+}
+
+// Client 1 has just been given the item "a", for ten ticks.
+fn with_one_lease(node_count: NodeCount) -> Bench {
+  var bench = with_one_item(node_count)
+  bench.submit(0, lease(1, 0, term: 100))
+  bench.settle(List<Size>.filled_by(node_count, id => id))
+  expect bench.new_answers() == [:leased(item("a"), 1)]
+  bench
+}
+
+fn Bench.leased(self, id: NodeId) -> Size { @nodes[id].log.contents().leased }
+
+test "a lease's time counts from the first tick after its commit, however long that took" {
+  var bench = with_one_item(3)
+  bench.submit(0, lease(1, 0, term: each(91, 100)))
+  bench.run([0], ticks: each(0, 50))
+  bench.run([0, 1], ticks: 11)
+  expect bench.leased(0) == 1
+  bench.run([0, 1], ticks: 1)
+  expect bench.leased(0) == 0
+}
+
+test "a lone node lets a lease run out by itself" {
+  var bench = with_one_lease(1)
+  bench.run([0], ticks: 10)
+  expect bench.leased(0) == 1
+  bench.run([0], ticks: 1)
+  expect bench.leased(0) == 0 and bench.new_answers().is_empty()
+}
+
+test "a primary that's cut off logs an expiry once, and frees nothing until it's heard" {
+  var bench = with_one_lease(3)
+  bench.run([0], ticks: 100)
+  expect bench.leased(0) == 1 and bench.nodes[0].log.size() == 3
+  bench.run([0, 1], ticks: 1)
+  expect bench.leased(0) == 0
+}
+
+test "a renew keeps the lease if it's logged ahead of the expiry, even if it isn't committed yet" {
+  var bench = with_one_lease(3)
+  (ticks, answer, leased) = each((10, Answer.ok, 1), (11, Answer.no_lease, 0))
+  bench.run([0], ticks)
+  bench.submit(0, renew(1, 1, term: 100))
+  bench.run([0], ticks: 50)
+  bench.run([0, 1], ticks: 1)
+  expect bench.new_answers() == [answer] and bench.leased(0) == leased
+}
+
+test "a primary whose expiry was dropped counts afresh when its turn comes again" {
+  var bench = with_one_lease(3)
+  bench.run([0], ticks: 100)
+  for view in 1..=3 {
+    // Node 0 is left out until the last, so its expiry reaches nobody.
+    bench.time_out(if view == 2 { 2 } else { 1 })
+    bench.settle(if view == 3 { [0, 1] } else { [1, 2] })
+    expect bench.is_primary(view % 3, view)
+  }
+
+  bench.run([0, 1], ticks: 10)
+  expect bench.leased(0) == 1
+  bench.run([0, 1], ticks: 1)
+  expect bench.leased(0) == 0
 }

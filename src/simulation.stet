@@ -9,8 +9,7 @@ import ./safety/closing { Entries }
 import ./safety/stopping { is_half_or_more }
 import ./script { Command }
 import ./service { Answer, Entry, Operation, Reply, Request, is_right }
-
-const tick_millis = 10
+import ./timer { tick_millis }
 
 // How long a wait for an answer lasts.
 const patience_millis = 5000
