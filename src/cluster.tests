@@ -3,7 +3,7 @@
 import random
 import ./model { Model }
 import ./queue { Item }
-import ./service { Answer }
+import ./service { Answer, Operation, Term }
 import ./timer { timeout_ticks }
 
 data Delivery { to: NodeId, packet: Packet }
@@ -16,7 +16,7 @@ type Adversary {
   // Each request is from a new client, whose number is its place here.
   requests: List<Request> = [],
   // What any node has ever committed, and what one queue would answer to it.
-  committed: List<Request> = [],
+  committed: List<Entry> = [],
   model: Model = Model {},
   expected: Map<Size, Answer> = Map(),
   answered: Set<Size> = Set(),
@@ -26,14 +26,19 @@ type Adversary {
 fn Adversary.observe(edit self, id: NodeId, output: Output) {
   log = @cluster.nodes[id].log
   for position in 0..log.committed() {
-    :request(request) = log.entries[position] else panic("nobody has taken a lease")
+    entry = log.entries[position]
     if position == @committed.size {
-      expect request == @requests[request.client] and not @expected.has(request.client)
-      @committed.push(request)
-      @expected[request.client] = @model.run(request.client, request.operation)
+      @committed.push(entry)
+      match entry {
+        :request(request) => {
+          expect request == @requests[request.client] and not @expected.has(request.client)
+          @expected[request.client] = @model.run(request.client, request.operation)
+        }
+        :expiry(lease) => @model.run_out(lease.client)
+      }
     }
 
-    expect request.client == @committed[position].client
+    expect entry == @committed[position]
   }
 
   for reply in output.replies {
@@ -59,12 +64,13 @@ fn Adversary.submit_everywhere(edit self, request: Request) {
 fn Adversary.new_request(edit self) -> Request {
   client = @requests.size
   item = Item { priority: @rng.below(3), name: "{client}" }
-  request = Request {
-    client,
-    number: 0,
-    operation: if @rng.chance(0.6) { :push(item) } else { :pop },
+  operation: Operation = match @rng.below(10) {
+    0..=4 => :push(item)
+    5..=7 => :pop
+    else => :take(Term(@rng.between(1, 100)))
   }
 
+  request = Request { client, number: 0, operation }
   @requests.push(request)
   request
 }

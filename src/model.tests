@@ -35,3 +35,9 @@ pub fn Model.run(edit self, client: Size, operation: Operation) -> Answer {
   @items[oldest].takes += 1
   :leased(@items[oldest].item, @items[oldest].takes)
 }
+
+pub fn Model.run_out(edit self, client: Size) {
+  for edit each in @items {
+    if each.holder == client { each.holder = none }
+  }
+}

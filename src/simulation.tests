@@ -2,6 +2,7 @@ import random
 import ./model { Model }
 import ./network { Delay }
 import ./queue { Item }
+import ./service { Term }
 
 type Few = Int where 0 <= it <= 2
 type Step = push(Few) | pop | restart(u8) | wait(u8)
@@ -94,6 +95,8 @@ type Onlooker {
   waiting: Map<Text?, Deque<(Operation, Size)>> = Map(),
   // These are in the order of their answers.
   calls: List<Call> = [],
+  // When each entry was first committed. Only `watch` keeps this up.
+  commit_times: List<Millis> = [],
 }
 
 fn Onlooker.run(edit self, command: Command) {
@@ -120,22 +123,46 @@ fn Onlooker.read_answers(edit self) {
   }
 }
 
+fn Onlooker.watch(edit self, millis: Millis) {
+  for _ in 0..millis {
+    @run(:wait(1))
+    for each in @simulation.cluster.nodes {
+      while @commit_times.size < each.log.committed() { @commit_times.push(@simulation.now) }
+    }
+  }
+}
+
 // Expects that one queue could have given all the answers, running each request once, between its
-// sending and its answer. The longest log only suggests the order.
-fn Onlooker.expect_one_queue(self) {
+// sending and its answer, and letting no lease run out early. The longest log only suggests the
+// order. Returns that queue.
+fn Onlooker.expect_one_queue(self) -> Model {
   best = @simulation.cluster.nodes.max_by(each => each.log.committed()) else panic("it has a node")
   var model = Model {}, left = List<Size>.filled_by(@calls.size, at => at)
-  for entry in best.log.entries[..best.log.committed()] {
-    :request(request) = entry else panic("nobody has taken a lease")
-    name = @simulation.names[request.client]
-    next = left.find_where(at => @calls[at].name == name) else panic("nobody sent this")
-    call = @calls[left.remove(next)]
-    expect left.all(at => at >= call.sent_after)
-    expect request.operation == call.operation
-      and model.run(request.client, call.operation) == call.answer
+  var latest_grants = Map<Size, (Size, Term)>()
+  for position, entry in best.log.entries[..best.log.committed()] {
+    match entry {
+      :request(request) => {
+        name = @simulation.names[request.client]
+        next = left.find_where(at => @calls[at].name == name) else panic("nobody sent this")
+        call = @calls[left.remove(next)]
+        expect left.all(at => at >= call.sent_after)
+        expect request.operation == call.operation
+        expect model.run(request.client, call.operation) == call.answer
+        if call.operation is :take(term) | :renew(term) and call.answer is :leased(_, _) | :ok {
+          latest_grants[request.client] = (position, term)
+        }
+      }
+      :expiry(lease) => {
+        (since, term) = latest_grants[lease.client]
+        if since != lease.since { continue }
+        expect @commit_times[position] >= @commit_times[since] + term
+        model.run_out(lease.client)
+      }
+    }
   }
 
   expect left.is_empty()
+  model
 }
 
 fn some_nodes(edit rng: random.Rng, node_count: NodeCount, count: Size) -> List<NodeId> {
@@ -158,6 +185,19 @@ fn any_command(edit rng: random.Rng, node_count: NodeCount, line: Size) -> Comma
   }
 }
 
+fn Onlooker.would_lose_majority(self, command: Command) -> Bool {
+  :crash([id]) | :restart([id]) = command else return false
+  nodes = @simulation.cluster.nodes
+  2 * nodes.count(each => each.id != id and each.role is not :recovering(_)) <= nodes.size
+}
+
+// A bare majority that remembers and can talk is enough to answer everything.
+fn Onlooker.keep_bare_majority(edit self, edit rng: random.Rng) {
+  nodes = @simulation.cluster.nodes
+  remembering = nodes.filter(each => each.role is not :recovering(_)).map(each => each.id)
+  @run(:partition(rng.sample(remembering, nodes.size / 2 + 1)))
+}
+
 test "to several clients, a cluster that's split and restarted is one queue, in real time" {
   set_time_limit(120s)
   node_count = each(3..=5)
@@ -165,22 +205,70 @@ test "to several clients, a cluster that's split and restarted is one queue, in 
     var rng = random.new(seed), onlooker = Onlooker { simulation: Simulation(node_count, seed) }
     for line in 0..150 {
       command = any_command(edit rng, node_count, line)
-      if command is :crash([id]) | :restart([id]) {
-        nodes = onlooker.simulation.cluster.nodes
-        others = nodes.count(each => each.id != id and each.role is not :recovering(_))
-        if 2 * others <= node_count { continue }
-      }
-
-      onlooker.run(command)
+      if not onlooker.would_lose_majority(command) { onlooker.run(command) }
     }
 
-    // A bare majority that remembers and can talk is enough to answer everything.
-    remembering = onlooker.simulation.cluster.nodes.filter(each => each.role is not :recovering(_))
-    onlooker.run(:partition(rng.sample(remembering.map(each => each.id), node_count / 2 + 1)))
+    onlooker.keep_bare_majority(edit rng)
     onlooker.settle()
     expect onlooker.waiting.all((_, operations) => operations.is_empty())
-    onlooker.expect_one_queue()
+    _ = onlooker.expect_one_queue()
   }
+}
+
+fn worker_command(edit rng: random.Rng, node_count: NodeCount, line: Size) -> Command {
+  client = "client {rng.below(4)}"
+  term = Term(rng.between(1, if rng.chance(0.3) { 20 } else { 400 }))
+  match rng.below(20) {
+    0..=3 => :request(client, :take(term))
+    4 | 5 => :request(client, :renew(term))
+    6 => :request(client, if rng.chance(0.5) { :done } else { :release })
+    else => any_command(edit rng, node_count, line)
+  }
+}
+
+test "whatever fails, workers see one queue, no lease is cut short, and every item comes back" {
+  set_time_limit(120s)
+  node_count = each(1, 3, 4, 5)
+  var second_attempts = 0
+  for seed in 0..20 {
+    var rng = random.new(seed), onlooker = Onlooker { simulation: Simulation(node_count, seed) }
+    for line in 0..200 {
+      command = worker_command(edit rng, node_count, line)
+      if command is :wait(millis) {
+        onlooker.watch(millis)
+      } else if not onlooker.would_lose_majority(command) {
+        onlooker.run(command)
+      }
+    }
+
+    onlooker.keep_bare_majority(edit rng)
+    onlooker.run(:loss(10))
+    onlooker.run(:delay(Delay { least: 1, most: 10 }))
+    onlooker.watch(10_000)
+    expect onlooker.waiting.all((_, operations) => operations.is_empty())
+    expect onlooker.expect_one_queue().items.all(each => each.holder is none)
+    second_attempts += onlooker.calls.count(call => call.answer is :leased(_, 2))
+  }
+
+  expect second_attempts > 0
+}
+
+test "on a perfect network, every node frees an item within 50 ms of its time, and none before" {
+  var simulation = Simulation(each(1, 2, 3, 5), seed: 1)
+  term = Term(each(1, 9, 10, 11, 97, 1000))
+  for command in [Command.loss(0), :delay(Delay { least: 1, most: 1 }), :wait(each(0..10))] {
+    simulation.run(command)
+  }
+
+  simulation.run(:request(none, :push(Item { priority: 0, name: "a" })))
+  simulation.request("ann", :take(term))
+  while simulation.cluster.nodes[0].log.contents().leased == 0 { simulation.wait(1) }
+
+  simulation.wait(term - 1)
+  expect simulation.cluster.nodes.all(each => each.log.size() == 2)
+  simulation.wait(1 + 50)
+  free = Contents { items: 1, leased: 0, pending: 0 }
+  expect simulation.cluster.nodes.all(each => each.log.contents() == free)
 }
 
 // Nodes restart within a few milliseconds of each other, so that crashes fall inside recoveries.
