@@ -96,7 +96,7 @@ pub fn Node.submit(edit self, request: Request) -> Output {
   @propose([:request(request)])
 }
 
-// Adds these to a primary's log, and sends them to the backups. With none, that's a heartbeat.
+// Adds these to a primary's log, and sends them to the backups.
 fn Node.propose(edit self, take entries: List<Entry>) -> Output {
   first = @log.size()
   for entry in take entries { @log.append(entry) }
@@ -164,18 +164,23 @@ pub fn Node.tick(edit self, may_repeat: Bool = true) -> Output {
     :recovering(_) => {}
   }
 
-  if @role is :primary(_) { return @propose(@alarms.tick(@log)) }
+  if @role is :primary(_) {
+    expiries = @alarms.tick(@log)
+    if not expiries.is_empty() { return @propose(expiries) }
+  }
 
   gives_up = @expects_primary() and @timer.wait()
   if gives_up { @join(@next_view()) }
-  if not (may_repeat or gives_up or @role is :electing(_, _)) { return Output {} }
+  leads = @role is :primary(_) | :electing(_, _)
+  if not (may_repeat or gives_up or leads) { return Output {} }
   Output { packet: @reminder() }
 }
 
-// What a node that's waiting for something says at every tick, since any packet may be lost.
-fn Node.reminder(self) -> Packet? {
+// What a node says at every tick, since any packet may be lost.
+fn Node.reminder(edit self) -> Packet? {
   match @role {
-    :primary(_) | :backup => none
+    :primary(_) => @to_all(@prepare_from(@log.size()))
+    :backup => none
     :changing(_) => @to_all(:start_view_change(@nonce))
     :electing(roll, _) => @to_all(:call_votes(Frozen.of(roll)))
     :recovering(reports) => @recovery_request(reports)
