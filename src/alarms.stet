@@ -23,6 +23,8 @@ pub fn Alarms.new() -> Alarms { Alarms {} }
 
 // Counts a tick, and returns an expiry for each lease whose time is now up. None is returned twice.
 pub fn Alarms.tick(edit self, log: Log) -> List<Entry> {
+  claim every entry in result { entry is :expiry(_) }
+
   @elapsed += tick_millis
   while @seen < log.committed() {
     if log.entries[@seen] is :request(request) and request.operation is :take(term) | :renew(term) {

@@ -7,13 +7,14 @@ import ./safety/agreement { Past }
 import ./safety/closing { Entries }
 import ./safety/induction
 import ./safety/origin
+import ./safety/steps
 import ./safety/stopping
 import ./service { Entry, Request, is_right }
 
 pub type Cluster {
   pub readonly nodes: List<Node>,
   past: ProofOnly<Past>,
-  // Every request that has reached a node.
+  // Every request that has reached a node, and every expiry that a primary has logged.
   pub readonly submitted: ProofOnly<List<Entry>> = proof_only([]),
   // The packets that have been sent, and that the network may still have.
   pub readonly pending: ProofOnly<List<Packet>> = proof_only([]),
@@ -47,7 +48,7 @@ pub type Cluster {
     if old @has_stopped { @has_stopped }
   }
   claim every method except [look_for_stop] { (old @pending).is_prefix_of(@pending) }
-  claim every method except [submit] { @submitted == old @submitted }
+  claim every method except [submit, tick] { @submitted == old @submitted }
 
 // All that any node has ever committed, in order.
 pub spec fn Cluster.committed(self) -> [Entry] { @past.committed }
@@ -176,9 +177,13 @@ pub fn Cluster.deliver(edit self, id: NodeId, packet: Packet) -> Output {
 
 pub fn Cluster.tick(edit self, id: NodeId, may_repeat: Bool = true) -> Output {
   claim @stands_by(result) and @leaves_wiped(old self, id)
+  claim (old @submitted).is_prefix_of(@submitted)
+  claim every entry in @submitted { entry is :expiry(_) or (old @submitted).has(entry) }
 
   output = @nodes[id].tick(may_repeat)
-  proof origin.stepping(@past.history, (old @nodes)[id], none, @nodes[id], [], @submitted)
+  spec expiries = steps.added((old @nodes)[id], @nodes[id])
+  @submitted = proof_only(@submitted + expiries)
+  proof origin.stepping(@past.history, (old @nodes)[id], none, @nodes[id], expiries, @submitted)
   proof agreement.stepping(@past, old @nodes, none, @nodes[id], output)
   proof stopping.no_step_helps(@past, old @nodes, @pending, none, @nodes[id], output)
   proof closing.stepping(

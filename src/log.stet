@@ -87,7 +87,7 @@ pub fn Log.replace(edit self, whole: Excerpt) {
 
   @highest.clear()
   note(edit @highest, entries)
-  @pending = requests_among(entries[@committed()..])
+  @pending = requests_among(entries[@service.size..])
   @entries = entries
   @shared = whole
 }

@@ -154,6 +154,8 @@ fn Node.take_part(edit self, packet: Packet) -> Output {
 // view.
 pub fn Node.tick(edit self, may_repeat: Bool = true) -> Output {
   claim steps.is_step(old self, none, self, result)
+  claim steps.logs_only(old self, steps.added(old self, self), self)
+  claim every entry in steps.added(old self, self) { entry is :expiry(_) }
   claim if (old self).is_recovering() {
     identical(self, old self) and result.only_asks_to_recover()
   }

@@ -44,15 +44,18 @@ pub type Queue {
     every earlier in 0..later { @line[earlier].slot.arrival < @line[later].slot.arrival }
   }
 
-// An item as the claims see it.
-pub spec data Job { item: Item, attempts: Int, lease: Lease? }
+// An item and a lease as the claims see them, with no limit on their numbers.
+pub spec data Job { item: Item, attempts: Int, lease: Hold? }
+pub spec data Hold { client: Int, since: Int }
+
+pub spec fn Lease.hold(self) -> Hold { Hold { client: @client, since: @since } }
 
 // The items that have been pushed and not removed, oldest first.
 pub spec fn Queue.jobs(self) -> [Job] {
   @line.map(place => Job {
     item: place.slot.item,
     attempts: place.slot.attempts,
-    lease: place.lease,
+    lease: place.lease?.hold(),
   })
 }
 
@@ -87,13 +90,13 @@ pub spec fn held_position(jobs: [Job], client: Size) -> Int? {
   jobs.find_where(job => job.lease?.client == client)
 }
 
-pub spec fn with_lease(jobs: [Job], at: Int, lease: Lease?) -> [Job] {
+pub spec fn with_lease(jobs: [Job], at: Int, lease: Hold?) -> [Job] {
   require 0 <= at < jobs.size
 
   jobs.with_item_at(at, Job { ..jobs[at], lease })
 }
 
-pub spec fn with_attempt(jobs: [Job], at: Int, lease: Lease) -> [Job] {
+pub spec fn with_attempt(jobs: [Job], at: Int, lease: Hold) -> [Job] {
   require 0 <= at < jobs.size
 
   jobs.with_item_at(at, Job { item: jobs[at].item, attempts: jobs[at].attempts + 1, lease })
@@ -122,7 +125,8 @@ pub fn Queue.held_by(self, client: Size) -> Item? {
 
 // Whether the lease is still held, and hasn't been renewed.
 pub fn Queue.has_lease(self, lease: Lease) -> Bool {
-  claim result == (held_position(@jobs(), lease.client) is some(at) and @jobs()[at].lease == lease)
+  claim result
+    == (held_position(@jobs(), lease.client) is some(at) and @jobs()[at].lease == lease.hold())
 
   @loans.get(lease.client)?.since == lease.since
 }
@@ -162,7 +166,7 @@ pub fn Queue.lend(edit self, lease: Lease) -> (Item, Size)? {
     result is some((item, attempt))
       and item == before[at].item
       and attempt == before[at].attempts + 1
-      and @jobs() == with_attempt(before, at, lease)
+      and @jobs() == with_attempt(before, at, lease.hold())
   } else {
     result is none and @jobs() == before
   }
@@ -208,7 +212,7 @@ pub fn Queue.renew(edit self, lease: Lease) -> Bool {
   claim result == (held_position(before, lease.client) is not none)
   claim @jobs()
     == if held_position(before, lease.client) is some(at) {
-      with_lease(before, at, lease)
+      with_lease(before, at, lease.hold())
     } else {
       before
     }

@@ -1,5 +1,5 @@
 // What a node does with committed entries: it runs each on the queue, and a request only once.
-import ./queue { Item, Job, Lease, Queue, held_position, next_position }
+import ./queue { Hold, Item, Job, Lease, Queue, held_position, next_position }
 
 // How long a lease is to last, in milliseconds.
 pub type Term = Size where it >= 1
@@ -51,14 +51,14 @@ pub spec fn jobs_after(history: [Entry]) -> [Job] {
 // An expiry frees nothing if the lease has been renewed or ended since the primary logged it.
 pub spec fn after_expiry(jobs: [Job], lease: Lease) -> [Job] {
   at = held_position(jobs, lease.client) else return jobs
-  if jobs[at].lease == lease { queue.with_lease(jobs, at, none) } else { jobs }
+  if jobs[at].lease == lease.hold() { queue.with_lease(jobs, at, none) } else { jobs }
 }
 
 // What a request does to the items, if it's committed at this position.
 pub spec fn after_request(jobs: [Job], request: Request, position: Int) -> [Job] {
   next = next_position(jobs)
   held = held_position(jobs, request.client)
-  lease = Lease { client: request.client, since: position }
+  lease = Hold { client: request.client, since: position }
   match request.operation {
     :push(item) => jobs + [Job { item, attempts: 0, lease: none }]
     :pop => if next is some(at) { jobs.without(at) } else { jobs }

@@ -173,6 +173,11 @@ pub spec fn logs_only(before: Node, given: [Entry], after: Node) -> Bool {
   after.log.entries == before.log.entries or after.log.entries == before.log.entries + given
 }
 
+// What a step has added to the end of a node's log.
+pub spec fn added(before: Node, after: Node) -> [Entry] {
+  after.log.entries[min(before.log.entries.size, after.log.entries.size)..]
+}
+
 // A backup adds what it lacks of its primary's entries.
 pub spec fn copies(before: Node, heard: Packet?, after: Node) -> Bool {
   size = before.log.entries.size
