@@ -9,11 +9,13 @@ import ./safety/induction
 import ./safety/origin
 import ./safety/steps
 import ./safety/stopping
+import ./safety/timing { Timeline }
 import ./service { Entry, Request, is_right }
 
 pub type Cluster {
   pub readonly nodes: List<Node>,
   past: ProofOnly<Past>,
+  pub readonly timeline: ProofOnly<Timeline>,
   // Every request that has reached a node, and every expiry that a primary has logged.
   pub readonly submitted: ProofOnly<List<Entry>> = proof_only([]),
   // The packets that have been sent, and that the network may still have.
@@ -26,6 +28,12 @@ pub type Cluster {
   claim origin.has_logged_only(@past.history.ledger, @submitted)
   // Nothing is committed but what was submitted, with the same client, number and operation.
   claim every entry in @past.committed { @submitted.has(entry) }
+  claim @timeline.explains(@nodes, @past.committed)
+  // No primary logs a lease's expiry before its time.
+  claim @timeline.has_no_early_expiry(@past.committed, @submitted)
+  claim every method except [tick, pass_millisecond] {
+    @timeline.now == old @timeline.now and @timeline.last_ticks == old @timeline.last_ticks
+  }
   // No two nodes disagree about what's committed.
   claim every each in @nodes { each.log.service.history.is_prefix_of(@past.committed) }
   // Nothing that's committed is ever undone, even if every node that knew of it is wiped.
@@ -121,11 +129,20 @@ pub spec fn Cluster.stands_by(self, output: Output) -> Bool {
 }
 
 pub fn Cluster.new(node_count: NodeCount) -> Cluster {
-  claim result.committed().is_empty()
+  claim result.committed().is_empty() and result.timeline == Timeline.at_founding(node_count)
 
   nodes = List.filled_by(node_count, id => Node.founder(id, node_count))
   proof agreement.founding(node_count, nodes)
-  Cluster { nodes, past: proof_only(Past.at_founding(node_count)) }
+  Cluster {
+    nodes,
+    past: proof_only(Past.at_founding(node_count)),
+    timeline: proof_only(Timeline.at_founding(node_count)),
+  }
+}
+
+// Only the claims know the time.
+pub fn Cluster.pass_millisecond(edit self) {
+  @timeline = proof_only(Timeline { ..@timeline, now: @timeline.now + 1 })
 }
 
 pub fn Cluster.submit(edit self, id: NodeId, request: Request) -> Output {
@@ -151,6 +168,8 @@ pub fn Cluster.submit(edit self, id: NodeId, request: Request) -> Output {
     @past.after_step(@nodes[id], output).history,
   )
   @past = proof_only(@past.after_step(@nodes[id], output))
+  proof timing.committing(@timeline, @nodes, old @past.committed, @past.committed, @submitted)
+  @timeline = proof_only(@timeline.after_commits(@past.committed.size))
   @pending = proof_only(stopping.pending_after(@pending, output))
   output
 }
@@ -171,6 +190,8 @@ pub fn Cluster.deliver(edit self, id: NodeId, packet: Packet) -> Output {
     @past.after_step(@nodes[id], output).history,
   )
   @past = proof_only(@past.after_step(@nodes[id], output))
+  proof timing.committing(@timeline, @nodes, old @past.committed, @past.committed, @submitted)
+  @timeline = proof_only(@timeline.after_commits(@past.committed.size))
   @pending = proof_only(stopping.pending_after(@pending, output))
   output
 }
@@ -179,9 +200,13 @@ pub fn Cluster.tick(edit self, id: NodeId, may_repeat: Bool = true) -> Output {
   claim @stands_by(result) and @leaves_wiped(old self, id)
   claim (old @submitted).is_prefix_of(@submitted)
   claim every entry in @submitted { entry is :expiry(_) or (old @submitted).has(entry) }
+  claim @timeline.now == (old @timeline).after_tick(id).now
+  claim @timeline.last_ticks == (old @timeline).after_tick(id).last_ticks
 
   output = @nodes[id].tick(may_repeat)
   spec expiries = steps.added((old @nodes)[id], @nodes[id])
+  proof timing.ticking(@timeline, old @nodes, @past.committed, @submitted, @nodes[id], expiries)
+  @timeline = proof_only(@timeline.after_tick(id))
   @submitted = proof_only(@submitted + expiries)
   proof origin.stepping(@past.history, (old @nodes)[id], none, @nodes[id], expiries, @submitted)
   proof agreement.stepping(@past, old @nodes, none, @nodes[id], output)
@@ -193,6 +218,8 @@ pub fn Cluster.tick(edit self, id: NodeId, may_repeat: Bool = true) -> Output {
     @past.after_step(@nodes[id], output).history,
   )
   @past = proof_only(@past.after_step(@nodes[id], output))
+  proof timing.committing(@timeline, @nodes, old @past.committed, @past.committed, @submitted)
+  @timeline = proof_only(@timeline.after_commits(@past.committed.size))
   @pending = proof_only(stopping.pending_after(@pending, output))
   output
 }

@@ -73,6 +73,10 @@ pub type Simulation {
   }
   // A request that's first sent after another was answered is never committed ahead of it.
   claim every receipt in @receipts { is_not_overtaken(receipt, @cluster.committed()) }
+  // No lease runs out until its whole time has passed, since its take or renew was committed.
+  claim @cluster.timeline.has_no_early_expiry(@cluster.committed(), @cluster.committed())
+  claim @cluster.timeline.now == @now
+  claim every time in @cluster.timeline.last_ticks { time <= @now - @now % tick_millis }
   // A stop is for good. safety/finality.stet says what follows from that.
   claim every method {
     if old @cluster.has_stopped { @cluster.has_stopped }
@@ -302,14 +306,22 @@ fn Simulation.note(edit self, take what: Happening) {
 // Lets one millisecond pass.
 fn Simulation.advance(edit self) {
   @now += 1
+  @cluster.pass_millisecond()
   if @now % tick_millis == 0 { @tick() }
   while @network.receive(@now) is some(cargo) { @arrive(cargo) }
 }
 
 fn Simulation.tick(edit self) {
+  proved require @now % tick_millis == 0
+  proved require every time in @cluster.timeline.last_ticks { time + tick_millis <= @now }
+
   gap = @network.repeat_gap()
   may_repeat = gap == 0 or @now % gap < tick_millis  // That's the first tick of each gap.
   for id in 0..@is_on.size {
+    invariant every later in id..@is_on.size {
+      @cluster.timeline.last_ticks[later] + tick_millis <= @now
+    }
+
     if @is_on[id] { @send_output(id, @cluster.tick(id, may_repeat)) }
   }
 
