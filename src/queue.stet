@@ -44,6 +44,15 @@ pub type Queue {
     every earlier in 0..later { @line[earlier].slot.arrival < @line[later].slot.arrival }
   }
 
+// No two clients hold one item, and one that's held isn't also free.
+pub proof fn holding_is_exclusive(queue: Queue) {
+  claim every client, loan in queue.loans {
+    every other, theirs in queue.loans {
+      other == client or theirs.slot.arrival != loan.slot.arrival
+    } and every slot in queue.heap.items() { slot.arrival != loan.slot.arrival }
+  }
+}
+
 // An item and a lease as the claims see them, with no limit on their numbers.
 pub spec data Job { item: Item, attempts: Int, lease: Hold? }
 pub spec data Hold { client: Int, since: Int }
