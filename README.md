@@ -3,7 +3,7 @@
 A priority queue that several nodes keep only in memory, by Viewstamped Replication. Requests go
 through a primary, which is node `view % nodes`. A crash wipes a node, and it has to relearn the
 queue from its peers before it counts again. The command plays a script over a lossy simulated
-network, and reports the pops, views and recoveries, with the simulated time in seconds.
+network, and reports the answers, views and recoveries, with the simulated time in seconds.
 
     stet build
     tmp/main examples/tour.txt
@@ -54,7 +54,8 @@ gives the same run. It exits with 0 if every request was answered, 1 if not, and
 |-|-|
 | `nodes 5` | Sets the cluster's size, from 1 to 255. It has to come first, and the default is 3. |
 | `push 7 some name`, `pop` | Sends a request, and waits for the answer. A larger priority goes first. |
-| `ann: push 7 name`, `ann: pop` | Hands a request to the client `ann`, and doesn't wait. |
+| `take 2s`, `done`, `release`, `renew 2s` | Does the same with a request about a lease. See below. |
+| `ann: push 7 name`, `ann: pop` | Hands any of those requests to the client `ann`, and doesn't wait. |
 | `crash 0 2` | Wipes these nodes and switches them off. They're numbered from 0. |
 | `restart 0 2` | Switches them on, to recover. One that's running crashes first. |
 | `partition 0 1`, `heal` | Cuts these nodes off from all the others, or ends every partition. |
@@ -68,7 +69,8 @@ only at a word that is `#` alone, and any other word is part of the name. So `pu
 with no name before its comment is a mistake.
 
 A node "with 2 items and 1 request pending" has 2 items in its queue, and holds one more request that
-it doesn't yet know to be committed. That request may have been answered already.
+it doesn't yet know to be committed. That request may have been answered already. Leased items count
+too, as in "with 3 items (1 leased)".
 
 While no majority has its memory, `status` adds a line. "The queue has stopped" is for good. "The
 queue may stop" means that it isn't certain, as what was sent before a crash may let a node recover.
@@ -76,16 +78,81 @@ It says "may stop" for ever of a dead queue whose deposed primary has outlived a
 knew of a later view, as after `partition 0`, `pop`, `restart 1`, `wait 50ms`, `restart 2` and
 `heal`. Nothing is answered there either.
 
+## Leases
+
+A pop takes a job away for good, even if its worker then dies. A take only borrows it. A client
+holds one lease at most, and an item that nobody holds is free.
+
+| Request | What it does | Answer |
+|-|-|-|
+| `take T` | Leases the item that `pop` would give, for the time T. | `taxes (priority 5, attempt 1)` |
+| `done` | Removes the client's leased item for good. | `ok` |
+| `release` | Frees it at once. | `ok` |
+| `renew T` | Starts the lease's time again as T, whether that's longer or shorter. | `ok` |
+
+T is written as for `wait`, and is at least 1ms. The attempt is how many takes have been given that
+item. A client that holds nothing gets `no lease` for the last three, and one that holds a lease gets
+`already holding taxes` for a take, though it may still push and pop. A pop or a take passes over
+leased items, and answers `none free (2 leased)` if there are no others. A freed item keeps its
+priority and its age. This is examples/leases.txt:
+
+    push 5 taxes
+    ann: take 1s
+    wait 200ms
+
+    # Ann has the only item, and then she goes silent. Once her second is up, it's free again.
+    pop
+    status
+    wait 1s
+
+    bob: take 500ms
+    bob: renew 2s
+    wait 1s
+    bob: done
+    ann: done
+
+It prints:
+
+      0.000  view 0 starts, with node 0 as primary
+      0.020  push 5 taxes -> ok
+      0.046  ann: take 1s -> taxes (priority 5, attempt 1)
+      0.292  pop -> none free (1 leased)
+      0.292  node 0 is the primary of view 0, with 1 item (1 leased)
+      0.292  node 1 is a backup in view 0, with 1 item (1 leased) and 1 request pending
+      0.292  node 2 is a backup in view 0, with 1 item (1 leased) and 1 request pending
+      1.314  bob: take 500ms -> taxes (priority 5, attempt 2)
+      1.339  bob: renew 2s -> ok
+      2.318  ann: done -> no lease
+      2.355  bob: done -> ok
+      2.355  node 0 is the primary of view 0, with 0 items
+      2.355  node 1 is a backup in view 0, with 0 items
+      2.355  node 2 is a backup in view 0, with 0 items
+
+A lease's time counts from when its take, or its latest renew, is committed. Then it runs out, which
+prints no line, and until it has, the holder can still finish, release or renew. With no loss,
+`delay 1ms` and one primary serving, it runs out within 50 ms of its time. That needs a majority, so
+a cut-off primary or a stopped queue frees nothing. Nodes share no clock, so a new primary counts
+each lease's T afresh: a failover may lengthen a lease, but never shortens or loses one. The end of a
+run doesn't wait for leases.
+
 ## What's proved
 
 These hold for any number of nodes, and whatever is lost, delayed, duplicated or wiped. They assume
-that packets aren't forged, and that the nonce which tags a node's request to recover rises with
-each restart. Both are proved of the simulation.
+that packets aren't forged, that the nonce which tags a node's request to recover rises with each
+restart, and, for a lease's time, that a node's ticks are at least 10 ms apart. All three are proved
+of the simulation.
 
 - No two nodes disagree about what's committed, and nothing that's committed is ever undone.
-- Nothing is committed but a request that the script handed to that client, unchanged.
-- Every reply that a client takes is what one queue would give if it ran the committed requests in
-  order. So a pop gives the highest priority, the oldest on ties, and "empty" only if it is.
+- Nothing is committed but a request that the script handed to that client, unchanged, or a
+  primary's word that a lease's time is up.
+- Every reply that a client takes is what one queue would give if it ran all that's committed in
+  order. So a pop or a take gives the free item of the highest priority, the oldest on ties, and
+  "empty" only if there's no item. The attempts and the other answers about leases are right too.
+- No two clients hold one item, and no client holds two. That's of the queue: a worker whose lease
+  has run out isn't told so until it asks.
+- A lease ends only by its holder's `done` or `release`, or by running out. It never runs out until
+  its whole T has passed, in the simulation's time, since its take or latest renew was committed.
+- A pushed item stays, free or leased, until one pop or its holder's `done` removes it.
 - Each answer goes to the report with the client and the operation that were committed.
 - A request that's first sent after another was answered is never committed ahead of it. A client
   sends each of its own only once the one before has been answered.
@@ -96,21 +163,23 @@ each restart. Both are proved of the simulation.
   queue stops: none of them ever recovers, and the run ends by finding that it has stopped. A node
   that was already recovering doesn't count here, since it may have heard enough to finish.
 - After a stop, nothing is committed or answered that hadn't reached a node before it. A request
-  that had may still be answered.
+  that had may still be answered, and a lease may still run out if a primary had already logged that.
 - Once `status` finds that the queue has stopped, it has, in that sense, and it's never taken back.
 
-The claims are in src/simulation.stet, cluster.stet, node.stet, client.stet, service.stet and
-queue.stet. The argument is in src/safety/, where the files on agreement number its parts, and
-finality.stet puts the claims on stopping together. The proofs begin at a script that has been read,
-and end at the events and the verdict that the report is given.
+The claims are in src/simulation.stet, cluster.stet, node.stet, client.stet, service.stet,
+alarms.stet and queue.stet. The argument is in src/safety/, where the files on agreement number its
+parts, finality.stet puts the claims on stopping together, and custody.stet and timing.stet have
+those on leases. The proofs begin at a script that has been read, and end at the events and the
+verdict that the report is given.
 
 ## What's only tested
 
 - That requests do get answered and nodes do recover, while a majority remembers and can talk. The
   proofs would allow a cluster that never does anything. On the default network, the tests allow a
   failover one second, whichever minority fails and however many have before.
+- That a silent worker's item does come back, and within 50 ms on a perfect network.
 - That every answer is reported, and only once, and that the exit code says if any is missing.
-- The counts of items and pending requests in the report.
+- The counts of items, leases and pending requests in the report.
 - That "may stop" gives way to "has stopped" or to a recovery. It doesn't always, as said above.
 - When clients ask again, the network's rates, reading scripts, and putting the report into words.
   So a name is proved to come back as it was read, but that it's read whole is only tested.
@@ -122,11 +191,13 @@ and end at the events and the verdict that the report is given.
 src/node.stet has the rules that a node follows, with view_change.stet and recovery.stet, and
 protocol.stet has its messages. None of them touches a clock or a network. simulation.stet joins the
 nodes to network.stet and client.stet, and outlook.stet works out whether the queue has stopped. A
-view change has one more round than the paper's, and NOTES.md says why.
+view change has one more round than the paper's, and NOTES.md says why. A primary times the leases
+by counting its ticks (alarms.stet), and logs an expiry for each one whose time is up.
 
 ## Memory
 
 The log is never trimmed, so memory grows with the requests: a million take about 4 s and 320 MB.
+50,000 clients that each hold a lease through `wait 600s` take about a second and 150 MB.
 A view change, a recovery or a backup that's behind has the log sent again and again until it gets
 through, but those packets share one copy of it (excerpt.stet). This is the peak after 100,000
 requests, for a change of delay, then the line on the left, `pop` and `wait 120s`:

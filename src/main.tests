@@ -3,6 +3,7 @@ import random
 import server/scenarios { CommandResult, run_command }
 
 const tour: [u8] = embed "../examples/tour.txt"
+const leases: [u8] = embed "../examples/leases.txt"
 
 fn with_tool(scene: fn()) {
   scenarios.run(main, autostart: false, files: [("tour", tour.utf8_lossy())], scene)
@@ -530,4 +531,27 @@ test "a stopped queue frees nothing" with scenarios {
       6.100  the queue has stopped: memory is lost on 2 of 3 nodes
     """
   expect_report(input, expected, exit_code: 1)
+}
+
+test "the example of leases, as README.md shows it" with scenarios {
+  expected = """
+      0.000  view 0 starts, with node 0 as primary
+      0.020  push 5 taxes -> ok
+      0.046  ann: take 1s -> taxes (priority 5, attempt 1)
+      0.292  pop -> none free (1 leased)
+      0.292  node 0 is the primary of view 0, with 1 item (1 leased)
+      0.292  node 1 is a backup in view 0, with 1 item (1 leased) and 1 request pending
+      0.292  node 2 is a backup in view 0, with 1 item (1 leased) and 1 request pending
+      1.314  bob: take 500ms -> taxes (priority 5, attempt 2)
+      1.339  bob: renew 2s -> ok
+      2.318  ann: done -> no lease
+      2.355  bob: done -> ok
+      2.355  node 0 is the primary of view 0, with 0 items
+      2.355  node 1 is a backup in view 0, with 0 items
+      2.355  node 2 is a backup in view 0, with 0 items
+    """
+  with_tool(() => {
+    expect run_command("", input: leases.utf8_lossy())
+      == CommandResult { exit_code: 0, stdout: expected + "\n" }
+  })
 }
