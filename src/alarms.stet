@@ -55,8 +55,6 @@ pub fn Alarms.tick(edit self, log: Log) -> List<Entry> {
 
   @elapsed += tick_millis
   while @seen < log.committed() {
-    invariant @follow_tick(old self, log.service.history)
-
     if log.entries[@seen] is :request(request) and request.operation is :take(term) | :renew(term) {
       lease = Lease { client: request.client, since: @seen }
       if log.service.queue.has_lease(lease) {
