@@ -1,6 +1,6 @@
 // One queue on one machine, written from the words of the spec and of the ticket for leases.
 import ./queue { Item }
-import ./service { Answer, Operation }
+import ./service { Answer, Grant, Operation }
 
 pub data Kept { item: Item, holder: Size? = none, takes: Size = 0 }
 
@@ -33,7 +33,7 @@ pub fn Model.run(edit self, client: Size, operation: Operation) -> Answer {
 
   @items[oldest].holder = client
   @items[oldest].takes += 1
-  :leased(@items[oldest].item, @items[oldest].takes)
+  :leased(Frozen.of(Grant { item: @items[oldest].item, attempt: @items[oldest].takes }))
 }
 
 pub fn Model.run_out(edit self, client: Size) {

@@ -1,5 +1,5 @@
 import ./bench { Bench }
-import ./samples { item, lease, pop, push, renew }
+import ./samples { granted, item, lease, pop, push, renew }
 import ./service { Answer }
 import ./timer { timeout_ticks }
 
@@ -256,7 +256,7 @@ fn with_one_lease(node_count: NodeCount) -> Bench {
   var bench = with_one_item(node_count)
   bench.submit(0, lease(1, 0, term: 100))
   bench.settle(List<Size>.filled_by(node_count, id => id))
-  expect bench.new_answers() == [:leased(item("a"), 1)]
+  expect bench.new_answers() == [granted("a", attempt: 1)]
   bench
 }
 

@@ -62,7 +62,7 @@ fn answer(given: Answer) -> Text {
   match given {
     :pushed | :ok => "ok"
     :popped(item) => "{item.name} (priority {item.priority})"
-    :leased(item, attempt) => "{item.name} (priority {item.priority}, attempt {attempt})"
+    :leased(grant) => "{grant.item.name} (priority {grant.item.priority}, attempt {grant.attempt})"
     :empty => "empty"
     :none_free(leased) => "none free ({leased.with_commas()} leased)"
     :already_holding(item) => "already holding {item.name}"

@@ -1,6 +1,6 @@
 // Requests for tests to send.
 import ./queue { Item }
-import ./service { Request, Term }
+import ./service { Answer, Grant, Request, Term }
 
 pub fn item(name: Str) -> Item { Item { priority: 0, name } }
 
@@ -16,4 +16,8 @@ pub fn lease(client: Size, number: Size, term: Term) -> Request {
 
 pub fn renew(client: Size, number: Size, term: Term) -> Request {
   Request { client, number, operation: :renew(term) }
+}
+
+pub fn granted(name: Str, attempt: Size) -> Answer {
+  :leased(Frozen.of(Grant { item: item(name), attempt }))
 }

@@ -6,10 +6,14 @@ pub type Term = Size where it >= 1
 
 pub type Operation = push(Item) | pop | take(Term) | done | release | renew(Term)
 
+// What a take is given.
+pub data Grant { item: Item, attempt: Size }
+
 pub type Answer =
   | pushed
   | popped(Item)
-  | leased(item: Item, attempt: Size)
+  // Held in place, a grant would make everything on the network larger, and slower to move.
+  | leased(Frozen<Grant>)
   | empty
   | none_free(leased: Size)
   | already_holding(Item)
@@ -81,11 +85,11 @@ pub spec fn is_answer(jobs: [Job], request: Request, answer: Answer) -> Bool {
   match answer {
     :pushed => operation is :push(_)
     :popped(item) => operation is :pop and next is some(at) and item == jobs[at].item
-    :leased(item, attempt) => operation is :take(_)
+    :leased(grant) => operation is :take(_)
       and held is none
       and next is some(at)
-      and item == jobs[at].item
-      and attempt == jobs[at].attempts + 1
+      and grant.item == jobs[at].item
+      and grant.attempt == jobs[at].attempts + 1
     :empty => wants_item and jobs.is_empty()
     :none_free(leased) => wants_item and next is none and leased == jobs.size > 0
     :already_holding(item) => operation is :take(_) and held is some(at) and item == jobs[at].item
@@ -187,7 +191,7 @@ fn perform(edit items: Queue, request: Request, position: Size) -> Answer {
     :take(_) => {
       if items.held_by(client) is some(item) { return :already_holding(item) }
       (item, attempt) = items.lend(lease) else return nothing_to_give(items)
-      :leased(item, attempt)
+      :leased(Frozen.of(Grant { item, attempt }))
     }
     :done => if items.finish(client) { :ok } else { :no_lease }
     :release => if items.release(client) { :ok } else { :no_lease }

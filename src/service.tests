@@ -1,5 +1,5 @@
 import ./model { Model }
-import ./samples { item, lease, pop, push, renew }
+import ./samples { granted, item, lease, pop, push, renew }
 
 test "a pop that's sent twice takes one item, and its reply is kept" {
   var service = Service.new()
@@ -63,7 +63,7 @@ test "an expiry that's too late leaves a renewed lease alone, and the client's n
 
   service.expire(Lease { client: 1, since: 2 })
   expect service.run(renew(1, 2, term: 5))?.answer == :no_lease
-  expect service.run(lease(1, 3, term: 5))?.answer == :leased(item("a"), 2)
+  expect service.run(lease(1, 3, term: 5))?.answer == granted("a", attempt: 2)
   service.expire(Lease { client: 1, since: 2 })
   expect service.queue.leased() == 1
 }

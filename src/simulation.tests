@@ -148,7 +148,7 @@ fn Onlooker.expect_one_queue(self) -> Model {
         expect left.all(at => at >= call.sent_after)
         expect request.operation == call.operation
         expect model.run(request.client, call.operation) == call.answer
-        if call.operation is :take(term) | :renew(term) and call.answer is :leased(_, _) | :ok {
+        if call.operation is :take(term) | :renew(term) and call.answer is :leased(_) | :ok {
           latest_grants[request.client] = (position, term)
         }
       }
@@ -247,7 +247,9 @@ test "whatever fails, workers see one queue, no lease is cut short, and every it
     onlooker.watch(10_000)
     expect onlooker.waiting.all((_, operations) => operations.is_empty())
     expect onlooker.expect_one_queue().items.all(each => each.holder is none)
-    second_attempts += onlooker.calls.count(call => call.answer is :leased(_, 2))
+    second_attempts += onlooker.calls.count(
+      call => call.answer is :leased(grant) and grant.attempt == 2
+    )
   }
 
   expect second_attempts > 0
