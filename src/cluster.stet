@@ -147,16 +147,16 @@ pub fn Cluster.pass_millisecond(edit self) {
 
 pub fn Cluster.submit(edit self, id: NodeId, request: Request) -> Output {
   claim @stands_by(result) and @leaves_wiped(old self, id)
-  claim @submitted == old @submitted + [Entry.request(request)]
+  claim @submitted == old @submitted + [Entry.of(request)]
 
   output = @nodes[id].submit(request)
-  @submitted = proof_only(@submitted + [Entry.request(request)])
+  @submitted = proof_only(@submitted + [Entry.of(request)])
   proof origin.stepping(
     @past.history,
     (old @nodes)[id],
     none,
     @nodes[id],
-    [:request(request)],
+    [Entry.of(request)],
     @submitted,
   )
   proof agreement.stepping(@past, old @nodes, none, @nodes[id], output)

@@ -31,7 +31,7 @@ fn Adversary.observe(edit self, id: NodeId, output: Output) {
       @committed.push(entry)
       match entry {
         :request(request) => {
-          expect request == @requests[request.client] and not @expected.has(request.client)
+          expect request.value == @requests[request.client] and not @expected.has(request.client)
           @expected[request.client] = @model.run(request.client, request.operation)
         }
         :expiry(lease) => @model.run_out(lease.client)

@@ -1,7 +1,7 @@
 import ./samples { pop }
 
 test "a copy keeps its entries, however the original grows" (early: u8, late: u8, skipped: u8) {
-  whole = List.filled_by(Int(early) + late, number => Entry.request(pop(0, number)))
+  whole = List.filled_by(Int(early) + late, number => Entry.of(pop(0, number)))
   count = min(skipped, early)
   var excerpt = Excerpt.new()
   for entry in whole[..early] { excerpt.push(entry) }
@@ -9,13 +9,13 @@ test "a copy keeps its entries, however the original grows" (early: u8, late: u8
   for entry in whole[early..] { excerpt.push(entry) }
   expect rest.list() == whole[count..early]
 
-  other: Entry = :request(pop(1, 0))
+  other = Entry.of(pop(1, 0))
   rest.push(other)
   expect rest.list() == whole[count..early] + [other] and excerpt.list() == whole
 }
 
 test "a long one is read and dropped without running out of stack" {
   var excerpt = Excerpt.new()
-  for number in 0..1_000_000 { excerpt.push(:request(pop(0, number))) }
-  expect excerpt.list()[0] == :request(pop(0, 0))
+  for number in 0..1_000_000 { excerpt.push(Entry.of(pop(0, number))) }
+  expect excerpt.list()[0] == Entry.of(pop(0, 0))
 }

@@ -3,7 +3,7 @@ import tasks
 import ./queue { Lease }
 import ./samples { item, lease, pop, push }
 
-fn entries_of(requests: [Request]) -> List<Entry> { requests.map(each => Entry.request(each)) }
+fn entries_of(requests: [Request]) -> List<Entry> { requests.map(each => Entry.of(each)) }
 
 fn log_of(requests: [Request]) -> Log {
   var log = Log.new()
@@ -50,7 +50,7 @@ test "an excerpt is of the log as it was then" {
   var log = log_of([push(0, 0, "a"), push(1, 0, "b")])
   early = log.excerpt(1)
   log.replace(excerpt_of([push(0, 0, "a"), pop(2, 0)]))
-  log.append(:request(pop(3, 0)))
+  log.append(Entry.of(pop(3, 0)))
   expect log.excerpt(1).list() == entries_of([pop(2, 0), pop(3, 0)])
   expect early.list() == entries_of([push(1, 0, "b")])
 }
@@ -70,7 +70,7 @@ test "an expiry frees its item once it's committed, and is never a pending reque
   var log = log_of([push(0, 0, "a"), lease(1, 0, term: 5)])
   _ = log.commit(2)
   log.append(:expiry(Lease { client: 1, since: 1 }))
-  log.append(:request(push(0, 1, "b")))
+  log.append(Entry.of(push(0, 1, "b")))
   expect log.contents() == Contents { items: 1, leased: 1, pending: 1 }
 
   var other = Log.new()

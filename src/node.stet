@@ -87,14 +87,14 @@ pub fn Node.founder(id: NodeId, node_count: NodeCount) -> Node {
 // Handles a client's request. Only the primary takes any notice.
 pub fn Node.submit(edit self, request: Request) -> Output {
   claim steps.is_step(old self, none, self, result)
-  claim steps.logs_only(old self, [:request(request)], self)
+  claim steps.logs_only(old self, [Entry.of(request)], self)
   claim if (old self).is_recovering() { identical(self, old self) and result == Output {} }
 
   if @role is not :primary(_) { return Output {} }
   if @log.service.past_reply(request) is some(reply) { return Output { replies: [reply] } }
   if @log.has(request) { return Output {} }  // It's waiting to be committed.
 
-  @propose([:request(request)])
+  @propose([Entry.of(request)])
 }
 
 // Adds these to a primary's log, and sends them to the backups.

@@ -124,7 +124,7 @@ test "a log from a later view beats a longer one" {
   bench.time_out(2)
   bench.settle([0, 2])
   expect bench.is_primary(2, view: 2)
-  expect bench.nodes[2].log.entries == [:request(push(3, 0, "committed"))]
+  expect bench.nodes[2].log.entries == [Entry.of(push(3, 0, "committed"))]
 }
 
 test "a late copy of a view's start doesn't shorten a log" {

@@ -25,7 +25,10 @@ pub type Answer =
 pub data Request { client: Size, number: Size, operation: Operation }
 
 // What a log holds. An expiry is a primary's word that a lease's time is up.
-pub type Entry = request(Request) | expiry(Lease)
+pub type Entry = request(Frozen<Request>) | expiry(Lease)
+
+// Every log and packet that has the entry shares this one copy of the request.
+pub fn Entry.of(take request: Request) -> Entry { :request(Frozen.of(request)) }
 
 // `position` is how many entries were committed before this one.
 pub data Reply { client: Size, number: Size, position: Size, answer: Answer }
@@ -149,7 +152,7 @@ pub fn Service.past_reply(self, request: Request) -> Reply? {
 
 // Runs the next committed request. Returns none for a repeat.
 pub fn Service.run(edit self, request: Request) -> Reply? {
-  claim @history == old @history + [Entry.request(request)]
+  claim @history == old @history + [Entry.of(request)]
   claim (result is none) == is_repeat(old @history, request)
   claim if result is some(reply) { reply.position == old @size and is_right(reply, @history) }
 
@@ -157,7 +160,7 @@ pub fn Service.run(edit self, request: Request) -> Reply? {
   is_new = @past_reply(request) is none
   position = @size
   @size += 1
-  @history = proof_only(earlier + [Entry.request(request)])
+  @history = proof_only(earlier + [Entry.of(request)])
 
   if not is_new { return none }
 
