@@ -1,10 +1,10 @@
 # Notes
 
 ## Open questions about the spec
-- Is a lease's running out a "request pending" while it waits for a majority? The ticket says that it
-  needs no request, so it isn't counted: a cut-off primary goes on showing `with 1 item (1 leased)`.
-- Does "prints what it does today" cover the message for a line such as `ann: heal`? It said that
-  only push or pop may follow a client's name, which is no longer so. It now lists all six requests.
+- Should `cancel` remove an item that's leased? The ticket says "every item of that name", but says
+  nothing of leases, and that would end a lease before its time (rule 14) and keep a silent worker's
+  item from coming back (rule 16). So those rules win: a cancel leaves a leased item alone, and
+  doesn't count it. If it's freed later it can be given out again, unless another cancel comes first.
 
 ## Rules that must always hold
 1. Once a request has been answered, no crash, lost message or new primary undoes it, and no
@@ -27,9 +27,11 @@
 13. No two clients hold one item at once, and no client holds two.
 14. My lease never runs out before its time, whatever fails. A failover may lengthen it, but never
     shortens or loses it.
-15. A pushed item stays, free or leased, until exactly one pop or `done` removes it.
+15. A pushed item stays, free or leased, until exactly one pop, `done` or cancel removes it.
 16. While a majority can talk under one primary, a silent worker's item comes back.
 17. Running out needs a majority, so a cut-off primary or a stopped queue frees nothing.
+18. An item that a cancel removed is never given to anyone afterward, whatever fails.
+19. A cancel removes no item of another name, and its count is exactly the number that it removed.
 
 ## Other rules
 - A majority is more than half of all the nodes, and a recovering node needs that many *others*. So
@@ -52,6 +54,9 @@
 - A primary that finds a lease's time up puts that in the log, in one order with the requests. A
   renew that's ahead of it there keeps the lease, and one that's behind it gets "no lease". If a
   backup had it before a failover or a stop, it may still be committed afterward.
+- Running out is never a "request pending", so a cut-off primary goes on showing
+  `with 1 item (1 leased)`.
+- The mistake for a line such as `ann: heal` lists every request, `cancel` included.
 - The script itself is a client, so it too holds one lease at most.
 - The number of leased items has commas, as that of items does. An attempt and a T have none.
 - A priority is any 64-bit whole number. Names may repeat, and runs of spaces in one become one.
