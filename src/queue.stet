@@ -111,6 +111,11 @@ pub spec fn with_attempt(jobs: [Job], at: Int, lease: Hold) -> [Job] {
   jobs.with_item_at(at, Job { item: jobs[at].item, attempts: jobs[at].attempts + 1, lease })
 }
 
+// A cancel leaves a leased item alone, since its holder was promised the whole of its time.
+pub spec fn is_canceled_by(job: Job, name: Str) -> Bool {
+  job.item.name == name and job.lease is none
+}
+
 pub fn Queue.new() -> Queue {
   claim result.jobs().is_empty()
 
@@ -164,6 +169,18 @@ pub fn Queue.pop(edit self) -> Item? {
   prove is_next(before, at)
   @line = proof_only(@line.without(at))
   slot.item
+}
+
+// Removes every free item of this name, and returns how many there were.
+pub fn Queue.cancel(edit self, name: Str) -> Size {
+  spec before = (old self).jobs()
+  claim @jobs() == before.filter(job => not is_canceled_by(job, name))
+  claim result == before.size - @jobs().size
+
+  free = @heap.size
+  @heap.retain(slot => slot.item.name != name, goes_before)
+  @line = proof_only(@line.filter(place => place.slot.item.name != name or place.lease is not none))
+  free - @heap.size
 }
 
 // Leases the item that `pop` would give. Returns it, and which attempt this is.

@@ -79,3 +79,19 @@ test "a renewed lease takes the old one's place" {
   expect queue.lend(first) is not none and queue.has_lease(first)
   expect queue.renew(second) and queue.has_lease(second) and not queue.has_lease(first)
 }
+
+test "a cancel removes every item of just that name, and the others keep their order" {
+  var queue = queue_of([(2, "a"), (9, "x"), (2, "X"), (2, "x"), (2, "xx"), (-1, "x"), (3, "b")])
+  expect queue.cancel("x") == 3 and queue.cancel("x") == 0 and queue.size() == 4
+
+  queue.push(Item { priority: 2, name: "x" })
+  expect drain(edit queue) == ["b", "a", "X", "xx", "x"]
+}
+
+test "a cancel leaves a leased item with its holder, and removes it once it's free" {
+  var queue = queue_of([(5, "x"), (1, "x")])
+  lease = Lease { client: 7, since: 2 }
+  expect queue.lend(lease) is not none
+  expect queue.cancel("x") == 1 and queue.size() == 1 and queue.has_lease(lease)
+  expect queue.release(7) and queue.cancel("x") == 1 and queue.size() == 0
+}
