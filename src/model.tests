@@ -1,4 +1,4 @@
-// One queue on one machine, written from the words of the spec and of the ticket for leases.
+// One queue on one machine, written from the words of the spec and of the tickets.
 import ./queue { Item }
 import ./service { Answer, Grant, Operation }
 
@@ -19,6 +19,13 @@ pub fn Model.run(edit self, client: Size, operation: Operation) -> Answer {
       if operation is :done { _ = @items.remove(at) }
       if operation is :release { @items[at].holder = none }
       return :ok
+    }
+    :cancel(name) => {
+      size = @items.size
+
+      // The rules for leases outrank a cancel.
+      @items.retain(each => each.holder is not none or each.item.name != name)
+      return :removed(size - @items.size)
     }
     :take(_) => if held is some(at) { return :already_holding(@items[at].item) }
     :pop => {}

@@ -175,7 +175,7 @@ pub fn Queue.pop(edit self) -> Item? {
 pub fn Queue.cancel(edit self, name: Str) -> Size {
   spec before = (old self).jobs()
   claim @jobs() == before.filter(job => not is_canceled_by(job, name))
-  claim result == before.size - @jobs().size
+  claim result == before.count(job => is_canceled_by(job, name))
 
   free = @heap.size
   @heap.retain(slot => slot.item.name != name, goes_before)

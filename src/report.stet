@@ -51,6 +51,7 @@ fn request(client: Text?, operation: Operation) -> Text {
     :done => "{prefix}done"
     :release => "{prefix}release"
     :renew(term) => "{prefix}renew {time(term)}"
+    :cancel(name) => "{prefix}cancel {name}"
   }
 }
 
@@ -67,6 +68,7 @@ fn answer(given: Answer) -> Text {
     :none_free(leased) => "none free ({leased.with_commas()} leased)"
     :already_holding(item) => "already holding {item.name}"
     :no_lease => "no lease"
+    :removed(count) => "removed {count.with_noun("item", "items")}"
   }
 }
 

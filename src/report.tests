@@ -61,3 +61,6 @@ test "a lease's time is in seconds if that's a whole number, and large counts ha
     == "2,000 items (1,000 leased)"
   expect answer(:none_free(1000)) == "none free (1,000 leased)"
 }
+
+expect [0, 1, 1200].map(count => answer(:removed(Size(count))))
+  == ["removed 0 items", "removed 1 item", "removed 1,200 items"]

@@ -9,7 +9,7 @@ const default_node_count = 3
 // A view change has every node tell every other, so a far larger cluster wouldn't fit in memory.
 const max_node_count = 255
 
-const request_words: List<Text> = ["push", "pop", "take", "done", "release", "renew"]
+const request_words: List<Text> = ["push", "pop", "take", "done", "release", "renew", "cancel"]
 
 pub type Command =
   // Without a client's name, it's the script's own request, and the script waits for the answer.
@@ -30,7 +30,8 @@ pub table Problem | message: LogLine {
   unknown_command | "unknown command"
   extra_words     | "this command takes nothing after it"
   bad_push        | "expected a whole number as the priority, and then a name"
-  bad_client      | "expected a client's name, a colon, and then push, pop, take, done, release or renew"
+  bad_cancel      | "expected the name of the items to cancel"
+  bad_client      | "expected a client's name, a colon, and then push, pop, take, done, release, renew or cancel"
   bad_node_count  | "expected a number of nodes from 1 to 255"
   late_node_count | "nodes has to be the first command"
   bad_node        | "expected one or more of the cluster's nodes, which are numbered from 0"
@@ -65,11 +66,13 @@ pub fn parse(text: Str) -> Script {
   Script { node_count: node_count else default_node_count, commands }
 }
 
-// A word that begins with # starts a comment, but after a push's priority only # alone does.
+// A word that begins with # starts a comment, but in an item's name only # alone does.
 fn comment_start(words: [Str]) -> Size {
   name_start = match words {
     ["push", ..] => 2
     [client, "push", ..] if client.ends_with(":") => 3
+    ["cancel", ..] => 1
+    [client, "cancel", ..] if client.ends_with(":") => 2
     else => words.size
   }
 
@@ -114,6 +117,8 @@ fn parse_operation(words: [Str]) -> Operation {
     ["pop" | "done" | "release", ..] => fail Problem.extra_words
     ["take", ..] => :take(parse_term(words[1..]))
     ["renew", ..] => :renew(parse_term(words[1..]))
+    ["cancel"] => fail Problem.bad_cancel
+    ["cancel", ..] => :cancel(words[1..].join(" "))
     ["push", number, _, ..] => {
       priority = number.to_int() else fail Problem.bad_push
       :push(Item { priority, name: words[2..].join(" ") })

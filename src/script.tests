@@ -9,6 +9,8 @@ test "every command" {
     ann: renew 4294967295s #the longest
     release
     ann: done
+    cancel #7   Fix  #8 # by hand
+    cancel: cancel #9
     crash 4 0 4
     restart 0
     partition 1 2
@@ -29,6 +31,8 @@ test "every command" {
       :request("ann", :renew(4_294_967_295_000)),
       :request(none, :release),
       :request("ann", :done),
+      :request(none, :cancel("#7 Fix #8")),
+      :request("cancel", :cancel("#9")),
       :crash([4, 0]),
       :restart([0]),
       :partition([1, 2]),
@@ -89,3 +93,7 @@ test "a lease's time has to be there, alone, and at least 1ms" {
 }
 
 expect ["done a", "release 1s", "ann: done a"].all(text => is_refused(:extra_words, text))
+
+test "a cancel needs a name" {
+  expect is_refused(:bad_cancel, each("", "ann: ") + each("cancel", "cancel #", "cancel # a"))
+}

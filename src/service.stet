@@ -1,10 +1,17 @@
 // What a node does with committed entries: it runs each on the queue, and a request only once.
-import ./queue { Hold, Item, Job, Lease, Queue, held_position, next_position }
+import ./queue { Hold, Item, Job, Lease, Queue, held_position, is_canceled_by, next_position }
 
 // How long a lease is to last, in milliseconds.
 pub type Term = Size where it >= 1
 
-pub type Operation = push(Item) | pop | take(Term) | done | release | renew(Term)
+pub type Operation =
+  | push(Item)
+  | pop
+  | take(Term)
+  | done
+  | release
+  | renew(Term)
+  | cancel(name: Text)
 
 // What a take is given.
 pub data Grant { item: Item, attempt: Size }
@@ -20,6 +27,7 @@ pub type Answer =
   // These two answer a done, a release or a renew.
   | ok
   | no_lease
+  | removed(count: Size)
 
 // A client numbers its requests in rising order, and waits for each answer before it asks again.
 pub data Request { client: Size, number: Size, operation: Operation }
@@ -77,6 +85,7 @@ pub spec fn after_request(jobs: [Job], request: Request, position: Int) -> [Job]
     :done => if held is some(at) { jobs.without(at) } else { jobs }
     :release => if held is some(at) { queue.with_lease(jobs, at, none) } else { jobs }
     :renew(_) => if held is some(at) { queue.with_lease(jobs, at, lease) } else { jobs }
+    :cancel(name) => jobs.filter(job => not is_canceled_by(job, name))
   }
 }
 
@@ -98,6 +107,8 @@ pub spec fn is_answer(jobs: [Job], request: Request, answer: Answer) -> Bool {
     :already_holding(item) => operation is :take(_) and held is some(at) and item == jobs[at].item
     :ok => operation is :done | :release | :renew(_) and held is not none
     :no_lease => operation is :done | :release | :renew(_) and held is none
+    :removed(count) =>
+      operation is :cancel(name) and count == jobs.count(job => is_canceled_by(job, name))
   }
 }
 
@@ -199,6 +210,7 @@ fn perform(edit items: Queue, request: Request, position: Size) -> Answer {
     :done => if items.finish(client) { :ok } else { :no_lease }
     :release => if items.release(client) { :ok } else { :no_lease }
     :renew(_) => if items.renew(lease) { :ok } else { :no_lease }
+    :cancel(name) => :removed(items.cancel(name))
   }
 }
 

@@ -29,7 +29,7 @@ test "each client has its own numbers" {
 }
 
 type Few = Int where 0 <= it <= 2
-type Step = push(Few) | pop | take | done | release | renew
+type Step = push(priority: Few, name: Few?) | pop | take | done | release | renew | cancel(Few)
 
 test "it answers as a plain list would, though each request comes twice" (
   steps: List<(Few, Step)>,
@@ -37,12 +37,14 @@ test "it answers as a plain list would, though each request comes twice" (
   var service = Service.new(), model = Model {}
   for number, (client, step) in steps {
     operation: Operation = match step {
-      :push(priority) => :push(Item { priority, name: "{number}" })
+      :push(priority, none) => :push(Item { priority, name: "{number}" })
+      :push(priority, some(name)) => :push(Item { priority, name: "job {name}" })
       :pop => :pop
       :take => :take(1)
       :done => :done
       :release => :release
       :renew => :renew(1)
+      :cancel(name) => :cancel("job {name}")
     }
 
     request = Request { client, number, operation }

@@ -29,8 +29,8 @@ pub proof fn a_lease_is_kept(history: [Entry], entry: Entry, job: Job) {
 
 spec fn items_after(history: [Entry]) -> [Item] { jobs_after(history).map(job => job.item) }
 
-// Only a push adds an item. A pop removes at most one that's free, and a done at most the client's
-// own. All the others stay, in their order.
+// Only a push adds an item. A pop removes at most one that's free, a done at most the client's own,
+// and a cancel the free ones of its name. All the others stay, in their order.
 pub proof fn an_item_stays(history: [Entry], entry: Entry) {
   spec jobs = jobs_after(history)
   spec before = items_after(history)
@@ -43,6 +43,8 @@ pub proof fn an_item_stays(history: [Entry], entry: Entry) {
       :done => after == before or any at in 0..jobs.size {
         jobs[at].lease?.client == request.client and after == before.without(at)
       }
+      :cancel(name) => after
+        == jobs.filter(job => job.item.name != name or job.lease is not none).map(job => job.item)
       :take(_) | :release | :renew(_) => after == before
     }
   } else {
