@@ -64,9 +64,10 @@ fn Adversary.submit_everywhere(edit self, request: Request) {
 fn Adversary.new_request(edit self) -> Request {
   client = @requests.size
   item = Item { priority: @rng.below(3), name: "{client}" }
-  operation: Operation = match @rng.below(10) {
+  operation: Operation = match @rng.below(11) {
     0..=4 => :push(item)
     5..=7 => :pop
+    8 => :cancel("{max(client - @rng.between(1, 3), 0)}")
     else => :take(Term(@rng.between(1, 100)))
   }
 

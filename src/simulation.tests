@@ -226,14 +226,31 @@ fn worker_command(edit rng: random.Rng, node_count: NodeCount, line: Size) -> Co
   }
 }
 
+// Items share a few names, so that a cancel often meets several, some of them leased.
+fn canceling_command(edit rng: random.Rng, node_count: NodeCount, line: Size) -> Command {
+  client = "client {rng.below(4)}"
+  name = "job {rng.below(3)}"
+  match rng.below(20) {
+    0..=2 => :request(client, :push(Item { priority: rng.below(2), name }))
+    3 | 4 => :request(client, :cancel(name))
+    else => worker_command(edit rng, node_count, line)
+  }
+}
+
 test "whatever fails, workers see one queue, no lease is cut short, and every item comes back" {
   set_time_limit(120s)
   node_count = each(1, 3, 4, 5)
-  var second_attempts = 0
+  has_cancels = each(false, true)
+  var second_attempts = 0, large_cancels = 0
   for seed in 0..20 {
     var rng = random.new(seed), onlooker = Onlooker { simulation: Simulation(node_count, seed) }
     for line in 0..200 {
-      command = worker_command(edit rng, node_count, line)
+      command = if has_cancels {
+        canceling_command(edit rng, node_count, line)
+      } else {
+        worker_command(edit rng, node_count, line)
+      }
+
       if command is :wait(millis) {
         onlooker.watch(millis)
       } else if not onlooker.would_lose_majority(command) {
@@ -250,9 +267,10 @@ test "whatever fails, workers see one queue, no lease is cut short, and every it
     second_attempts += onlooker.calls.count(
       call => call.answer is :leased(grant) and grant.attempt == 2
     )
+    large_cancels += onlooker.calls.count(call => call.answer is :removed(count) and count > 1)
   }
 
-  expect second_attempts > 0
+  expect second_attempts > 0 and (large_cancels > 0) == has_cancels
 }
 
 test "on a perfect network, every node frees an item within 50 ms of its time, and none before" {
