@@ -53,6 +53,34 @@ pub proof fn holding_is_exclusive(queue: Queue) {
   }
 }
 
+spec fn free_slots(line: [Place]) -> [Slot] {
+  line.filter(place => place.lease is none).map(place => place.slot)
+}
+
+proof fn each_is_free_once(line: [Place], slot: Slot) {
+  require every later in 0..line.size {
+    every earlier in 0..later { line[earlier].slot.arrival < line[later].slot.arrival }
+  }
+
+  claim free_slots(line).count_of(slot) == Int(line.has(Place { slot, lease: none }))
+
+  if not line.is_empty() { each_is_free_once(line[..line.size - 1], slot) }
+}
+
+// The heap has as many items of a name as the line has free ones.
+proof fn names_tally(queue: Queue, name: Str) {
+  claim queue.heap.items().count(slot => slot.item.name == name)
+    == queue.line.count(place => place.slot.item.name == name and place.lease is none)
+
+  prove every slot: Slot {
+    free_slots(queue.line).count_of(slot) == queue.heap.items().count_of(slot)
+  } by {
+    each_is_free_once(queue.line, slot)
+  }
+
+  permutation_filter(queue.heap.items(), free_slots(queue.line), slot => slot.item.name == name)
+}
+
 // An item and a lease as the claims see them, with no limit on their numbers.
 pub spec data Job { item: Item, attempts: Int, lease: Hold? }
 pub spec data Hold { client: Int, since: Int }
@@ -177,6 +205,7 @@ pub fn Queue.cancel(edit self, name: Str) -> Size {
   claim @jobs() == before.filter(job => not is_canceled_by(job, name))
   claim result == before.count(job => is_canceled_by(job, name))
 
+  proof names_tally(self, name)
   free = @heap.size
   @heap.retain(slot => slot.item.name != name, goes_before)
   @line = proof_only(@line.filter(place => place.slot.item.name != name or place.lease is not none))
