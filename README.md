@@ -55,6 +55,7 @@ gives the same run. It exits with 0 if every request was answered, 1 if not, and
 | `nodes 5` | Sets the cluster's size, from 1 to 255. It has to come first, and the default is 3. |
 | `push 7 some name`, `pop` | Sends a request, and waits for the answer. A larger priority goes first. |
 | `take 2s`, `done`, `release`, `renew 2s` | Does the same with a request about a lease. See below. |
+| `cancel some name` | Does the same with a request to remove the items of that name. See below. |
 | `ann: push 7 name`, `ann: pop` | Hands any of those requests to the client `ann`, and doesn't wait. |
 | `crash 0 2` | Wipes these nodes and switches them off. They're numbered from 0. |
 | `restart 0 2` | Switches them on, to recover. One that's running crashes first. |
@@ -63,10 +64,10 @@ gives the same run. It exits with 0 if every request was answered, 1 if not, and
 | `wait 250ms`, `wait 3s` | Lets time pass. |
 | `status` | Describes each node. The end of a run does so too. |
 
-A word that begins with `#` starts a comment, except after a push's priority. There a comment begins
-only at a word that is `#` alone, and any other word is part of the name. So `push 1 a #note` pushes
-"a #note", and `push 1 a # note` pushes "a". A named client's push is read the same way, and a push
-with no name before its comment is a mistake.
+A word that begins with `#` starts a comment, except after a push's priority or after `cancel`. There
+a comment begins only at a word that is `#` alone, and any other word is part of the name. So
+`push 1 a #note` pushes "a #note", `push 1 a # note` pushes "a", and `cancel #7` cancels "#7". A named
+client's request is read the same way, and one with no name before its comment is a mistake.
 
 A node "with 2 items and 1 request pending" has 2 items in its queue, and holds one more request that
 it doesn't yet know to be committed. That request may have been answered already. Leased items count
@@ -135,6 +136,46 @@ a cut-off primary or a stopped queue frees nothing. Nodes share no clock, so a n
 each lease's T afresh: a failover may lengthen a lease, but never shortens or loses one. The end of a
 run doesn't wait for leases.
 
+## Canceling
+
+`cancel NAME` removes every free item of that name for good, whatever its priority and whoever pushed
+it, and answers how many: `removed 0 items`, `removed 1 item` or `removed 1,200 items`. The whole name
+has to match, capitals included, and runs of spaces become one. The other items keep their priority
+and age. An item of that name that's pushed afterward is a new job, and stays.
+
+**A cancel leaves a leased item alone,** and doesn't count it, since its holder was promised the whole
+of its time. If it's released or its lease runs out, it can be given out again, so cancel it again
+then. This is examples/cancel.txt:
+
+    push 5 taxes
+    push 1 laundry
+    push 3 taxes
+    take 1s
+
+    # One of the two is leased, so this removes only the other.
+    cancel taxes
+    release
+    cancel taxes
+    pop
+    wait 100ms
+
+It prints:
+
+      0.000  view 0 starts, with node 0 as primary
+      0.020  push 5 taxes -> ok
+      0.046  push 1 laundry -> ok
+      0.098  push 3 taxes -> ok
+      0.104  take 1s -> taxes (priority 5, attempt 1)
+      0.124  cancel taxes -> removed 1 item
+      0.140  release -> ok
+      0.174  cancel taxes -> removed 1 item
+      0.192  pop -> laundry (priority 1)
+      0.292  node 0 is the primary of view 0, with 0 items
+      0.292  node 1 is a backup in view 0, with 0 items
+      0.292  node 2 is a backup in view 0, with 0 items
+
+A cancel looks at every free item, on each node. 500 of them on a queue of 50,000 take about a second.
+
 ## What's proved
 
 These hold for any number of nodes, and whatever is lost, delayed, duplicated or wiped. They assume
@@ -152,7 +193,11 @@ of the simulation.
   has run out isn't told so until it asks.
 - A lease ends only by its holder's `done` or `release`, or by running out. It never runs out until
   its whole T has passed, in the simulation's time, since its take or latest renew was committed.
-- A pushed item stays, free or leased, until one pop or its holder's `done` removes it.
+- A pushed item stays, free or leased, until one pop, its holder's `done` or a cancel removes it.
+- A cancel removes all the free items of its name and no others, and its count is exactly how many.
+  The rest keep their order.
+- After a cancel, nobody is given an item of that name unless it was pushed later, or was leased at
+  the time. That's in the order of commits: an earlier pop's or take's answer may still be on its way.
 - Each answer goes to the report with the client and the operation that were committed.
 - A request that's first sent after another was answered is never committed ahead of it. A client
   sends each of its own only once the one before has been answered.
@@ -169,8 +214,8 @@ of the simulation.
 The claims are in src/simulation.stet, cluster.stet, node.stet, client.stet, service.stet,
 alarms.stet and queue.stet. The argument is in src/safety/, where the files on agreement number its
 parts, finality.stet puts the claims on stopping together, and custody.stet and timing.stet have
-those on leases. The proofs begin at a script that has been read, and end at the events and the
-verdict that the report is given.
+those on leases and cancels. The proofs begin at a script that has been read, and end at the events
+and the verdict that the report is given.
 
 ## What's only tested
 

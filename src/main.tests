@@ -4,6 +4,7 @@ import server/scenarios { CommandResult, run_command }
 
 const tour: [u8] = embed "../examples/tour.txt"
 const leases: [u8] = embed "../examples/leases.txt"
+const cancel: [u8] = embed "../examples/cancel.txt"
 
 fn with_tool(scene: fn()) {
   scenarios.run(main, autostart: false, files: [("tour", tour.utf8_lossy())], scene)
@@ -761,5 +762,26 @@ test "a cancel leaves a lease alone, however the lease then ends" with scenarios
       == ["cancel a -> removed 1 item", "cancel a -> removed {left}"]
     expect lines_with("renew", result) == ["renew 1s -> ok"]
     expect lines_with("pop", result) == ["pop -> empty"]
+  })
+}
+
+test "the example of canceling, as README.md shows it" with scenarios {
+  expected = """
+      0.000  view 0 starts, with node 0 as primary
+      0.020  push 5 taxes -> ok
+      0.046  push 1 laundry -> ok
+      0.098  push 3 taxes -> ok
+      0.104  take 1s -> taxes (priority 5, attempt 1)
+      0.124  cancel taxes -> removed 1 item
+      0.140  release -> ok
+      0.174  cancel taxes -> removed 1 item
+      0.192  pop -> laundry (priority 1)
+      0.292  node 0 is the primary of view 0, with 0 items
+      0.292  node 1 is a backup in view 0, with 0 items
+      0.292  node 2 is a backup in view 0, with 0 items
+    """
+  with_tool(() => {
+    expect run_command("", input: cancel.utf8_lossy())
+      == CommandResult { exit_code: 0, stdout: expected + "\n" }
   })
 }
