@@ -57,16 +57,6 @@ spec fn free_slots(line: [Place]) -> [Slot] {
   line.filter(place => place.lease is none).map(place => place.slot)
 }
 
-proof fn each_is_free_once(line: [Place], slot: Slot) {
-  require every later in 0..line.size {
-    every earlier in 0..later { line[earlier].slot.arrival < line[later].slot.arrival }
-  }
-
-  claim free_slots(line).count_of(slot) == Int(line.has(Place { slot, lease: none }))
-
-  if not line.is_empty() { each_is_free_once(line[..line.size - 1], slot) }
-}
-
 // The heap has as many items of a name as the line has free ones.
 proof fn names_tally(queue: Queue, name: Str) {
   claim queue.heap.items().count(slot => slot.item.name == name)
@@ -74,8 +64,6 @@ proof fn names_tally(queue: Queue, name: Str) {
 
   prove every slot: Slot {
     free_slots(queue.line).count_of(slot) == queue.heap.items().count_of(slot)
-  } by {
-    each_is_free_once(queue.line, slot)
   }
 
   permutation_filter(queue.heap.items(), free_slots(queue.line), slot => slot.item.name == name)
