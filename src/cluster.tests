@@ -67,7 +67,7 @@ fn Adversary.new_request(edit self) -> Request {
   operation: Operation = match @rng.below(11) {
     0..=4 => :push(item)
     5..=7 => :pop
-    8 => :cancel("{max(client - @rng.between(1, 3), 0)}")
+    8 => :cancel(Frozen.of("{max(client - @rng.between(1, 3), 0)}"))
     else => :take(Term(@rng.between(1, 100)))
   }
 

@@ -24,7 +24,7 @@ pub fn Model.run(edit self, client: Size, operation: Operation) -> Answer {
       size = @items.size
 
       // The rules for leases outrank a cancel.
-      @items.retain(each => each.holder is not none or each.item.name != name)
+      @items.retain(each => each.holder is not none or each.item.name != name.value)
       return :removed(size - @items.size)
     }
     :take(_) => if held is some(at) { return :already_holding(@items[at].item) }

@@ -118,7 +118,7 @@ fn parse_operation(words: [Str]) -> Operation {
     ["take", ..] => :take(parse_term(words[1..]))
     ["renew", ..] => :renew(parse_term(words[1..]))
     ["cancel"] => fail Problem.bad_cancel
-    ["cancel", ..] => :cancel(words[1..].join(" "))
+    ["cancel", ..] => :cancel(Frozen.of(words[1..].join(" ")))
     ["push", number, _, ..] => {
       priority = number.to_int() else fail Problem.bad_push
       :push(Item { priority, name: words[2..].join(" ") })

@@ -31,8 +31,8 @@ test "every command" {
       :request("ann", :renew(4_294_967_295_000)),
       :request(none, :release),
       :request("ann", :done),
-      :request(none, :cancel("#7 Fix #8")),
-      :request("cancel", :cancel("#9")),
+      :request(none, :cancel(Frozen.of("#7 Fix #8"))),
+      :request("cancel", :cancel(Frozen.of("#9"))),
       :crash([4, 0]),
       :restart([0]),
       :partition([1, 2]),

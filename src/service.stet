@@ -11,7 +11,8 @@ pub type Operation =
   | done
   | release
   | renew(Term)
-  | cancel(name: Text)
+  // Held in place, a second name would make every request larger.
+  | cancel(name: Frozen<Text>)
 
 // What a take is given.
 pub data Grant { item: Item, attempt: Size }

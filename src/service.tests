@@ -44,7 +44,7 @@ test "it answers as a plain list would, though each request comes twice" (
       :done => :done
       :release => :release
       :renew => :renew(1)
-      :cancel(name) => :cancel("job {name}")
+      :cancel(name) => :cancel(Frozen.of("job {name}"))
     }
 
     request = Request { client, number, operation }

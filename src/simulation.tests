@@ -232,7 +232,7 @@ fn canceling_command(edit rng: random.Rng, node_count: NodeCount, line: Size) ->
   name = "job {rng.below(3)}"
   match rng.below(20) {
     0..=2 => :request(client, :push(Item { priority: rng.below(2), name }))
-    3 | 4 => :request(client, :cancel(name))
+    3 | 4 => :request(client, :cancel(Frozen.of(name)))
     else => worker_command(edit rng, node_count, line)
   }
 }
