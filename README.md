@@ -178,51 +178,67 @@ A cancel looks at every free item, on each node. 500 of them on a queue of 50,00
 
 ## What's proved
 
-These hold for any number of nodes, and whatever is lost, delayed, duplicated or wiped. They assume
-that packets aren't forged, that the nonce which tags a node's request to recover rises with each
-restart, and, for a lease's time, that a node's ticks are at least 10 ms apart. All three are proved
-of the simulation.
+These hold for any number of nodes, and whatever is lost, delayed, duplicated or wiped. A request is
+*committed* once a primary knows that a majority holds it, and that's when it takes effect. The rules
+say that no answer is wrong, and not that an answer comes: a queue that has stopped gives none of its
+items to a later request. They cover a run from the script as it was read to the events that the
+report is given.
+
+**Requests**
 
 - No two nodes disagree about what's committed, and nothing that's committed is ever undone.
 - Nothing is committed but a request that the script handed to that client, unchanged, or a
   primary's word that a lease's time is up.
-- Every reply that a client takes is what one queue would give if it ran all that's committed in
-  order. So a pop or a take gives the free item of the highest priority, the oldest on ties, and
-  "empty" only if there's no item. The attempts and the other answers about leases are right too.
-- No two clients hold one item, and no client holds two. That's of the queue: a worker whose lease
-  has run out isn't told so until it asks.
-- A lease ends only by its holder's `done` or `release`, or by running out. It never runs out until
-  its whole T has passed, in the simulation's time, since its take or latest renew was committed.
-- A pushed item stays, free or leased, until one pop, its holder's `done` or a cancel removes it.
-- A cancel removes all the free items of its name and no others, and its count is exactly how many.
-  The rest keep their order.
-- After a cancel, nobody is given an item of that name unless it was pushed later, or was leased at
-  the time. That's in the order of commits: an earlier pop's or take's answer may still be on its way.
-- Each answer goes to the report with the client and the operation that were committed.
+- A request takes effect at most once, however often it's sent again.
 - A request that's first sent after another was answered is never committed ahead of it. A client
   sends each of its own only once the one before has been answered.
-- A request that's sent again under the same number is run only once.
+- Every answer is what one queue would give if it ran all that's committed in order. So a pop or a
+  take gives the free item of the highest priority, the oldest on ties, and "empty" only if there's
+  no item. The attempts and the other answers about leases are right too.
+- An answer that goes to the report is paired with the right client and request.
+
+**Items, leases and cancels**
+
+- Once its push is committed, an item stays, free or leased, until one pop, its holder's `done` or a
+  cancel removes it.
+- No two clients hold one item, and no client holds two. But two may be working on one item, since a
+  worker whose lease has run out isn't told so until it asks.
+- A lease ends only by its holder's `done` or `release`, or by running out. It never runs out until
+  its whole T has passed, in the simulation's time, since its take or latest renew was committed. The
+  answer comes later than that commit, and on a bad network the lease may have run out by then.
+- A cancel removes all the free items of its name and no others, and its count is exactly how many.
+  The rest keep their order.
+- No pop or take that's committed after a cancel gives an item of that name, unless the item was
+  pushed later, or was leased at the time. The answer to an earlier one may still be on its way.
+
+**Recovering and stopping**
+
 - A recovering node sends nothing but its request to recover, so it neither acknowledges nor votes.
-  It heeds only responses that bear its own nonce, and needs them from a majority.
+  It needs responses from a majority, and ignores any to a request from before its last crash.
 - If the nodes that one `crash` or `restart` names, with those that are down, make half or more, the
-  queue stops: none of them ever recovers, and the run ends by finding that it has stopped. A node
-  that was already recovering doesn't count here, since it may have heard enough to finish.
+  queue stops: none of them ever recovers, and the run ends by finding that it has stopped. Any other
+  node that's still recovering doesn't count here, since it may have heard enough to finish.
 - After a stop, nothing is committed or answered that hadn't reached a node before it. A request
   that had may still be answered, and a lease may still run out if a primary had already logged that.
-- Once `status` finds that the queue has stopped, it has, in that sense, and it's never taken back.
+- If `status` finds that the queue has stopped, it really has, and for good.
+
+The rules rest on three things, which are proved of the simulation, and which real machines would
+have to provide: no packet is forged, the tag on a node's request to recover rises with each restart,
+and the ticks by which a node times leases are at least 10 ms apart.
 
 The claims are in src/simulation.stet, cluster.stet, node.stet, client.stet, service.stet,
-alarms.stet and queue.stet. The argument is in src/safety/, where the files on agreement number its
-parts, finality.stet puts the claims on stopping together, and custody.stet and timing.stet have
-those on leases and cancels. The proofs begin at a script that has been read, and end at the events
-and the verdict that the report is given.
+alarms.stet and queue.stet. The argument is in src/safety/. There custody.stet and timing.stet have
+the claims on leases and cancels, and finality.stet puts those on stopping together. The proof that
+the nodes agree is in parts, which are numbered at the top of their files.
 
 ## What's only tested
 
 - That requests do get answered and nodes do recover, while a majority remembers and can talk. The
   proofs would allow a cluster that never does anything. On the default network, the tests allow a
-  failover one second, whichever minority fails and however many have before.
-- That a silent worker's item does come back, and within 50 ms on a perfect network.
+  failover one second, whichever minority fails and however many have before. After a spell of very
+  heavy loss, one can take minutes (REVIEWS.md).
+- That a silent worker's item does come back, and within 50 ms on a perfect network. That needs one
+  view to last the lease's whole time, so it may never happen while views keep changing.
 - That every answer is reported, and only once, and that the exit code says if any is missing.
 - The counts of items, leases and pending requests in the report.
 - That "may stop" gives way to "has stopped" or to a recovery. It doesn't always, as said above.
