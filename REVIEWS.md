@@ -78,3 +78,89 @@ and a recovery from responses that are 100 s old.
 - A million requests, 50,000 leases through a partition, 500 clients that cancel during a failover,
   and 127 of 255 nodes crashed or restarted. The one cell of README.md's table of memory that was
   tried, `restart 0` at 2s, is right if half of the requests are pops. If all are pushes, it's 66 MB.
+
+## 2027-01-07, of d636413
+
+This review looked where the last one didn't. It found two bugs, which cost memory and time, and no
+wrong answer, lost item or panic. The code hasn't changed, so the slow failover above is still open.
+
+### Bug 1: with long names, memory grows in step with the delay
+
+Here 2,000 clients each push a name of 4,000 bytes, which is 8 MB in all:
+
+    python3 -c "
+    print('delay 2s')
+    for i in range(2000): print(f'c{i}: push 1', 'x' * 4000)
+    print('wait 120s')" | /usr/bin/time -f '%M KB' tmp/main > /dev/null
+
+**The right result** is about as much memory as at `delay 1ms`, which is 52 MB. NOTES.md's rule 12
+says "A slower network costs me time, and not memory in proportion", which was a ticket's "must
+hold". Names have no limit, and README.md gives 190 MB for 50,000 clients at this delay.
+
+**The program** takes 954 MB. Every request is answered. This is the peak in MB, for other delays
+and other crowds:
+
+| Requests at once | 1ms | 200ms | 1s | 2s | 4s |
+|-|-|-|-|-|-|
+| 2,000 pushes of 4,000 bytes | 52 | 146 | 509 | 954 | 1,056 |
+| 2,000 pushes of 1,000 bytes | 16 | 43 | 148 | 268 | 294 |
+| 500 pushes of 20,000 bytes | 60 | 180 | 616 | 1,158 | 2,252 |
+| 200 pushes of 10,000 bytes, with `nodes 9` | 25 | 92 | 358 | 690 | 1,351 |
+| One push of 1,000,000 bytes | 6 | 19 | 67 | 127 | 237 |
+| 2,000 pops of 4,000 bytes, pushed before the delay was set | 56 | 91 | 209 | 357 | 389 |
+
+With 2,000 takes or cancels in place of those pops, it stays under 100 MB.
+
+### Bug 2: under heavy loss, a run's real time grows with the square of its requests
+
+This has 100,000 requests, and the queue never holds more than one item:
+
+    { echo 'loss 60%'
+      awk 'BEGIN { for (i = 0; i < 50000; i++) print "push 1 job" i "\npop" }'
+    } | /usr/bin/time -f '%e s' tmp/main > /dev/null
+
+**The right result** is a run of seconds. Twice the requests take twice the simulated time and twice
+the views, so they should take about twice the real time. README.md says that a million requests
+take about 4 s, and doesn't warn that loss changes this. Trying loss is what the command is for.
+
+**The program** takes 115 s, though its answers are right. Each doubling takes four times as long:
+
+| Network | Requests | Simulated time | Views started | Real time |
+|-|-|-|-|-|
+| `loss 60%` | 25,000 | 8,352 s | 5,624 | 6 s |
+| `loss 60%` | 50,000 | 16,653 s | 11,259 | 26 s |
+| `loss 60%` | 100,000 | 33,508 s | 22,741 | 115 s |
+| `loss 50%` | 100,000 | 18,365 s | 2,953 | 14 s |
+| `loss 50%` | 400,000 | 73,453 s | 11,781 | 288 s |
+
+It needs no requests during the loss. 200,000 on the default network, and then `loss 60%` and
+`wait 3600s`, take 60 s. With that hour ahead of the requests, the run takes 1 s, and has as many
+views. At `loss 30%`, 400,000 requests take only 4 s.
+
+### For the owner to decide
+
+1. **A silent worker's item can stay away with no unusual loss.** `push 1 a`, `take 600s`,
+   `delay 1ms 300ms`, `wait 3600s` and `pop` gives `none free (1 leased)`, after 48 views. README.md
+   allows this while views keep changing. But NOTES.md says that they do so where delays differ "by
+   a second or more", and here it's 300 ms.
+2. **A script whose lines end in a lone CR is read as one line,** with no warning.
+   `push 1 a\rpush 2 b\rpop\r` pushes the one name "a push 2 b pop", and exits with 0. If such a
+   script begins with a comment, nothing is run. Few tools write those files today.
+
+### What was tried
+
+- 6,000 random scripts, with 3 to 15 nodes, and with restarts and partitions timed to fall inside
+  view changes and recoveries. Wherever a majority kept its memory, all was answered, and each running
+  node's final counts of items and leases were what the answers add up to. A `status` after every
+  line changed nothing else. The 3,000 without `cancel` printed exactly what the program did before
+  that ticket (786ad95).
+- A restart of the primary on a network that *stays* bad: 3, 4, 9 and 21 nodes, up to 80% loss, and
+  up to 4 s of delay, steady or uneven. In all 240 runs the node recovered and all was answered.
+- Two million requests and then a crash of every node, 500,000 renews of one lease, 100,000 requests
+  at `delay 0ms` with `duplication 100%`, 20,000 clients on 21 nodes, 255 idle nodes at `delay 10s`,
+  and `status` at each millisecond after 128 of 255 nodes were restarted.
+- A script through a link, a broken link, a folder, an empty file, a pipe that pauses inside a
+  character, closed input, and output to a full disk. Clients named after commands, and numbers
+  written in other ways.
+
+README.md's list of what's proved wasn't checked again, as the issue said to skip that.
