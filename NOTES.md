@@ -1,10 +1,7 @@
 # Notes
 
 ## Open questions about the spec
-- Should `cancel` remove an item that's leased? The ticket says "every item of that name", but says
-  nothing of leases, and that would end a lease before its time (rule 14) and keep a silent worker's
-  item from coming back (rule 16). So those rules win: a cancel leaves a leased item alone, and
-  doesn't count it. If it's freed later it can be given out again, unless another cancel comes first.
+None.
 
 ## Rules that must always hold
 1. Once a request has been answered, no crash, lost message or new primary undoes it, and no
@@ -32,6 +29,7 @@
 17. Running out needs a majority, so a cut-off primary or a stopped queue frees nothing.
 18. An item that a cancel removed is never given to anyone afterward, whatever fails.
 19. A cancel removes no item of another name, and its count is exactly the number that it removed.
+20. A cancel leaves a leased item alone, and doesn't count it.
 
 ## Other rules
 - A majority is more than half of all the nodes, and a recovering node needs that many *others*. So

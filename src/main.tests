@@ -785,3 +785,28 @@ test "the example of canceling, as README.md shows it" with scenarios {
       == CommandResult { exit_code: 0, stdout: expected + "\n" }
   })
 }
+
+test "a cancel doesn't count a leased item, but can remove it once it has run out" with scenarios {
+  input = """
+    push 5 taxes
+    ann: take 200ms
+    wait 96ms
+    cancel taxes
+    wait 200ms
+    cancel taxes
+    pop
+    wait 100ms
+    """
+  expected = """
+      0.000  view 0 starts, with node 0 as primary
+      0.004  push 5 taxes -> ok
+      0.008  ann: take 200ms -> taxes (priority 5, attempt 1)
+      0.104  cancel taxes -> removed 0 items
+      0.308  cancel taxes -> removed 1 item
+      0.312  pop -> empty
+      0.412  node 0 is the primary of view 0, with 0 items
+      0.412  node 1 is a backup in view 0, with 0 items
+      0.412  node 2 is a backup in view 0, with 0 items
+    """
+  expect_report(input, expected, exit_code: 0)
+}
