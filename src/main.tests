@@ -810,3 +810,117 @@ test "a cancel doesn't count a leased item, but can remove it once it has run ou
     """
   expect_report(input, expected, exit_code: 0)
 }
+
+test "a silent worker's item comes back while the views keep changing" with scenarios {
+  (term, network) = each(("60s", "loss 50%"), ("600s", "delay 1ms 300ms"))
+  with_tool(() => {
+    result = run_command("", input: "push 1 a\ntake {term}\n{network}\nwait 3600s\npop\n")
+    expect lines_with("pop", result) == ["pop -> a (priority 1)"]
+  })
+}
+
+test "a new primary counts a lease's time from when it knew of the take" with scenarios {
+  input = """
+    push 1 a
+    ann: take 1s
+    wait 596ms
+    partition 0
+    wait 300ms
+    heal
+    pop
+    wait 200ms
+    pop
+    wait 100ms
+    """
+  expected = """
+      0.000  view 0 starts, with node 0 as primary
+      0.004  push 1 a -> ok
+      0.008  ann: take 1s -> a (priority 1, attempt 1)
+      0.693  view 1 starts, with node 1 as primary
+      0.954  pop -> none free (1 leased)
+      1.158  pop -> a (priority 1)
+      1.258  node 0 is a backup in view 1, with 0 items
+      1.258  node 1 is the primary of view 1, with 0 items
+      1.258  node 2 is a backup in view 1, with 0 items
+    """
+  expect_report(input, expected, exit_code: 0)
+}
+
+test "a take's time and a renew's both go on through two failovers" with scenarios {
+  input = """
+    nodes 5
+    loss 0%
+    duplication 0%
+    delay 1ms
+    push 2 a
+    push 1 b
+    ann: take 2s
+    wait 10ms
+    bob: take 1s
+    wait 482ms
+    bob: renew 3s
+    wait 400ms
+    crash 0
+    wait 900ms
+    crash 1
+    wait 400ms
+    cy: take 5s
+    wait 100ms
+    pop
+    ann: done
+    wait 100ms
+    bob: done
+    wait 100ms
+    """
+  expected = """
+      0.000  view 0 starts, with node 0 as primary
+      0.004  push 2 a -> ok
+      0.008  push 1 b -> ok
+      0.012  ann: take 2s -> a (priority 2, attempt 1)
+      0.022  bob: take 1s -> b (priority 1, attempt 1)
+      0.504  bob: renew 3s -> ok
+      0.900  node 0 crashes and loses its memory
+      1.003  view 1 starts, with node 1 as primary
+      1.800  node 1 crashes and loses its memory
+      1.903  view 2 starts, with node 2 as primary
+      2.254  cy: take 5s -> a (priority 2, attempt 2)
+      2.354  pop -> none free (2 leased)
+      2.404  ann: done -> no lease
+      2.504  bob: done -> ok
+      2.554  node 0 is down
+      2.554  node 1 is down
+      2.554  node 2 is the primary of view 2, with 1 item (1 leased)
+      2.554  node 3 is a backup in view 2, with 1 item (1 leased)
+      2.554  node 4 is a backup in view 2, with 1 item (1 leased)
+    """
+  with_tool(() => {
+    expect run_command("", input: input) == CommandResult { exit_code: 0, stdout: expected + "\n" }
+  })
+}
+
+test "a lease whose time is up when a view starts runs out then" with scenarios {
+  input = """
+    push 1 a
+    ann: take 1s
+    wait 946ms
+    crash 0
+    wait 250ms
+    bob: take 5s
+    wait 100ms
+    ann: renew 1s
+    wait 200ms
+    """
+  expected = """
+      0.000  view 0 starts, with node 0 as primary
+      0.004  push 1 a -> ok
+      0.008  ann: take 1s -> a (priority 1, attempt 1)
+      0.950  node 0 crashes and loses its memory
+      1.053  view 1 starts, with node 1 as primary
+      1.254  bob: take 5s -> a (priority 1, attempt 2)
+      1.354  ann: renew 1s -> no lease
+      1.500  node 0 is down
+      1.500  node 1 is the primary of view 1, with 1 item (1 leased)
+      1.500  node 2 is a backup in view 1, with 1 item (1 leased)
+    """
+  expect_report(input, expected, exit_code: 0)
+}
