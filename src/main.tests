@@ -12,7 +12,9 @@ fn with_tool(scene: fn()) {
 
 // The report's lines that have this word, without their times.
 fn lines_with(word: Str, result: CommandResult) -> List<Text> {
-  result.stdout.lines().filter(line => line.contains(word)).map(line => copy line[9..])
+  result.stdout.lines()
+    .filter(line => line.contains(word))
+    .map(line => copy line[line.find_or_end('.') + ".000  ".size..])
 }
 
 test "the tour, as README.md shows it" with scenarios {

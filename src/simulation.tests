@@ -1,7 +1,8 @@
 import random
 import ./model { Model }
 import ./network { Delay }
-import ./queue { Item }
+import ./node { Node }
+import ./queue { Item, Lease }
 import ./service { Term }
 
 type Few = Int where 0 <= it <= 2
@@ -95,8 +96,10 @@ type Onlooker {
   waiting: Map<Text?, Deque<(Operation, Size)>> = Map(),
   // These are in the order of their answers.
   calls: List<Call> = [],
-  // When each entry was first committed. Only `watch` keeps this up.
+  // When each entry was first committed, and when each life of each node first knew that. Only
+  // `watch` keeps these up.
   commit_times: List<Millis> = [],
+  known_times: Map<(NodeId, Size), List<Millis>> = Map(),
 }
 
 fn Onlooker.run(edit self, command: Command) {
@@ -125,9 +128,27 @@ fn Onlooker.read_answers(edit self) {
 
 fn Onlooker.watch(edit self, millis: Millis) {
   for _ in 0..millis {
+    were_primary = @simulation.cluster.nodes.map(each => each.role is :primary(_))
     @run(:wait(1))
+    now = @simulation.now
     for each in @simulation.cluster.nodes {
-      while @commit_times.size < each.log.committed() { @commit_times.push(@simulation.now) }
+      while @commit_times.size < each.log.committed() { @commit_times.push(now) }
+      edit known = @known_times.get_or_insert((each.id, each.nonce), [])
+      known.grow_to(each.log.committed(), now)
+      if now % tick_millis == 0 and were_primary[each.id] { expect_no_late_lease(each, known, now) }
+    }
+  }
+}
+
+// `primary` has just ticked. Expects that it has logged an expiry for each lease that it has known
+// of for its whole term, and for the two ticks that counting may lose.
+fn expect_no_late_lease(primary: Node, known_times: [Millis], now: Millis) {
+  for since, known_at in known_times {
+    :request(request) = primary.log.entries[since] else continue
+    :take(term) | :renew(term) = request.operation else continue
+    lease = Lease { client: request.client, since }
+    if primary.log.service.queue.has_lease(lease) and now >= known_at + term + 2 * tick_millis {
+      expect primary.log.entries.has(:expiry(lease))
     }
   }
 }
@@ -271,6 +292,33 @@ test "whatever fails, workers see one queue, no lease is cut short, and every it
   }
 
   expect second_attempts > 0 and (large_cancels > 0) == has_cancels
+}
+
+test "however often the view changes, a silent worker's item is back soon after its time" {
+  set_time_limit(120s)
+  node_count = each(2, 3, 5)
+  for seed in 0..10 {
+    var rng = random.new(seed), onlooker = Onlooker { simulation: Simulation(node_count, seed) }
+    term = Term(rng.between(2000, 5000))
+    onlooker.run(:request("ann", :push(Item { priority: 0, name: "a" })))
+    onlooker.run(:request("ann", :take(if rng.chance(0.5) { term } else { 60_000 })))
+    onlooker.run(:request("ann", :renew(term)))
+    onlooker.watch(500)
+
+    // No view lasts as long as the lease.
+    onlooker.run(:loss(rng.below(30)))
+    while onlooker.simulation.now < term + 2000 {
+      onlooker.run(:partition([onlooker.simulation.cluster.nodes[0].view % node_count]))
+      onlooker.watch(rng.between(150, 300))
+      onlooker.run(:heal)
+      onlooker.watch(rng.between(100, 500))
+    }
+
+    onlooker.run(:request("bob", :pop))
+    onlooker.watch(1000)
+    expect onlooker.calls.last()?.answer is some(:popped(_))
+    expect onlooker.expect_one_queue().items.is_empty()
+  }
 }
 
 test "on a perfect network, every node frees an item within 50 ms of its time, and none before" {
