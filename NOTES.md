@@ -25,7 +25,8 @@ None.
 14. My lease never runs out before its time, whatever fails. A failover may lengthen it, but never
     shortens or loses it.
 15. A pushed item stays, free or leased, until exactly one pop, `done` or cancel removes it.
-16. While a majority can talk under one primary, a silent worker's item comes back.
+16. While no node crashes and requests are being answered, a silent worker's item comes back, however
+    often the view changes.
 17. Running out needs a majority, so a cut-off primary or a stopped queue frees nothing.
 18. An item that a cancel removed is never given to anyone afterward, whatever fails.
 19. A cancel removes no item of another name, and its count is exactly the number that it removed.

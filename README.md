@@ -132,9 +132,11 @@ It prints:
 A lease's time counts from when its take, or its latest renew, is committed. Then it runs out, which
 prints no line, and until it has, the holder can still finish, release or renew. With no loss,
 `delay 1ms` and one primary serving, it runs out within 50 ms of its time. That needs a majority, so
-a cut-off primary or a stopped queue frees nothing. Nodes share no clock, so a new primary counts
-each lease's T afresh: a failover may lengthen a lease, but never shortens or loses one. The end of a
-run doesn't wait for leases.
+a cut-off primary or a stopped queue frees nothing. Nodes share no clock, so whichever is primary
+counts T from when it first knew that the take or the renew was committed, however many views ago. A
+restarted node counts from its recovery. If that time is up when a view starts, the lease runs out
+then. So a failover may lengthen a lease, but never shortens or loses one. The end of a run doesn't
+wait for leases.
 
 ## Canceling
 
@@ -237,8 +239,8 @@ the nodes agree is in parts, which are numbered at the top of their files.
   proofs would allow a cluster that never does anything. On the default network, the tests allow a
   failover one second, whichever minority fails and however many have before. After a spell of very
   heavy loss, one can take minutes (REVIEWS.md).
-- That a silent worker's item does come back, and within 50 ms on a perfect network. That needs one
-  view to last the lease's whole time, so it may never happen while views keep changing.
+- That a silent worker's item does come back, however often the view changes, and within 50 ms on a
+  perfect network.
 - That every answer is reported, and only once, and that the exit code says if any is missing.
 - The counts of items, leases and pending requests in the report.
 - That "may stop" gives way to "has stopped" or to a recovery. It doesn't always, as said above.
@@ -252,8 +254,8 @@ the nodes agree is in parts, which are numbered at the top of their files.
 src/node.stet has the rules that a node follows, with view_change.stet and recovery.stet, and
 protocol.stet has its messages. None of them touches a clock or a network. simulation.stet joins the
 nodes to network.stet and client.stet, and outlook.stet works out whether the queue has stopped. A
-view change has one more round than the paper's, and NOTES.md says why. A primary times the leases
-by counting its ticks (alarms.stet), and logs an expiry for each one whose time is up.
+view change has one more round than the paper's, and NOTES.md says why. Every node times the leases
+by counting its ticks (alarms.stet), and the primary logs an expiry for each one whose time is up.
 
 ## Memory
 

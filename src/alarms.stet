@@ -1,6 +1,8 @@
-// How a primary finds that a lease's time is up. It counts its own ticks, from the first one after
-// it has committed the take or the renew, so it may be late by two ticks, but is never early.
+// How a node finds that a lease's time is up. It counts its own ticks, from the first one after it
+// has committed the take or the renew, so it may be late by two ticks, but is never early. Every
+// node counts, whatever its role, since no view may last as long as the lease.
 import ./log { Log }
+import ./protocol { View }
 import ./queue { Lease }
 import ./service { Entry, Term }
 import ./timer { tick_millis }
@@ -9,7 +11,6 @@ pub data Alarm { due: Size, lease: Lease }
 
 fn rings_before(a: Alarm, b: Alarm) -> Bool { (a.due, a.lease.since) < (b.due, b.lease.since) }
 
-// Each view's primary starts with new ones, and so counts every lease's time afresh.
 pub type Alarms {
   // The milliseconds that its ticks add up to.
   pub readonly elapsed: Size = 0,
@@ -17,6 +18,12 @@ pub type Alarms {
   seen: Size = 0,
   // An alarm stays until it's due, even if its lease is renewed or ends.
   pub readonly heap: Heap<Alarm> = Heap(),
+  // The leases that were still held when their time was up. One stays here after its expiry is
+  // logged, since a view change may drop that.
+  pub readonly overdue: List<Lease> = [],
+  // The last view that this node led, and how many of `overdue` that view's log has expiries for.
+  view: View = 0,
+  logged: Size = 0,
 }
 
 // The time that the entry at this position asks for, if it's a take or a renew.
@@ -25,33 +32,32 @@ pub spec fn term_at(entries: [Entry], position: Size) -> Int? {
   if request.operation is :take(term) | :renew(term) { Int(term) } else { none }
 }
 
-// No alarm has been set, and no time counted toward one.
-pub spec fn Alarms.stand_still(self, before: Alarms) -> Bool {
-  @heap.items().is_empty() or identical(self, before)
-}
+pub spec fn Alarms.is_blank(self) -> Bool { @heap.items().is_empty() and @overdue.is_empty() }
 
-// No more than a tick has been counted, and each new alarm has its lease's whole term to go.
+// No more than a tick has been counted, each new alarm has its lease's whole term to go, and a
+// lease is overdue only if its alarm was due.
 pub spec fn Alarms.follow_tick(self, before: Alarms, committed: [Entry]) -> Bool {
   every alarm in @heap.items() {
     (before.heap.items().has(alarm) and @elapsed <= before.elapsed + tick_millis)
       or term_at(committed, alarm.lease.since) == alarm.due - @elapsed
   }
+    and every lease in @overdue {
+      before.overdue.has(lease) or any alarm in before.heap.items() {
+        alarm.lease == lease and alarm.due <= before.elapsed + tick_millis
+      }
+    }
 }
 
-// Each of these is an expiry whose alarm is due by the next tick.
+// Each of these is the expiry of an overdue lease.
 pub spec fn Alarms.ring_for(self, entries: [Entry]) -> Bool {
-  every entry in entries {
-    entry is :expiry(lease) and any alarm in @heap.items() {
-      alarm.lease == lease and alarm.due <= @elapsed + tick_millis
-    }
-  }
+  every entry in entries { entry is :expiry(lease) and @overdue.has(lease) }
 }
 
 pub fn Alarms.new() -> Alarms { Alarms {} }
 
-// Counts a tick, and returns an expiry for each lease whose time is now up. None is returned twice.
-pub fn Alarms.tick(edit self, log: Log) -> List<Entry> {
-  claim @follow_tick(old self, log.service.history) and (old self).ring_for(result)
+// Counts a tick, and notes each lease whose time is now up.
+pub fn Alarms.tick(edit self, log: Log) {
+  claim @follow_tick(old self, log.service.history)
 
   @elapsed += tick_millis
   while @seen < log.committed() {
@@ -65,13 +71,34 @@ pub fn Alarms.tick(edit self, log: Log) -> List<Entry> {
     @seen += 1
   }
 
-  var expiries = List<Entry>()
   while @heap.peek() is some(first) and first.due <= @elapsed {
-    invariant @follow_tick(old self, log.service.history) and (old self).ring_for(expiries)
+    invariant @follow_tick(old self, log.service.history)
 
     alarm = @heap.pop(rings_before) else panic("it has a first")
-    if log.service.queue.has_lease(alarm.lease) { expiries.push(:expiry(alarm.lease)) }
+    if log.service.queue.has_lease(alarm.lease) { @overdue.push(alarm.lease) }
+  }
+}
+
+// The expiries that the primary of `view` has to add to its log. None is returned twice in a view.
+pub fn Alarms.ring(edit self, log: Log, view: View) -> List<Entry> {
+  claim @ring_for(result) and every lease in @overdue { (old @overdue).has(lease) }
+  claim identical(@heap, old @heap) and @elapsed == old @elapsed
+
+  if view != @view {
+    // The view may have started with some of the expiries, which an earlier primary logged.
+    inherited = Set.of(expiring(log.entries[log.committed()..]))
+    held = @overdue.filter(lease => log.service.queue.has_lease(lease))
+    @overdue = held.filter(lease => inherited.has(lease))
+    @logged = @overdue.size
+    @overdue.append(held.filter(lease => not inherited.has(lease)))
+    @view = view
   }
 
+  expiries = @overdue[@logged..].map(lease => Entry.expiry(lease))
+  @logged = @overdue.size
   expiries
+}
+
+fn expiring(entries: [Entry]) -> List<Lease> {
+  entries.filter_map(entry => if entry is :expiry(lease) { lease } else { none })
 }

@@ -58,7 +58,7 @@ pub spec fn Node.is_founder(self, id: NodeId, node_count: NodeCount) -> Bool {
     and @view == 0
     and @last_normal == 0
     and @log.entries.is_empty()
-    and @alarms.heap.items().is_empty()
+    and @alarms.is_blank()
     and if id == 0 {
       @role is :primary(held) and held.size == node_count and every size in held { size == 0 }
     } else {
@@ -108,7 +108,7 @@ fn Node.propose(edit self, take entries: List<Entry>) -> Output {
 // Handles a packet, which may be late, out of order or a duplicate.
 pub fn Node.receive(edit self, packet: Packet) -> Output {
   require packet.from < @node_count and packet.from != @id
-  claim @alarms.stand_still(old @alarms)
+  claim identical(@alarms, old @alarms)  // So no view change sets a lease's count back.
   claim steps.is_step(old self, packet, self, result) and steps.logs_only(old self, [], self)
 
   // A recovering node says nothing, and heeds only the responses that bear its own nonce.
@@ -158,7 +158,7 @@ pub fn Node.tick(edit self, may_repeat: Bool = true) -> Output {
   claim steps.is_step(old self, none, self, result)
   claim steps.logs_only(old self, steps.added(old self, self), self)
   claim @alarms.follow_tick(old @alarms, old @log.service.history)
-  claim (old @alarms).ring_for(steps.added(old self, self))
+  claim @alarms.ring_for(steps.added(old self, self))
   claim if (old self).is_recovering() {
     identical(self, old self) and result.only_asks_to_recover()
   }
@@ -169,8 +169,9 @@ pub fn Node.tick(edit self, may_repeat: Bool = true) -> Output {
     :recovering(_) => {}
   }
 
+  if @role is not :recovering(_) { @alarms.tick(@log) }
   if @role is :primary(_) {
-    expiries = @alarms.tick(@log)
+    expiries = @alarms.ring(@log, @view)
     if not expiries.is_empty() { return @propose(expiries) }
   }
 

@@ -298,7 +298,7 @@ test "a renew keeps the lease if it's logged ahead of the expiry, even if it isn
   expect bench.new_answers() == [answer] and bench.leased(0) == leased
 }
 
-test "a primary whose expiry was dropped counts afresh when its turn comes again" {
+test "a primary whose expiry was dropped logs it again as soon as its turn comes" {
   var bench = with_one_lease(3)
   bench.run([0], ticks: 100)
   for view in 1..=3 {
@@ -308,8 +308,36 @@ test "a primary whose expiry was dropped counts afresh when its turn comes again
     expect bench.is_primary(view % 3, view)
   }
 
-  bench.run([0, 1], ticks: 10)
-  expect bench.leased(0) == 1
+  expect bench.leased(0) == 1 and bench.nodes[0].log.size() == 2
   bench.run([0, 1], ticks: 1)
   expect bench.leased(0) == 0
+}
+
+test "a new primary doesn't log an expiry that its view started with" {
+  var bench = with_one_lease(3)
+  bench.run([0, 1, 2], ticks: 10)
+  bench.tick(0)
+  bench.pass(0, 1)
+  bench.settle([])
+  bench.time_out(1)
+  for _ in 0..2 {
+    bench.pass(1, 2)
+    bench.pass(2, 1)
+  }
+
+  expect bench.is_primary(1, view: 1) and bench.leased(1) == 1
+  bench.run([1, 2], ticks: 5)
+  expect bench.leased(1) == 0 and bench.nodes[1].log.size() == 3
+}
+
+test "a restarted node counts a lease's time from its recovery" {
+  var bench = with_one_item(3)
+  bench.submit(0, lease(1, 0, term: 500))
+  bench.run([0, 1, 2], ticks: 20)
+  bench.restart(1)
+  bench.ask(1, [0, 2])
+  bench.run([1, 2], ticks: 50)
+  expect bench.is_primary(1, view: 1) and bench.leased(1) == 1
+  bench.run([1, 2], ticks: 1)
+  expect bench.leased(1) == 0
 }

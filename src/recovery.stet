@@ -7,7 +7,7 @@ pub data Report { view: View, snapshot: Snapshot? }
 
 pub spec fn Node.is_blank(self) -> Bool {
   @log.entries.is_empty()
-    and @alarms.heap.items().is_empty()
+    and @alarms.is_blank()
     and @role is :recovering(reports)
     and reports.size == @node_count
     and every report in reports { report is none }

@@ -13,7 +13,6 @@ fn Node.join(edit self, view: View) {
   @view = view
   @role = :changing(joined)
   @timer.restart()
-  @alarms = Alarms.new()
 }
 
 // Whether it's the primary's fault if nothing happens. A node that's cut off from the majority

@@ -34,7 +34,7 @@ pub spec fn Timeline.explains(self, nodes: [Node], committed: [Entry]) -> Bool {
     and every id in 0..nodes.size {
       every alarm in nodes[id].alarms.heap.items() {
         @is_up(committed, alarm.lease, @last_ticks[id] + alarm.due - nodes[id].alarms.elapsed)
-      }
+      } and every lease in nodes[id].alarms.overdue { @is_up(committed, lease, @now) }
     }
 }
 
@@ -81,7 +81,7 @@ pub proof fn ticking(
   require node.id < nodes.size, nodes[node.id].log.service.history.is_prefix_of(committed)
   require timeline.explains(nodes, committed), timeline.has_no_early_expiry(committed, submitted)
   require node.alarms.follow_tick(nodes[node.id].alarms, nodes[node.id].log.service.history)
-  require nodes[node.id].alarms.ring_for(expiries)
+  require node.alarms.ring_for(expiries)
 
   spec next = timeline.after_tick(node.id)
   claim next.explains(nodes.with_item_at(node.id, node), committed)
