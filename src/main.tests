@@ -926,3 +926,15 @@ test "a lease whose time is up when a view starts runs out then" with scenarios 
     """
   expect_report(input, expected, exit_code: 0)
 }
+
+test "a failover is quick once the network has mended" with scenarios {
+  set_time_limit(120s)
+  (spell, calm) = each(("loss 99%", "60s"), ("delay 10s", "30s"))
+  start = "push 1 a\n{spell}\nwait 300s\nloss 0%\ndelay 1ms\npush 2 b\nwait {calm}\n"
+  with_tool(() => {
+    // Whichever node is the primary, a second is enough.
+    result =
+      run_command("--seed 5", input: start + "crash {each(0..3)}\nann: pop\nwait 1s\nloss 100%\n")
+    expect result.exit_code == 0 and lines_with("pop", result) == ["ann: pop -> b (priority 2)"]
+  })
+}
