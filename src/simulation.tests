@@ -1,6 +1,6 @@
 import random
 import ./model { Model }
-import ./network { Delay }
+import ./network { Delay, Percent }
 import ./node { Node }
 import ./queue { Item, Lease }
 import ./service { Term }
@@ -425,6 +425,84 @@ test "however many minorities have failed before, the rest answer within a secon
       primary = simulation.clients[0].primary
       simulation.run(:heal)
       simulation.wait(rng.below(100))
+    }
+  }
+}
+
+// The primary of the latest view that any node is in, if that view is running.
+fn Simulation.serving(self) -> (NodeId, View)? {
+  view = @cluster.nodes.map(each => each.view).max() else panic("it has a node")
+  id = view % @cluster.nodes.size
+  if @cluster.nodes[id].role is :primary(_) and @cluster.nodes[id].view == view {
+    (id, view)
+  } else {
+    none
+  }
+}
+
+// Waits until one primary has served for 10 s, and returns it.
+fn Simulation.serve_ten_seconds(edit self) -> NodeId {
+  var since = @now, last = @serving()
+  while @now < since + 10_000 {
+    @wait(1)
+    if @serving() is none or @serving() != last { since = @now }
+    last = @serving()
+  }
+
+  last?.0 else panic("it has served")
+}
+
+// With the longer delays, a dead primary's heartbeats go on arriving long after the spell.
+fn bad_spell(edit rng: random.Rng) -> List<Command> {
+  most = [1, 300, 2000, 15_000][rng.below(4)]
+  [
+    :loss([0, 10, 60, 90, 99][rng.below(5)]),
+    :delay(Delay { least: if rng.chance(0.7) { most } else { 1 }, most }),
+    :wait(rng.between(10_000, 400_000)),
+  ]
+}
+
+test "whatever came before, 10 s of calm bring a failover back within a second" {
+  set_time_limit(120s)
+  node_count = each(3, 4, 5)
+  for seed in 0..20 {
+    var rng = random.new(seed), simulation = Simulation(node_count, seed)
+    for command in bad_spell(edit rng) + [:loss(0), :delay(Delay { least: 1, most: 1 })] {
+      simulation.run(command)
+    }
+
+    primary = simulation.serve_ten_seconds()
+    if rng.chance(0.3) {
+      // No backup remembers the calm.
+      for step in 1..node_count {
+        simulation.restart((primary + step) % node_count)
+        simulation.settle()
+      }
+    }
+
+    failing = any_minority(edit rng, node_count, primary)
+    simulation.run(match rng.below(3) {
+      0 => :crash(failing)
+      1 => :restart(failing)
+      else => :partition(failing)
+    })
+
+    expect_prompt_answer(edit simulation)
+  }
+}
+
+test "a network that stays bad still gets its answers, before and after a failover" {
+  set_time_limit(120s)
+  (loss, least, most) = each((80, 1, 10), (0, 12_000, 12_000), (10, 1, 12_000), (50, 500, 2000))
+  for seed in 0..3 {
+    var simulation = Simulation(3 + seed, seed)
+    simulation.run(:loss(Percent(loss)))
+    simulation.run(:delay(Delay { least: Millis(least), most: Millis(most) }))
+    for is_failover in [false, true] {
+      if is_failover { simulation.crash(simulation.clients[0].primary) }
+      since = simulation.now
+      simulation.request(none, :pop)
+      while not simulation.wait_for(none) { expect simulation.now - since < 600_000 }
     }
   }
 }
