@@ -31,6 +31,8 @@ None.
 18. An item that a cancel removed is never given to anyone afterward, whatever fails.
 19. A cancel removes no item of another name, and its count is exactly the number that it removed.
 20. A cancel leaves a leased item alone, and doesn't count it.
+21. Once a primary has served for 10 s with no loss at `delay 1ms`, a failover takes a second at
+    most, whatever loss or delay came before. A network that stays bad still gets its answers.
 
 ## Other rules
 - A majority is more than half of all the nodes, and a recovering node needs that many *others*. So
@@ -68,12 +70,13 @@ None.
 - A request that reached a node before a stop may still be answered after it.
 - A request is answered once a majority holds it, so `status` may show the other nodes without it.
 - Nodes tick every 10 ms. One gives up on a silent primary after 100 ms, and waits twice as long
-  each time, until a view starts quickly or runs for a while. So after a long spell of heavy loss or
-  delay, the first view change may take seconds. A client asks again every 50 ms.
+  each time, until a view starts quickly, runs for twice that wait, or has had its heartbeats
+  answered within 50 ms for 5 s. So after a long spell of heavy loss or delay, a view change that
+  comes before any of those may take minutes. A client asks again every 50 ms.
 - While 250,000 things or more are on their way, clients and nodes repeat themselves only four times
   in the network's longest delay. What's new still goes at once, and so does all that a view's
   primary says. That changes nothing at delays of up to 40 ms, and loss never lengthens the wait.
-- Where delays differ by a second or more, views go on changing, with requests answered in between.
+- Where delays differ by 300 ms or more, views go on changing, with requests answered in between.
 - When a view fails to start, the nodes skip the views whose primaries they didn't hear from.
 - Crashing a node that's down does nothing.
 - A script with a mistake isn't run at all. The number in a time has to fit in 32 bits. The limit of

@@ -237,8 +237,9 @@ the nodes agree is in parts, which are numbered at the top of their files.
 
 - That requests do get answered and nodes do recover, while a majority remembers and can talk. The
   proofs would allow a cluster that never does anything. On the default network, the tests allow a
-  failover one second, whichever minority fails and however many have before. After a spell of very
-  heavy loss, one can take minutes (REVIEWS.md).
+  failover one second, whichever minority fails and however many have before. They allow the same
+  after a spell of loss or delay, once a primary has served for 10 s with no loss at `delay 1ms`.
+  Before then, one can take minutes.
 - That a silent worker's item does come back, however often the view changes, and within 50 ms on a
   perfect network.
 - That every answer is reported, and only once, and that the exit code says if any is missing.

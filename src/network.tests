@@ -9,14 +9,14 @@ fn perfect() -> Network {
 }
 
 fn between(from: NodeId, to: NodeId) -> Cargo {
-  :packet(to, Frozen.of(Packet { from, to: [to], view: 0, message: :prepare_ok(0) }))
+  :packet(to, Frozen.of(Packet { from, to: [to], view: 0, message: :prepare_ok(0, none) }))
 }
 
 fn is_between(cargo: Cargo?, from: NodeId, to: NodeId) -> Bool {
   cargo is some(:packet(receiver, packet))
     and (receiver, packet.from, packet.view) == (to, from, 0)
     and packet.to == [to]
-    and packet.message is :prepare_ok(0)
+    and packet.message is :prepare_ok(0, none)
 }
 
 // Sends requests numbered from 0, and returns the numbers that come out.

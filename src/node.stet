@@ -3,7 +3,7 @@
 import ./alarms { Alarms }
 import ./excerpt { Excerpt }
 import ./log { Log }
-import ./protocol { Message, NodeCount, NodeId, Nonce, Packet, Roll, Snapshot, View, Vote }
+import ./protocol { Beat, Message, NodeCount, NodeId, Nonce, Packet, Roll, Snapshot, View, Vote }
 import ./protocol { is_majority, primary_of }
 import ./safety/steps
 import ./service { Entry, Reply, Request }
@@ -138,8 +138,8 @@ fn Node.take_part(edit self, packet: Packet) -> Output {
   if has_joined { @join(packet.view) }
 
   answer = match packet.message {
-    :prepare(first, entries, committed) => @on_prepare(first, entries, committed)
-    :prepare_ok(size) => return Output { replies: @count_holder(packet.from, size) }
+    :prepare(first, entries, committed, beat) => @on_prepare(first, entries, committed, beat)
+    :prepare_ok(size, echo) => return Output { replies: @on_prepare_ok(packet.from, size, echo) }
     :get_state(size) => @on_get_state(packet.from, size)
     :start_view_change(nonce) => @on_start_view_change(packet.from, nonce)
     :call_votes(roll) => @on_call_votes(roll)
@@ -194,11 +194,17 @@ fn Node.reminder(edit self) -> Packet? {
 }
 
 fn Node.prepare_from(edit self, first: Size) -> Message {
-  :prepare(first, @log.excerpt(first), @log.committed())
+  :prepare(first, @log.excerpt(first), @log.committed(), @timer.beat())
 }
 
-fn Node.on_prepare(edit self, first: Size, entries: Excerpt, committed: Size) -> Packet? {
-  @timer.hear_primary()
+fn Node.on_prepare(
+  edit self,
+  first: Size,
+  entries: Excerpt,
+  committed: Size,
+  beat: Beat,
+) -> Packet? {
+  @timer.hear_beat(beat)
   if @role is not :backup { return none }
   if first > @log.size() {
     return if @timer.may_ask() { @to_primary(:get_state(@log.size())) } else { none }
@@ -206,7 +212,12 @@ fn Node.on_prepare(edit self, first: Size, entries: Excerpt, committed: Size) ->
 
   @log.extend(first, entries)
   _ = @log.commit(committed)
-  @to_primary(:prepare_ok(@log.size()))
+  @to_primary(:prepare_ok(@log.size(), beat.number))
+}
+
+fn Node.on_prepare_ok(edit self, from: NodeId, size: Size, echo: Size?) -> List<Reply> {
+  if echo is some(number) { @timer.hear_echo(number) }
+  @count_holder(from, size)
 }
 
 // Notes that `holder` has this much of the log, and commits all that a majority now has.

@@ -18,11 +18,15 @@ pub data Vote { last_normal: View, entries: Excerpt }
 
 pub data Snapshot { entries: Excerpt, committed: Size }
 
+// How many ticks a primary has served in its view, and whether its beats have been echoed promptly
+// for some seconds. A backup couldn't tell that, as a slow network can be just as regular.
+pub data Beat { number: Size, is_prompt: Bool }
+
 pub type Message =
   // From the primary: the end of its log, from position `first`. With no entries it's a heartbeat.
-  | prepare(first: Size, entries: Excerpt, committed: Size)
-  // To the primary: I hold this much of your log.
-  | prepare_ok(size: Size)
+  | prepare(first: Size, entries: Excerpt, committed: Size, beat: Beat)
+  // To the primary: I hold this much of your log. `echo` is the number of the beat that I answer.
+  | prepare_ok(size: Size, echo: Size?)
   // To the primary: I've missed something, so send me what comes after this much.
   | get_state(size: Size)
   // To all: I've left the earlier views, and I'm waiting for this one to start.

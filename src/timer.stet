@@ -1,4 +1,5 @@
 // Decides when a node gives up on a primary, and when it asks again. Only progress depends on that.
+import ./protocol { Beat }
 
 // The time between two of a node's ticks. A lease would run out early if it were ever less.
 pub const tick_millis = 10
@@ -9,6 +10,10 @@ pub const timeout_ticks = 10
 // A node's patience need be no more than this many times what its last view change took.
 const margin = 4
 
+// The network has mended once the latest echo has stayed this fresh, for this many ticks in a row.
+const prompt_ticks = timeout_ticks / 2
+const mended_ticks = 500
+
 pub type Timer {
   // This doubles each time it runs out, so that a view does start on a slow network.
   patience: Size = timeout_ticks,
@@ -17,17 +22,35 @@ pub type Timer {
   lead_time: Size = 0,
   calm: Size = 0,
   has_asked: Bool = false,
+  // A primary's latest beat that was echoed, and for how many ticks the echoes have kept up.
+  echoed: Size = 0,
+  prompt_for: Size = 0,
+  // A backup's latest beat that came on a mended network.
+  last_prompt: Size = 0,
 }
 
 pub fn Timer.new() -> Timer { Timer {} }
 
-pub fn Timer.restart(edit self) {
-  @waited = 0
-  @lead_time = 0
-  @calm = 0
-}
+pub fn Timer.restart(edit self) { self = Timer { patience: @patience, has_asked: @has_asked } }
 
 pub fn Timer.hear_primary(edit self) { @waited = 0 }
+
+pub fn Timer.beat(self) -> Beat {
+  Beat { number: @calm, is_prompt: @prompt_for >= mended_ticks }
+}
+
+pub fn Timer.hear_beat(edit self, beat: Beat) {
+  // A slow spell leaves old beats on their way, which would make a dead primary seem alive. Until
+  // the network has mended, though, one that was overtaken is as good a sign of life as any.
+  if beat.number < @last_prompt { return }
+  @hear_primary()
+  if beat.is_prompt {
+    @last_prompt = beat.number
+    @patience = timeout_ticks
+  }
+}
+
+pub fn Timer.hear_echo(edit self, number: Size) { @echoed = max(@echoed, number) }
 
 // True once between two ticks. A burst of reordered packets shows a backup many gaps, and the
 // answer to one request fills them all.
@@ -54,5 +77,6 @@ pub fn Timer.rest(edit self) {
   }
 
   @calm += 1
-  if @calm >= 2 * @patience { @patience = timeout_ticks }
+  @prompt_for = if @calm - @echoed <= prompt_ticks { @prompt_for + 1 } else { 0 }
+  if @calm >= 2 * @patience or @beat().is_prompt { @patience = timeout_ticks }
 }

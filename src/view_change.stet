@@ -106,5 +106,5 @@ fn Node.follow(edit self, snapshot: Snapshot) -> Packet {
   @last_normal = @view
   @role = :backup
   @timer.hear_primary()
-  @to_primary(:prepare_ok(@log.size()))
+  @to_primary(:prepare_ok(@log.size(), none))
 }

@@ -161,7 +161,7 @@ pub spec fn leads(before: Node, heard: Packet?, after: Node, held: [Size]) -> Bo
     and every id in 0..held.size {
       held[id] == earlier[id]
         or (id == after.id and held[id] == after.log.entries.size)
-        or (heard_from(heard, id, after.view) is some(:prepare_ok(size)) and held[id] == size)
+        or (heard_from(heard, id, after.view) is some(:prepare_ok(size, _)) and held[id] == size)
     }
     and (after.committed() == before.committed()
       or 2 * held.count(size => size >= after.committed()) > held.size)
@@ -186,7 +186,7 @@ pub spec fn copies(before: Node, heard: Packet?, after: Node) -> Bool {
     and after.last_normal == before.last_normal
     and heard is some(packet)
     and packet.view == before.view
-    and packet.message is :prepare(first, entries, committed)
+    and packet.message is :prepare(first, entries, committed, _)
     and first <= size
     and after.log.entries
       == before.log.entries + entries.contents[min(size - first, entries.size)..]
@@ -246,11 +246,11 @@ pub spec fn may_send(node: Node, heard: Packet?, packet: Packet) -> Bool {
 
   entries = node.log.entries
   not node.is_recovering() and packet.view == node.view and match packet.message {
-    :prepare(first, sent, committed) => node.role is :primary(_)
+    :prepare(first, sent, committed, _) => node.role is :primary(_)
       and first <= entries.size
       and sent.contents == entries[first..]
       and committed == node.committed()
-    :prepare_ok(size) => node.role is :backup and size == entries.size
+    :prepare_ok(size, _) => node.role is :backup and size == entries.size
     :get_state(_) | :recovery(_) => true
     :start_view_change(nonce) => nonce == node.nonce
     :call_votes(roll) => node.role is :electing(called, _) and roll.value == called

@@ -58,9 +58,9 @@ pub spec fn is_true(history: History, packet: Packet) -> Bool {
   from = packet.from
   view = packet.view
   from < history.node_count() and match packet.message {
-    :prepare(first, entries, committed) =>
+    :prepare(first, entries, committed, _) =>
       is_true_prepare(history, view, first, entries.contents, committed)
-    :prepare_ok(size) => size <= history.ledger.held(from, view)
+    :prepare_ok(size, _) => size <= history.ledger.held(from, view)
     :get_state(_) => true
     :start_view_change(nonce) => history.has_joined(from, view, nonce)
     :call_votes(roll) => history.calls.has((view, roll.value))
@@ -91,7 +91,7 @@ pub proof fn packet_stays_true(history: History, next: History, actor: NodeId, p
   claim is_true(next, packet)
 
   view = packet.view
-  if packet.message is :prepare(_, _, committed) {
+  if packet.message is :prepare(_, _, committed, _) {
     decisions_last(history.ledger, next.ledger, view, committed)
   }
 }
