@@ -506,3 +506,20 @@ test "a network that stays bad still gets its answers, before and after a failov
     }
   }
 }
+
+test "at any delay up to 15 s, the run doesn't give up on a healthy queue" {
+  set_time_limit(120s)
+  node_count = each(1, 3, 5)
+  for seed in 0..15 {
+    var rng = random.new(seed), simulation = Simulation(node_count, seed)
+    most = Millis(rng.between(1, if rng.chance(0.5) { 1000 } else { 15_000 }))
+    simulation.run(:delay(Delay { least: if rng.chance(0.5) { most } else { 1 }, most }))
+    simulation.run(:request(none, :pop))
+    expect simulation.unanswered().is_empty()
+
+    // Each answer starts the wait again, however many there are.
+    for _ in 0..20 { simulation.run(:request("ann", :pop)) }
+    simulation.settle()
+    expect simulation.unanswered().is_empty()
+  }
+}
