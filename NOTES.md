@@ -61,10 +61,8 @@ None.
 - The script itself is a client, so it too holds one lease at most.
 - The number of leased items has commas, as that of items does. An attempt and a T have none.
 - A priority is any 64-bit whole number. Names may repeat, and runs of spaces in one become one.
-- The script stops waiting after 5 s in which no client got an answer, and prints "no answer yet".
-  The request stays in line and is still sent, so it may be answered later.
-- After the last line, the run goes on until all is answered and every running node has recovered,
-  or until 5 s pass with no answer. A request that's "never answered" may still have taken effect.
+- A wait for an answer goes by the latest `delay` line, even if slower packets from before it are
+  still on their way. Loss doesn't lengthen it.
 - The nodes that a `partition` names reach each other, even if an earlier one had parted them.
 - Clients reach every node across a partition, but their packets too are lost and delayed.
 - A request that reached a node before a stop may still be answered after it.

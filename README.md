@@ -64,6 +64,12 @@ gives the same run. It exits with 0 if every request was answered, 1 if not, and
 | `wait 250ms`, `wait 3s` | Lets time pass. |
 | `status` | Describes each node. The end of a run does so too. |
 
+A wait for an answer lasts 40 times the longest delay in force, but at least 5 s and at most 600 s,
+and an answer to any client starts it again. If it runs out for the script's own request, the report
+says "no answer yet", and the script goes on. The request is still sent, so it may be answered later.
+After the last line, the run goes on until all is answered and every running node has recovered, or
+until that wait runs out. A request that's then "never answered" may still have taken effect.
+
 A word that begins with `#` starts a comment, except after a push's priority or after `cancel`. There
 a comment begins only at a word that is `#` alone, and any other word is part of the name. So
 `push 1 a #note` pushes "a #note", `push 1 a # note` pushes "a", and `cancel #7` cancels "#7". A named

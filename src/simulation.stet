@@ -11,8 +11,10 @@ import ./script { Command }
 import ./service { Answer, Entry, Operation, Reply, Request, is_right }
 import ./timer { tick_millis }
 
-// How long a wait for an answer lasts.
-const patience_millis = 5000
+// A wait for an answer lasts this many times the network's longest delay, within these limits.
+const patience_delays = 40
+const least_patience_millis = 5000
+const most_patience_millis = 600_000
 
 // A client that has no name is the script itself.
 pub type Happening =
@@ -279,7 +281,9 @@ pub fn Simulation.unanswered(self) -> List<(Text?, Operation)> {
 }
 
 fn Simulation.has_stalled(self, since: Millis) -> Bool {
-  @now - max(since, @last_answer_at) >= patience_millis
+  patience =
+    (patience_delays * @network.delay.most).clamp(least_patience_millis, most_patience_millis)
+  @now - max(since, @last_answer_at) >= patience
 }
 
 fn Simulation.is_busy(self) -> Bool {

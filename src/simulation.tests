@@ -82,7 +82,7 @@ test "a node that's down stays silent, and a request waits for a majority" {
   simulation.crash(1)
   simulation.request(none, :pop)
   expect not simulation.wait_for(none)
-  expect simulation.now == 1000 + patience_millis
+  expect simulation.now == 1000 + 5000
   expect simulation.unanswered() == [(none, :pop)]
 }
 
@@ -500,9 +500,8 @@ test "a network that stays bad still gets its answers, before and after a failov
     simulation.run(:delay(Delay { least: Millis(least), most: Millis(most) }))
     for is_failover in [false, true] {
       if is_failover { simulation.crash(simulation.clients[0].primary) }
-      since = simulation.now
       simulation.request(none, :pop)
-      while not simulation.wait_for(none) { expect simulation.now - since < 600_000 }
+      expect simulation.wait_for(none)
     }
   }
 }
