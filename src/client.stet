@@ -32,6 +32,7 @@ pub fn Client.new(id: Size) -> Client { Client { id } }
 // The request that it's waiting on.
 pub fn Client.request(self) -> Request? {
   claim if result is some(request) { @has_reached(request) }
+  claim never allocates  // So its copies, of which a slow network holds many, share any name.
 
   Request { client: @id, number: @number, operation: try @backlog.first() }
 }

@@ -157,6 +157,7 @@ pub fn Service.new() -> Service {
 pub fn Service.past_reply(self, request: Request) -> Reply? {
   claim (result is not none) == is_repeat(@history, request)
   claim if result is some(reply) { is_right(reply, @history) }
+  claim never allocates  // So its copies, of which a slow network holds many, share any name.
 
   reply = try @latest.get(request.client)
   if reply.number >= request.number { reply } else { none }

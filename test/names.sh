@@ -26,3 +26,22 @@ for requests in pushes pops; do
     test "$peak" -lt 150 || fail "it took $peak MB"
   done
 done
+
+takes() { each 'push 1 NAME'; echo "delay $1"; each '@: take 9999s'; }
+second_takes() { takes 1ms; printf 'wait 1s\ndelay %s\n' "$1"; each '@: take 1s'; }
+cancels() { echo "delay $1"; each '@: cancel NAME'; }
+
+# Every request or answer that has a name, with few enough clients that only the names could count.
+for requests in pushes pops takes second_takes cancels; do
+  for size in '3 3 1000000' '9 100 20000'; do
+    set -- $size
+    clients=$2 bytes=$3 allowed=
+    for delay in 1ms 4s '1ms 4s'; do
+      case="$clients $requests of $bytes bytes on $1 nodes, at $delay"
+      { echo "nodes $1"; $requests "$delay"; printf 'wait 60s\nrestart 1\nwait 120s\n'; } > script
+      play
+      allowed=${allowed:-$((peak * 3 / 2 + 20))}
+      test "$peak" -le "$allowed" || fail "it took $peak MB, where $allowed are allowed"
+    done
+  done
+done
