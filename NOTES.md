@@ -20,7 +20,7 @@ None.
 9. A request that's sent after another was answered takes effect after it.
 10. Once the report says that the queue has stopped, no request that's made later is answered.
 11. A pop gives back the whole name that I pushed.
-12. A slower network costs me time, and not memory in proportion.
+12. A slower network costs me time, and not memory in proportion, however long my names are.
 13. No two clients hold one item at once, and no client holds two.
 14. My lease never runs out before its time, whatever fails. A failover may lengthen it, but never
     shortens or loses it.

@@ -283,3 +283,7 @@ At `delay 2s`, 50,000 clients at once take 190 MB, and a failover of 255 nodes t
 costs time, above all in a large cluster with uneven delays: at `delay 1ms 2s`, that failover takes
 76 simulated seconds. Heartbeats are never held back, so they still take a little for each second
 of delay, about 0.1 MB with 3 nodes.
+
+All the copies of a request or an answer share its name, though each node's queue has its own. So
+2,000 clients that push or pop names of 4,000 bytes take 36 MB at `delay 1ms`, and 64 MB or less at
+`delay 4s`.

@@ -65,7 +65,7 @@ fn Adversary.new_request(edit self) -> Request {
   client = @requests.size
   item = Item { priority: @rng.below(3), name: "{client}" }
   operation: Operation = match @rng.below(11) {
-    0..=4 => :push(item)
+    0..=4 => :push(Frozen.of(item))
     5..=7 => :pop
     8 => :cancel(Frozen.of("{max(client - @rng.between(1, 3), 0)}"))
     else => :take(Term(@rng.between(1, 100)))

@@ -23,7 +23,7 @@ test "a request is run only once it's committed" {
   expect log.commit(1).map(reply => reply.answer) == [:pushed]
   expect log.service.past_reply(push(0, 0, "a")) is not none
   expect log.has(pop(1, 0)) and log.service.past_reply(pop(1, 0)) is none
-  expect log.commit(2).map(reply => reply.answer) == [:popped(item("a"))]
+  expect log.commit(2).map(reply => reply.answer) == [:popped(Frozen.of(item("a")))]
 
   expect log.commit(1).is_empty()
   expect log.committed() == 2
@@ -43,7 +43,7 @@ test "what isn't committed can be replaced" {
   _ = log.commit(1)
   log.replace(excerpt_of([push(0, 0, "a"), pop(2, 0)]))
   expect log.has(pop(2, 0)) and not log.has(push(1, 0, "b"))
-  expect log.commit(2).map(reply => reply.answer) == [:popped(item("a"))]
+  expect log.commit(2).map(reply => reply.answer) == [:popped(Frozen.of(item("a")))]
 }
 
 test "an excerpt is of the log as it was then" {

@@ -27,7 +27,7 @@ pub fn Model.run(edit self, client: Size, operation: Operation) -> Answer {
       @items.retain(each => each.holder is not none or each.item.name != name.value)
       return :removed(size - @items.size)
     }
-    :take(_) => if held is some(at) { return :already_holding(@items[at].item) }
+    :take(_) => if held is some(at) { return :already_holding(Frozen.of(@items[at].item)) }
     :pop => {}
   }
 
@@ -36,7 +36,7 @@ pub fn Model.run(edit self, client: Size, operation: Operation) -> Answer {
   highest = free.map(each => each.item.priority).max() else return :none_free(@items.size)
   oldest = @items.find_where(each => each.holder is none and each.item.priority == highest)
     else panic("one has it")
-  if operation is :pop { return :popped(@items.remove(oldest).item) }
+  if operation is :pop { return :popped(Frozen.of(@items.remove(oldest).item)) }
 
   @items[oldest].holder = client
   @items[oldest].takes += 1

@@ -36,7 +36,8 @@ test "a request that's sent again is logged once, and answered again" {
   bench.submit(0, pop(1, 0))
   bench.settle([0, 1, 2])
   bench.submit(0, pop(1, 0))
-  expect bench.new_answers() == [:pushed, :popped(item("a")), :popped(item("a"))]
+  expect bench.new_answers()
+    == [:pushed, :popped(Frozen.of(item("a"))), :popped(Frozen.of(item("a")))]
   expect bench.nodes[0].log.size() == 2
 }
 
@@ -88,7 +89,7 @@ test "the next primary takes over, with a committed request that it never saw" {
   expect bench.is_primary(1, view: 1)
   bench.submit(1, pop(1, 0))
   bench.settle([1, 2])
-  expect bench.new_answers().last() == :popped(item("a"))
+  expect bench.new_answers().last() == :popped(Frozen.of(item("a")))
 }
 
 test "a view whose primary is down is passed over" {

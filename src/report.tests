@@ -12,12 +12,12 @@ test "the request beside an answer reads back as the one that was answered" (
 ) {
   name: Text? = client.map(word => copy word.name)
   operation: Operation = if item is some((priority, first, second)) {
-    :push(Item { priority, name: "{first} {second}" })
+    :push(Frozen.of(Item { priority, name: "{first} {second}" }))
   } else {
     :pop
   }
 
-  given: Answer = :popped(Item { priority: answer_priority, name: "other" })
+  given: Answer = :popped(Frozen.of(Item { priority: answer_priority, name: "other" }))
   (asked, told) = happening(:answered(name, operation, given)).cut_text(" -> ")
   expect script.parse(asked).commands == [:request(name, operation)]
   expect told == "other (priority {answer_priority})"
@@ -37,7 +37,12 @@ test "a primary or a recovered node shows the true count, give or take what it s
     var rng = random.new(seed), world = Simulation(node_count, seed), size = 0
     for _ in 0..20 {
       is_push = rng.chance(0.6)
-      world.run(:request(none, if is_push { :push(Item { priority: 0, name: "a" }) } else { :pop }))
+      world.run(
+        :request(
+          none,
+          if is_push { :push(Frozen.of(Item { priority: 0, name: "a" })) } else { :pop },
+        )
+      )
       size = if is_push { size + 1 } else { max(size - 1, 0) }
       world.run(:restart([rng.below(node_count)]))
       world.settle()

@@ -5,7 +5,7 @@ import ./service { Answer, Grant, Request, Term }
 pub fn item(name: Str) -> Item { Item { priority: 0, name } }
 
 pub fn push(client: Size, number: Size, name: Str) -> Request {
-  Request { client, number, operation: :push(item(name)) }
+  Request { client, number, operation: :push(Frozen.of(item(name))) }
 }
 
 pub fn pop(client: Size, number: Size) -> Request { Request { client, number, operation: :pop } }

@@ -121,7 +121,7 @@ fn parse_operation(words: [Str]) -> Operation {
     ["cancel", ..] => :cancel(Frozen.of(words[1..].join(" ")))
     ["push", number, _, ..] => {
       priority = number.to_int() else fail Problem.bad_push
-      :push(Item { priority, name: words[2..].join(" ") })
+      :push(Frozen.of(Item { priority, name: words[2..].join(" ") }))
     }
     else => fail Problem.bad_push
   }

@@ -25,7 +25,7 @@ test "every command" {
   expect parse(text) == Script {
     node_count: 5,
     commands: [
-      :request(none, :push(Item { priority: -3, name: "water the plants" })),
+      :request(none, :push(Frozen.of(Item { priority: -3, name: "water the plants" }))),
       :request("ann", :pop),
       :request(none, :take(1)),
       :request("ann", :renew(4_294_967_295_000)),

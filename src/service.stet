@@ -4,14 +4,15 @@ import ./queue { Hold, Item, Job, Lease, Queue, held_position, is_canceled_by, n
 // How long a lease is to last, in milliseconds.
 pub type Term = Size where it >= 1
 
+// Requests and answers are sent again and again, and a slow network holds every copy. So whatever
+// has a name is Frozen, and the copies share it.
 pub type Operation =
-  | push(Item)
+  | push(Frozen<Item>)
   | pop
   | take(Term)
   | done
   | release
   | renew(Term)
-  // Held in place, a second name would make every request larger.
   | cancel(name: Frozen<Text>)
 
 // What a take is given.
@@ -19,12 +20,11 @@ pub data Grant { item: Item, attempt: Size }
 
 pub type Answer =
   | pushed
-  | popped(Item)
-  // Held in place, a grant would make everything on the network larger, and slower to move.
+  | popped(Frozen<Item>)
   | leased(Frozen<Grant>)
   | empty
   | none_free(leased: Size)
-  | already_holding(Item)
+  | already_holding(Frozen<Item>)
   // These two answer a done, a release or a renew.
   | ok
   | no_lease
@@ -203,9 +203,13 @@ fn perform(edit items: Queue, request: Request, position: Size) -> Answer {
       items.push(item)
       :pushed
     }
-    :pop => if items.pop() is some(item) { :popped(item) } else { nothing_to_give(items) }
+    :pop => if items.pop() is some(item) {
+      :popped(Frozen.of(item))
+    } else {
+      nothing_to_give(items)
+    }
     :take(_) => {
-      if items.held_by(client) is some(item) { return :already_holding(item) }
+      if items.held_by(client) is some(item) { return :already_holding(Frozen.of(item)) }
       (item, attempt) = items.lend(lease) else return nothing_to_give(items)
       :leased(Frozen.of(Grant { item, attempt }))
     }

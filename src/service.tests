@@ -7,7 +7,7 @@ test "a pop that's sent twice takes one item, and its reply is kept" {
   expect service.run(push(0, 1, "b"))?.answer == :pushed
 
   first = service.run(pop(1, 0))
-  expect first?.answer == :popped(item("a"))
+  expect first?.answer == :popped(Frozen.of(item("a")))
   expect service.run(pop(1, 0)) is none
   expect service.past_reply(pop(1, 0)) == first
   expect service.queue.size() == 1
@@ -37,8 +37,8 @@ test "it answers as a plain list would, though each request comes twice" (
   var service = Service.new(), model = Model {}
   for number, (client, step) in steps {
     operation: Operation = match step {
-      :push(priority, none) => :push(Item { priority, name: "{number}" })
-      :push(priority, some(name)) => :push(Item { priority, name: "job {name}" })
+      :push(priority, none) => :push(Frozen.of(Item { priority, name: "{number}" }))
+      :push(priority, some(name)) => :push(Frozen.of(Item { priority, name: "job {name}" }))
       :pop => :pop
       :take => :take(1)
       :done => :done

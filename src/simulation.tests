@@ -27,7 +27,7 @@ test "to one client, a cluster whose nodes keep restarting is one queue" (
   var expected = List<(Text?, Operation, Answer)>()
   for number, step in steps {
     operation: Operation = match step {
-      :push(priority) => :push(Item { priority, name: "{number}" })
+      :push(priority) => :push(Frozen.of(Item { priority, name: "{number}" }))
       :pop => :pop
       :restart(id) => {
         if 2 * (simulation.cluster.remembering() - 1) <= node_count { simulation.settle() }
@@ -52,7 +52,7 @@ test "to one client, a cluster whose nodes keep restarting is one queue" (
 test "clients that pop at the same time get each item once, as primaries crash under them" {
   var simulation = Simulation(3, seed: each(0..20))
   for number in 0..20 {
-    simulation.request(none, :push(Item { priority: 0, name: "{number}" }))
+    simulation.request(none, :push(Frozen.of(Item { priority: 0, name: "{number}" })))
   }
 
   expect simulation.wait_for(none)
@@ -194,7 +194,7 @@ fn some_nodes(edit rng: random.Rng, node_count: NodeCount, count: Size) -> List<
 fn any_command(edit rng: random.Rng, node_count: NodeCount, line: Size) -> Command {
   client = "client {rng.below(4)}"
   match rng.below(16) {
-    0..=2 => :request(client, :push(Item { priority: rng.below(2), name: "{line}" }))
+    0..=2 => :request(client, :push(Frozen.of(Item { priority: rng.below(2), name: "{line}" })))
     3 | 4 => :request(client, :pop)
     5 => :crash([rng.below(node_count)])
     6 | 7 => :restart([rng.below(node_count)])
@@ -252,7 +252,7 @@ fn canceling_command(edit rng: random.Rng, node_count: NodeCount, line: Size) ->
   client = "client {rng.below(4)}"
   name = "job {rng.below(3)}"
   match rng.below(20) {
-    0..=2 => :request(client, :push(Item { priority: rng.below(2), name }))
+    0..=2 => :request(client, :push(Frozen.of(Item { priority: rng.below(2), name })))
     3 | 4 => :request(client, :cancel(Frozen.of(name)))
     else => worker_command(edit rng, node_count, line)
   }
@@ -300,7 +300,7 @@ test "however often the view changes, a silent worker's item is back soon after 
   for seed in 0..10 {
     var rng = random.new(seed), onlooker = Onlooker { simulation: Simulation(node_count, seed) }
     term = Term(rng.between(2000, 5000))
-    onlooker.run(:request("ann", :push(Item { priority: 0, name: "a" })))
+    onlooker.run(:request("ann", :push(Frozen.of(Item { priority: 0, name: "a" }))))
     onlooker.run(:request("ann", :take(if rng.chance(0.5) { term } else { 60_000 })))
     onlooker.run(:request("ann", :renew(term)))
     onlooker.watch(500)
@@ -328,7 +328,7 @@ test "on a perfect network, every node frees an item within 50 ms of its time, a
     simulation.run(command)
   }
 
-  simulation.run(:request(none, :push(Item { priority: 0, name: "a" })))
+  simulation.run(:request(none, :push(Frozen.of(Item { priority: 0, name: "a" }))))
   simulation.request("ann", :take(term))
   while simulation.cluster.nodes[0].log.contents().leased == 0 { simulation.wait(1) }
 
