@@ -253,8 +253,8 @@ the nodes agree is in parts, which are numbered at the top of their files.
 - That "may stop" gives way to "has stopped" or to a recovery. It doesn't always, as said above.
 - When clients ask again, the network's rates, reading scripts, and putting the report into words.
   So a name is proved to come back as it was read, but that it's read whole is only tested.
-- How much memory a run takes.
-- That nothing panics. A node checks at run time that a new log keeps what it has committed.
+- How much memory and time a run takes, and how long it waits for an answer.
+- That nothing panics.
 
 ## Where things are
 
@@ -264,7 +264,7 @@ nodes to network.stet and client.stet, and outlook.stet works out whether the qu
 view change has one more round than the paper's, and NOTES.md says why. Every node times the leases
 by counting its ticks (alarms.stet), and the primary logs an expiry for each one whose time is up.
 
-## Memory
+## Memory and time
 
 The log is never trimmed, so memory grows with the requests: a million take about 4 s and 300 MB.
 50,000 clients that each hold a lease through `wait 600s` take about a second and 150 MB.
@@ -287,3 +287,6 @@ of delay, about 0.1 MB with 3 nodes.
 All the copies of a request or an answer share its name, though each node's queue has its own. So
 2,000 clients that push or pop names of 4,000 bytes take 36 MB at `delay 1ms`, and 64 MB or less at
 `delay 4s`.
+
+A view change reads only the part of the log that a node hasn't committed. So 100,000 requests at
+`loss 60%`, which go through over 20,000 views, take about 2 s.

@@ -175,10 +175,13 @@ pub fn Cluster.submit(edit self, id: NodeId, request: Request) -> Output {
 }
 
 pub fn Cluster.deliver(edit self, id: NodeId, packet: Packet) -> Output {
+  require id < @nodes.size
+
   // The network may do anything with a packet but forge it or take it to the wrong node.
   proved require @pending.has(packet) and packet.to.has(id)
   claim @stands_by(result) and @leaves_wiped(old self, id)
 
+  proof induction.sparing_committed(@past.history, @nodes[id], packet)
   output = @nodes[id].receive(packet)
   proof origin.stepping(@past.history, (old @nodes)[id], packet, @nodes[id], [], @submitted)
   proof agreement.stepping(@past, old @nodes, packet, @nodes[id], output)

@@ -6,7 +6,7 @@ import ./service { Entry, Reply, Request, Service, is_repeat }
 pub type Log {
   pub readonly entries: List<Entry>,
   pub readonly service: Service,
-  // The highest number that each client has among the entries.
+  // The highest number that each client has among the entries. It may leave out committed ones.
   highest: Map<Size, Size> = Map(),
   // How many requests are waiting to be committed. An expiry isn't a request.
   pending: Size = 0,
@@ -14,7 +14,10 @@ pub type Log {
   shared: Excerpt = Excerpt.new(),
 }
   claim @shared.contents.is_prefix_of(@entries)
-  claim every request: Request { covers(@highest, request) == is_repeat(@entries, request) }
+  claim every request: Request {
+    (covers(@highest, request) or is_repeat(@service.history, request))
+      == is_repeat(@entries, request)
+  }
   claim @service.history.is_prefix_of(@entries)
   claim @pending == requests_among(@entries[@service.size..])
   // What has been committed stays so.
@@ -46,7 +49,7 @@ pub fn Log.contents(self) -> Contents {
 pub fn Log.has(self, request: Request) -> Bool {
   claim result == is_repeat(@entries, request)
 
-  covers(@highest, request)
+  covers(@highest, request) or @service.past_reply(request) is not none
 }
 
 pub fn Log.append(edit self, take entry: Entry) {
@@ -79,16 +82,22 @@ pub fn Log.extend(edit self, first: Size, entries: Excerpt) {
   @entries.append(missing)
 }
 
-pub fn Log.replace(edit self, whole: Excerpt) {
-  entries = whole.list()
-  if entries.size < @committed() or entries[..@committed()] != @entries[..@committed()] {
-    panic("a new log keeps what's committed")
-  }
+// Whether another log starts with all that this one has committed.
+pub spec fn Log.is_kept_by(self, whole: Excerpt) -> Bool {
+  @service.history.is_prefix_of(whole.contents)
+}
 
-  @highest.clear()
-  note(edit @highest, entries)
-  @pending = requests_among(entries[@service.size..])
-  @entries = entries
+// Takes a new primary's log. Views may change all the time, so this reads nothing that's committed.
+pub fn Log.replace(edit self, whole: Excerpt) {
+  proved require @is_kept_by(whole)
+  claim @entries == whole.contents and identical(@service, old @service)
+
+  rest = whole.after(@committed()).list()
+  @highest = Map()
+  note(edit @highest, rest)
+  @pending = requests_among(rest)
+  @entries.truncate(@service.size)
+  @entries.append(rest)
   @shared = whole
 }
 

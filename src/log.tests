@@ -1,5 +1,3 @@
-import sim
-import tasks
 import ./queue { Lease }
 import ./samples { item, lease, pop, push }
 
@@ -42,7 +40,7 @@ test "what isn't committed can be replaced" {
   var log = log_of([push(0, 0, "a"), push(1, 0, "b")])
   _ = log.commit(1)
   log.replace(excerpt_of([push(0, 0, "a"), pop(2, 0)]))
-  expect log.has(pop(2, 0)) and not log.has(push(1, 0, "b"))
+  expect log.has(push(0, 0, "a")) and log.has(pop(2, 0)) and not log.has(push(1, 0, "b"))
   expect log.commit(2).map(reply => reply.answer) == [:popped(Frozen.of(item("a")))]
 }
 
@@ -53,17 +51,6 @@ test "an excerpt is of the log as it was then" {
   log.append(Entry.of(pop(3, 0)))
   expect log.excerpt(1).list() == entries_of([pop(2, 0), pop(3, 0)])
   expect early.list() == entries_of([push(1, 0, "b")])
-}
-
-fn replace_a_committed_request() {
-  var log = log_of([push(0, 0, "a")])
-  _ = log.commit(1)
-  log.replace(excerpt_of([push(1, 0, "b")]))
-}
-
-test "a node would sooner crash than replace what's committed" {
-  sim.allow_panics(1)
-  expect tasks.isolated(replace_a_committed_request) fails tasks.StopReport { .. }
 }
 
 test "an expiry frees its item once it's committed, and is never a pending request" {

@@ -108,6 +108,7 @@ fn Node.propose(edit self, take entries: List<Entry>) -> Output {
 // Handles a packet, which may be late, out of order or a duplicate.
 pub fn Node.receive(edit self, packet: Packet) -> Output {
   require packet.from < @node_count and packet.from != @id
+  proved require steps.spares_committed(self, packet)
   claim identical(@alarms, old @alarms)  // So no view change sets a lease's count back.
   claim steps.is_step(old self, packet, self, result) and steps.logs_only(old self, [], self)
 
@@ -131,6 +132,7 @@ pub fn Node.receive(edit self, packet: Packet) -> Output {
 // Handles a packet that's about a view.
 fn Node.take_part(edit self, packet: Packet) -> Output {
   proved require packet.message is not :recovery(_) | :recovery_response(_, _)
+  proved require steps.spares_committed(self, packet)
   claim steps.is_step(old self, packet, self, result) and steps.logs_only(old self, [], self)
 
   if @role is :recovering(_) or packet.view < @view { return Output {} }

@@ -44,6 +44,8 @@ fn Node.on_recovery_response(
   nonce: Nonce,
   take report: Report,
 ) -> Packet? {
+  proved require if @is_recovering() { @committed() == 0 }
+
   :recovering(reports) = edit @role else return none
   if nonce != @nonce { return none }
 

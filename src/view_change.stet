@@ -66,6 +66,10 @@ fn Node.on_call_votes(edit self, roll: Frozen<Roll>) -> Packet? {
 }
 
 fn Node.on_do_view_change(edit self, from: NodeId, answered: Roll, vote: Vote) -> Packet? {
+  proved require if @role is :electing(called, cast) and answered == called and from < cast.size {
+    steps.elects_keeper(self, called, cast.with_item_at(from, vote))
+  }
+
   :electing(roll, votes) = edit @role else return none
   if answered != roll { return none }  // It was called for by an earlier life of this node.
 
@@ -94,6 +98,8 @@ fn Node.snapshot(edit self) -> Snapshot {
 }
 
 fn Node.on_start_view(edit self, snapshot: Snapshot) -> Packet? {
+  proved require if @role is :changing(_) { @log.is_kept_by(snapshot.entries) }
+
   // If it's a backup already, this is a duplicate, and its log may have grown since.
   if @role is not :changing(_) { return none }
   @follow(snapshot)
@@ -101,6 +107,8 @@ fn Node.on_start_view(edit self, snapshot: Snapshot) -> Packet? {
 
 // Becomes a backup in the current view, with the log that its primary sent.
 fn Node.follow(edit self, snapshot: Snapshot) -> Packet {
+  proved require @log.is_kept_by(snapshot.entries)
+
   @log.replace(snapshot.entries)
   _ = @log.commit(snapshot.committed)
   @last_normal = @view

@@ -301,3 +301,30 @@ pub proof fn best_may_start(history: History, node: Node, roll: Roll, votes: [Vo
     id => history.ledger.is_binding(id, node.view, best),
   )
 }
+
+// So a node need not compare a new log with the one that it has.
+pub proof fn sparing_committed(history: History, node: Node, packet: Packet) {
+  require is_sound_start(history, node, packet, node)
+  claim steps.spares_committed(node, packet)
+
+  if packet.message is :start_view(snapshot) and steps.may_wait_for(node, packet.view) {
+    decisions_are_inherited(history.ledger, node.last_normal, packet.view, node.committed())
+  }
+
+  if node.role is :electing(roll, _) {
+    votes = steps.known_votes(node, packet)
+    votes_are_true(history, node, packet, roll)
+    prove every best: Vote {
+      if steps.is_best(best, votes)
+          and every id in 0..roll.size { roll[id] is none or entry_for(votes, id) is not none } {
+        node.log.is_kept_by(best.entries)
+      }
+    } by {
+      best_may_start(history, node, roll, votes, best)
+      ledger.starting(history.ledger, node.view, best)
+      started = history.ledger.with_log(node.view, best.entries.contents)
+      ledger.decisions_last(history.ledger, started, node.last_normal, node.committed())
+      decisions_are_inherited(started, node.last_normal, node.view, node.committed())
+    }
+  }
+}

@@ -271,3 +271,27 @@ pub spec fn may_send(node: Node, heard: Packet?, packet: Packet) -> Bool {
       and if snapshot is some(sent) { is_own_snapshot(node, sent) }
   }
 }
+
+// Any log that this packet could make the node take starts with all that the node has committed.
+pub spec fn spares_committed(node: Node, packet: Packet) -> Bool {
+  if node.is_recovering() { return node.committed() == 0 }
+  match packet.message {
+    :start_view(snapshot) => if may_wait_for(node, packet.view) {
+      node.log.is_kept_by(snapshot.entries)
+    }
+    :do_view_change(_, _) => if node.role is :electing(roll, _) {
+      elects_keeper(node, roll, known_votes(node, packet))
+    }
+    else => true
+  }
+}
+
+// If all on the roll have voted, the best of their logs keeps what the node has committed.
+pub spec fn elects_keeper(node: Node, roll: Roll, votes: [Vote?]) -> Bool {
+  every best: Vote {
+    if is_best(best, votes)
+        and every id in 0..roll.size { roll[id] is none or entry_for(votes, id) is not none } {
+      node.log.is_kept_by(best.entries)
+    }
+  }
+}
