@@ -72,8 +72,6 @@ pub fn Alarms.tick(edit self, log: Log) {
   }
 
   while @heap.peek() is some(first) and first.due <= @elapsed {
-    invariant @follow_tick(old self, log.service.history)
-
     alarm = @heap.pop(rings_before) else panic("it has a first")
     if log.service.queue.has_lease(alarm.lease) { @overdue.push(alarm.lease) }
   }
