@@ -266,20 +266,20 @@ by counting its ticks (alarms.stet), and the primary logs an expiry for each one
 
 ## Memory and time
 
-The log is never trimmed, so memory grows with the requests: a million take about 4 s and 300 MB.
-50,000 clients that each hold a lease through `wait 600s` take about a second and 150 MB.
+The log is never trimmed, so memory grows with the requests: a million take about 4 s and 280 MB.
+50,000 clients that each hold a lease through `wait 600s` take about a second and 135 MB.
 A view change, a recovery or a backup that's behind has the log sent again and again until it gets
 through, but those packets share one copy of it (excerpt.stet). This is the peak after 100,000
 requests, for a change of delay, then the line on the left, `pop` and `wait 120s`:
 
 | Delay | 1ms | 200ms | 1s | 2s |
 |-|-|-|-|-|
-| `restart 0` | 40 MB | 40 MB | 40 MB | 40 MB |
-| `crash 0` | 33 MB | 33 MB | 34 MB | 34 MB |
-| `restart 2` | 39 MB | 40 MB | 40 MB | 40 MB |
+| `restart 0` | 37 MB | 37 MB | 37 MB | 37 MB |
+| `crash 0` | 33 MB | 33 MB | 33 MB | 33 MB |
+| `restart 2` | 38 MB | 37 MB | 37 MB | 39 MB |
 
 When a slow network is crowded, the simulation has clients and nodes repeat themselves less often.
-At `delay 2s`, 50,000 clients at once take 190 MB, and a failover of 255 nodes takes 63 MB. That
+At `delay 2s`, 50,000 clients at once take 155 MB, and a failover of 255 nodes takes 56 MB. That
 costs time, above all in a large cluster with uneven delays: at `delay 1ms 2s`, that failover takes
 76 simulated seconds. Heartbeats are never held back, so they still take a little for each second
 of delay, about 0.1 MB with 3 nodes.
