@@ -6,8 +6,23 @@ const tour: [u8] = embed "../examples/tour.txt"
 const leases: [u8] = embed "../examples/leases.txt"
 const cancel: [u8] = embed "../examples/cancel.txt"
 
-fn with_tool(scene: fn()) {
-  scenarios.run(main, autostart: false, files: [("tour", tour.utf8_lossy())], scene)
+const perfect_network = "loss 0%\nduplication 0%\ndelay 1ms\n"
+
+fn with_tool(files: [(Str, [u8])] = [], scene: fn()) {
+  scenarios.run(main, autostart: false, files: files, scene)
+}
+
+// Expects that the tool prints just this report, when it's given `input` on standard input.
+fn expect_report(
+  input: [u8],
+  expected: Str,
+  exit_code: u8,
+  arguments: Str = "",
+  files: [(Str, [u8])] = [],
+) {
+  with_tool(files, () => {
+    expect run_command(arguments, input) == CommandResult { exit_code, stdout: "{expected}\n" }
+  })
 }
 
 // The report's lines that have this word, without their times.
@@ -39,9 +54,7 @@ test "the tour, as README.md shows it" with scenarios {
      10.552  node 2 is recovering
      10.552  the queue has stopped: memory is lost on 2 of 3 nodes
     """
-  with_tool(() => {
-    expect run_command("tour") == CommandResult { exit_code: 1, stdout: expected + "\n" }
-  })
+  expect_report("", expected, exit_code: 1, arguments: "tour", files: [("tour", tour)])
 }
 
 test "the seed changes the times, and not the answers" with scenarios {
@@ -204,8 +217,6 @@ test "each push is answered in time, as one primary after another is cut off" wi
   })
 }
 
-const perfect_network = "loss 0%\nduplication 0%\ndelay 1ms\n"
-
 test "two names that differ only after a # come back whole" with scenarios {
   input = perfect_network + "push 1 fix bug #42\npush 1 fix bug #43\npop\npop\nwait 100ms\n"
   expected = """
@@ -218,9 +229,7 @@ test "two names that differ only after a # come back whole" with scenarios {
       0.116  node 1 is a backup in view 0, with 0 items
       0.116  node 2 is a backup in view 0, with 0 items
     """
-  with_tool(() => {
-    expect run_command("", input: input) == CommandResult { exit_code: 0, stdout: expected + "\n" }
-  })
+  expect_report(input, expected, exit_code: 0)
 }
 
 test "only a # by itself ends a name" with scenarios {
@@ -304,13 +313,6 @@ test "a pop gives back the whole name that was pushed" (seed: Int) with scenario
   })
 }
 
-fn expect_report(input: Str, expected: Str, exit_code: u8) {
-  with_tool(() => {
-    expect run_command("", input: perfect_network + input)
-      == CommandResult { exit_code, stdout: "{expected}\n" }
-  })
-}
-
 test "a leased item is passed over until it's done or released" with scenarios {
   input = """
     push 1 laundry
@@ -352,7 +354,7 @@ test "a leased item is passed over until it's done or released" with scenarios {
       0.184  node 1 is a backup in view 0, with 0 items
       0.184  node 2 is a backup in view 0, with 0 items
     """
-  expect_report(input, expected, exit_code: 0)
+  expect_report(perfect_network + input, expected, exit_code: 0)
 }
 
 test "a client holds one lease, and can finish it at the last moment" with scenarios {
@@ -377,7 +379,7 @@ test "a client holds one lease, and can finish it at the last moment" with scena
       0.308  node 1 is a backup in view 0, with 0 items
       0.308  node 2 is a backup in view 0, with 0 items
     """
-  expect_report(input, expected, exit_code: 0)
+  expect_report(perfect_network + input, expected, exit_code: 0)
 }
 
 test "a bad time or an extra word is a mistake" with scenarios {
@@ -437,7 +439,7 @@ test "an item whose lease runs out keeps its age, and counts its attempts" with 
       0.476  node 1 is a backup in view 0, with 1 item
       0.476  node 2 is a backup in view 0, with 1 item
     """
-  expect_report(input, expected, exit_code: 0)
+  expect_report(perfect_network + input, expected, exit_code: 0)
 }
 
 test "a renew makes a lease longer or shorter" with scenarios {
@@ -469,7 +471,7 @@ test "a renew makes a lease longer or shorter" with scenarios {
       1.390  node 1 is a backup in view 0, with 1 item (1 leased)
       1.390  node 2 is a backup in view 0, with 1 item (1 leased)
     """
-  expect_report(input, expected, exit_code: 0)
+  expect_report(perfect_network + input, expected, exit_code: 0)
 }
 
 test "leases and attempts outlive their primary, and a recovering node relearns them"
@@ -509,7 +511,7 @@ test "leases and attempts outlive their primary, and a recovering node relearns 
       1.500  node 1 is the primary of view 1, with 1 item (1 leased)
       1.500  node 2 is a backup in view 1, with 1 item (1 leased)
     """
-  expect_report(input, expected, exit_code: 0)
+  expect_report(perfect_network + input, expected, exit_code: 0)
 }
 
 test "a stopped queue frees nothing" with scenarios {
@@ -533,7 +535,7 @@ test "a stopped queue frees nothing" with scenarios {
       6.100  node 2 is waiting for view 1 to start, with 1 item (1 leased)
       6.100  the queue has stopped: memory is lost on 2 of 3 nodes
     """
-  expect_report(input, expected, exit_code: 1)
+  expect_report(perfect_network + input, expected, exit_code: 1)
 }
 
 test "the example of leases, as README.md shows it" with scenarios {
@@ -553,10 +555,7 @@ test "the example of leases, as README.md shows it" with scenarios {
       2.355  node 1 is a backup in view 0, with 0 items
       2.355  node 2 is a backup in view 0, with 0 items
     """
-  with_tool(() => {
-    expect run_command("", input: leases.utf8_lossy())
-      == CommandResult { exit_code: 0, stdout: expected + "\n" }
-  })
+  expect_report(leases, expected, exit_code: 0)
 }
 
 test "a cancel withdraws a job from the middle of the queue" with scenarios {
@@ -579,7 +578,7 @@ test "a cancel withdraws a job from the middle of the queue" with scenarios {
       0.120  node 1 is a backup in view 0, with 1 item
       0.120  node 2 is a backup in view 0, with 1 item
     """
-  expect_report(input, expected, exit_code: 0)
+  expect_report(perfect_network + input, expected, exit_code: 0)
 }
 
 test "a cancel removes every item of its name, and none that's pushed afterward" with scenarios {
@@ -622,7 +621,7 @@ test "a cancel removes every item of its name, and none that's pushed afterward"
       0.160  node 1 is a backup in view 0, with 0 items
       0.160  node 2 is a backup in view 0, with 0 items
     """
-  expect_report(input, expected, exit_code: 0)
+  expect_report(perfect_network + input, expected, exit_code: 0)
 }
 
 test "a cancel's name is read as a push's is, and has to match whole" with scenarios {
@@ -657,7 +656,7 @@ test "a cancel's name is read as a push's is, and has to match whole" with scena
       0.144  node 1 is a backup in view 0, with 0 items
       0.144  node 2 is a backup in view 0, with 0 items
     """
-  expect_report(input, expected, exit_code: 0)
+  expect_report(perfect_network + input, expected, exit_code: 0)
 }
 
 test "a cancel outlives its primary, whoever pushed the items" with scenarios {
@@ -692,7 +691,7 @@ test "a cancel outlives its primary, whoever pushed the items" with scenarios {
       1.458  node 1 is the primary of view 1, with 0 items
       1.458  node 2 is a backup in view 1, with 0 items
     """
-  expect_report(input, expected, exit_code: 0)
+  expect_report(perfect_network + input, expected, exit_code: 0)
 }
 
 test "a cancel that's duplicated takes effect once" with scenarios {
@@ -715,7 +714,7 @@ test "a cancel that's duplicated takes effect once" with scenarios {
       0.216  node 1 is a backup in view 0, with 0 items
       0.216  node 2 is a backup in view 0, with 0 items
     """
-  expect_report(input, expected, exit_code: 0)
+  expect_report(perfect_network + input, expected, exit_code: 0)
 }
 
 test "a cancel needs a majority" with scenarios {
@@ -737,7 +736,7 @@ test "a cancel needs a majority" with scenarios {
      10.104  node 2 is down
      10.104  the queue has stopped: memory is lost on 2 of 3 nodes
     """
-  expect_report(input, expected, exit_code: 1)
+  expect_report(perfect_network + input, expected, exit_code: 1)
 }
 
 test "a cancel with no name is a mistake, and a client's other mistakes mention cancel"
@@ -782,10 +781,7 @@ test "the example of canceling, as README.md shows it" with scenarios {
       0.292  node 1 is a backup in view 0, with 0 items
       0.292  node 2 is a backup in view 0, with 0 items
     """
-  with_tool(() => {
-    expect run_command("", input: cancel.utf8_lossy())
-      == CommandResult { exit_code: 0, stdout: expected + "\n" }
-  })
+  expect_report(cancel, expected, exit_code: 0)
 }
 
 test "a cancel doesn't count a leased item, but can remove it once it has run out" with scenarios {
@@ -810,7 +806,7 @@ test "a cancel doesn't count a leased item, but can remove it once it has run ou
       0.412  node 1 is a backup in view 0, with 0 items
       0.412  node 2 is a backup in view 0, with 0 items
     """
-  expect_report(input, expected, exit_code: 0)
+  expect_report(perfect_network + input, expected, exit_code: 0)
 }
 
 test "a silent worker's item comes back while the views keep changing" with scenarios {
@@ -845,7 +841,7 @@ test "a new primary counts a lease's time from when it knew of the take" with sc
       1.258  node 1 is the primary of view 1, with 0 items
       1.258  node 2 is a backup in view 1, with 0 items
     """
-  expect_report(input, expected, exit_code: 0)
+  expect_report(perfect_network + input, expected, exit_code: 0)
 }
 
 test "a take's time and a renew's both go on through two failovers" with scenarios {
@@ -895,9 +891,7 @@ test "a take's time and a renew's both go on through two failovers" with scenari
       2.554  node 3 is a backup in view 2, with 1 item (1 leased)
       2.554  node 4 is a backup in view 2, with 1 item (1 leased)
     """
-  with_tool(() => {
-    expect run_command("", input: input) == CommandResult { exit_code: 0, stdout: expected + "\n" }
-  })
+  expect_report(input, expected, exit_code: 0)
 }
 
 test "a lease whose time is up when a view starts runs out then" with scenarios {
@@ -924,7 +918,7 @@ test "a lease whose time is up when a view starts runs out then" with scenarios 
       1.500  node 1 is the primary of view 1, with 1 item (1 leased)
       1.500  node 2 is a backup in view 1, with 1 item (1 leased)
     """
-  expect_report(input, expected, exit_code: 0)
+  expect_report(perfect_network + input, expected, exit_code: 0)
 }
 
 test "a failover is quick once the network has mended" with scenarios {
@@ -963,9 +957,7 @@ test "both the script's own request and the last line are waited for on a slow n
      12.000  ann: pop -> a (priority 1)
      12.000  node 0 is the primary of view 0, with 0 items
     """
-  with_tool(() => {
-    expect run_command("", input: input) == CommandResult { exit_code: 0, stdout: expected + "\n" }
-  })
+  expect_report(input, expected, exit_code: 0)
 }
 
 test "a wait lasts 40 times the longest delay" with scenarios {
@@ -986,9 +978,7 @@ test "a wait lasts 40 times the longest delay" with scenarios {
      80.000  node 2 is down
      80.000  the queue has stopped: memory is lost on 3 of 3 nodes
     """
-  with_tool(() => {
-    expect run_command("", input: input) == CommandResult { exit_code: 1, stdout: expected + "\n" }
-  })
+  expect_report(input, expected, exit_code: 1)
 }
 
 test "a wait lasts from 5 s to 600 s, and goes by the delay that's in force" with scenarios {
@@ -1015,7 +1005,5 @@ test "a wait lasts from 5 s to 600 s, and goes by the delay that's in force" wit
     615.040  node 0 is down
     615.040  the queue has stopped: memory is lost on 1 of 1 node
     """
-  with_tool(() => {
-    expect run_command("", input: input) == CommandResult { exit_code: 1, stdout: expected + "\n" }
-  })
+  expect_report(input, expected, exit_code: 1)
 }
