@@ -55,6 +55,35 @@ test "the tour, as README.md shows it" with scenarios {
   expect_report("", expected, exit_code: 1, arguments: "tour", files: [("tour", tour)])
 }
 
+test "a script's file may have CR LF line ends, and the least and greatest priorities"
+    with scenarios {
+  script = "loss 0%\r\nduplication 0%\r\ndelay 1ms\r\n"
+    + "push -9223372036854775808 least\r\npush 9223372036854775807 most\r\n"
+    + "pop\r\npop\r\npop\r\nwait 100ms\r\n"
+  expected = """
+      0.000  view 0 starts, with node 0 as primary
+      0.004  push -9223372036854775808 least -> ok
+      0.008  push 9223372036854775807 most -> ok
+      0.012  pop -> most (priority 9223372036854775807)
+      0.016  pop -> least (priority -9223372036854775808)
+      0.020  pop -> empty
+      0.120  node 0 is the primary of view 0, with 0 items
+      0.120  node 1 is a backup in view 0, with 0 items
+      0.120  node 2 is a backup in view 0, with 0 items
+    """
+  expect_report("", expected, exit_code: 0, arguments: "jobs.txt --seed 7", files: [
+    ("jobs.txt", script),
+  ])
+}
+
+test "a file that's missing is named" with scenarios {
+  file = each("x", "missing.txt")
+  stderr = "diskless-queue: \"{file}\": no such file or folder\n"
+  with_tool(() => {
+    expect run_command(file) == CommandResult { exit_code: 2, stderr }
+  })
+}
+
 test "the seed changes the times, and not the answers" with scenarios {
   input = "loss 40%\npush 1 a\npush 2 b\npush 2 c\npop\npop\npop\npop\n"
   with_tool(() => {

@@ -1,6 +1,6 @@
 // Replacing a primary, through the whole tool.
 import server/scenarios { run_command }
-import ../main { lines_with, with_tool }
+import ../main { expect_report, lines_with, with_tool }
 
 test "the primary's role goes round" with scenarios {
   input = "loss 0%\nrestart 0\nwait 1s\nrestart 1\nwait 1s\nrestart 2\n"
@@ -8,6 +8,42 @@ test "the primary's role goes round" with scenarios {
     expect lines_with("as primary", run_command("", input: input))
       == List<Text>.filled_by(4, view => "view {view} starts, with node {view % 3} as primary")
   })
+}
+
+test "a primary that's cut off with a minority commits nothing, and follows the new view afterward"
+    with scenarios {
+  input = """
+    nodes 5
+    loss 0%
+    duplication 0%
+    delay 1ms
+    push 1 a
+    wait 96ms
+    partition 0 1
+    wait 500ms
+    pop
+    wait 46ms
+    status
+    heal
+    wait 100ms
+    """
+  expected = """
+      0.000  view 0 starts, with node 0 as primary
+      0.004  push 1 a -> ok
+      0.393  view 2 starts, with node 2 as primary
+      0.654  pop -> a (priority 1)
+      0.700  node 0 is the primary of view 0, with 1 item and 1 request pending
+      0.700  node 1 is a backup in view 0, with 1 item and 1 request pending
+      0.700  node 2 is the primary of view 2, with 0 items
+      0.700  node 3 is a backup in view 2, with 0 items
+      0.700  node 4 is a backup in view 2, with 0 items
+      0.800  node 0 is a backup in view 2, with 0 items
+      0.800  node 1 is a backup in view 2, with 0 items
+      0.800  node 2 is the primary of view 2, with 0 items
+      0.800  node 3 is a backup in view 2, with 0 items
+      0.800  node 4 is a backup in view 2, with 0 items
+    """
+  expect_report(input, expected, exit_code: 0)
 }
 
 test "a new primary isn't shown as empty while it commits an answered push again" with scenarios {

@@ -288,6 +288,39 @@ test "a take's time and a renew's both go on through two failovers" with scenari
   expect_report(input, expected, exit_code: 0)
 }
 
+test "a restarted node that becomes primary counts a lease's time from its recovery"
+    with scenarios {
+  input = """
+    push 1 a
+    ann: take 1s
+    wait 496ms
+    restart 1
+    wait 100ms
+    crash 0
+    wait 600ms
+    pop
+    wait 346ms
+    pop
+    wait 100ms
+    """
+  expected = """
+      0.000  view 0 starts, with node 0 as primary
+      0.004  push 1 a -> ok
+      0.008  ann: take 1s -> a (priority 1, attempt 1)
+      0.500  node 1 crashes and loses its memory
+      0.500  node 1 restarts and begins to recover
+      0.512  node 1 recovers into view 0, with 1 item (1 leased)
+      0.600  node 0 crashes and loses its memory
+      0.703  view 1 starts, with node 1 as primary
+      1.254  pop -> none free (1 leased)
+      1.604  pop -> a (priority 1)
+      1.704  node 0 is down
+      1.704  node 1 is the primary of view 1, with 0 items
+      1.704  node 2 is a backup in view 1, with 0 items
+    """
+  expect_report(perfect_network + input, expected, exit_code: 0)
+}
+
 test "a lease whose time is up when a view starts runs out then" with scenarios {
   input = """
     push 1 a

@@ -95,8 +95,14 @@ test "a script with a mistake isn't run at all" with scenarios {
   with_tool(() => {
     expect run_command("", input: "push 1 a\nshove\n")
       == CommandResult { exit_code: 2, stderr: "diskless-queue: line 2: unknown command\n" }
-    expect run_command("x")
-      == CommandResult { exit_code: 2, stderr: "diskless-queue: \"x\": no such file or folder\n" }
+  })
+}
+
+test "the cluster's size has to come first" with scenarios {
+  stderr = "diskless-queue: line 2: nodes has to be the first command\n"
+  with_tool(() => {
+    expect run_command("", input: "loss 0%\nnodes 5\npop\n")
+      == CommandResult { exit_code: 2, stderr }
   })
 }
 
