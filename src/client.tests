@@ -1,13 +1,13 @@
-import ./samples { item, pop, push }
+import ./samples { item, pop, push, pushing }
 
 test "it moves on at the first reply, and ignores a second" {
   var client = Client(7)
-  client.add(:push(Frozen.of(item("a"))))
+  client.add(pushing("a"))
   client.add(:pop)
   expect client.request() == push(7, 0, "a")
 
   reply = Reply { client: 7, number: 0, position: 0, answer: :pushed }
-  expect client.accept(2, reply) == :push(Frozen.of(item("a")))
+  expect client.accept(2, reply) == pushing("a")
   expect client.accept(1, reply) is none
   expect client.request() == pop(7, 1) and client.primary == 2
 }

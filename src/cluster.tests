@@ -1,12 +1,11 @@
 // An adversary runs the cluster. It splits the nodes into groups, wipes them, rushes their clocks,
 // and keeps every packet, to deliver it again long afterward.
 import random
+import ./bench { Delivery }
 import ./model { Model }
-import ./queue { Item }
+import ./samples { pushing }
 import ./service { Answer, Operation, Term }
 import ./timer { timeout_ticks }
-
-data Delivery { to: NodeId, packet: Packet }
 
 type Adversary {
   cluster: Cluster,
@@ -63,9 +62,9 @@ fn Adversary.submit_everywhere(edit self, request: Request) {
 
 fn Adversary.new_request(edit self) -> Request {
   client = @requests.size
-  item = Item { priority: @rng.below(3), name: "{client}" }
+  priority = @rng.below(3)
   operation: Operation = match @rng.below(11) {
-    0..=4 => :push(Frozen.of(item))
+    0..=4 => pushing("{client}", priority)
     5..=7 => :pop
     8 => :cancel(Frozen.of("{max(client - @rng.between(1, 3), 0)}"))
     else => :take(Term(@rng.between(1, 100)))

@@ -1,5 +1,6 @@
 import random
 import ./queue { Item }
+import ./samples { pushing }
 import ./script
 
 type Word = tea | taxes | pop
@@ -12,7 +13,7 @@ test "the request beside an answer reads back as the one that was answered" (
 ) {
   name: Text? = client.map(word => copy word.name)
   operation: Operation = if item is some((priority, first, second)) {
-    :push(Frozen.of(Item { priority, name: "{first} {second}" }))
+    pushing("{first} {second}", priority)
   } else {
     :pop
   }
@@ -37,12 +38,7 @@ test "a primary or a recovered node shows the true count, give or take what it s
     var rng = random.new(seed), world = Simulation(node_count, seed), size = 0
     for _ in 0..20 {
       is_push = rng.chance(0.6)
-      world.run(
-        :request(
-          none,
-          if is_push { :push(Frozen.of(Item { priority: 0, name: "a" })) } else { :pop },
-        )
-      )
+      world.run(:request(none, if is_push { pushing("a") } else { :pop }))
       size = if is_push { size + 1 } else { max(size - 1, 0) }
       world.run(:restart([rng.below(node_count)]))
       world.settle()

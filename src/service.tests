@@ -1,5 +1,5 @@
 import ./model { Model }
-import ./samples { granted, item, lease, pop, push, renew }
+import ./samples { granted, item, lease, pop, push, pushing, renew }
 
 test "a pop that's sent twice takes one item, and its reply is kept" {
   var service = Service.new()
@@ -37,8 +37,8 @@ test "it answers as a plain list would, though each request comes twice" (
   var service = Service.new(), model = Model {}
   for number, (client, step) in steps {
     operation: Operation = match step {
-      :push(priority, none) => :push(Frozen.of(Item { priority, name: "{number}" }))
-      :push(priority, some(name)) => :push(Frozen.of(Item { priority, name: "job {name}" }))
+      :push(priority, none) => pushing("{number}", priority)
+      :push(priority, some(name)) => pushing("job {name}", priority)
       :pop => :pop
       :take => :take(1)
       :done => :done

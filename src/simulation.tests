@@ -2,7 +2,8 @@ import random
 import ./model { Model }
 import ./network { Delay, Percent }
 import ./node { Node }
-import ./queue { Item, Lease }
+import ./queue { Lease }
+import ./samples { pushing }
 import ./service { Term }
 
 type Few = Int where 0 <= it <= 2
@@ -27,7 +28,7 @@ test "to one client, a cluster whose nodes keep restarting is one queue" (
   var expected = List<(Text?, Operation, Answer)>()
   for number, step in steps {
     operation: Operation = match step {
-      :push(priority) => :push(Frozen.of(Item { priority, name: "{number}" }))
+      :push(priority) => pushing("{number}", priority)
       :pop => :pop
       :restart(id) => {
         if 2 * (simulation.cluster.remembering() - 1) <= node_count { simulation.settle() }
@@ -51,9 +52,7 @@ test "to one client, a cluster whose nodes keep restarting is one queue" (
 
 test "clients that pop at the same time get each item once, as primaries crash under them" {
   var simulation = Simulation(3, seed: each(0..20))
-  for number in 0..20 {
-    simulation.request(none, :push(Frozen.of(Item { priority: 0, name: "{number}" })))
-  }
+  for number in 0..20 { simulation.request(none, pushing("{number}")) }
 
   expect simulation.wait_for(none)
   _ = simulation.take_events()
@@ -194,7 +193,7 @@ fn some_nodes(edit rng: random.Rng, node_count: NodeCount, count: Size) -> List<
 fn any_command(edit rng: random.Rng, node_count: NodeCount, line: Size) -> Command {
   client = "client {rng.below(4)}"
   match rng.below(16) {
-    0..=2 => :request(client, :push(Frozen.of(Item { priority: rng.below(2), name: "{line}" })))
+    0..=2 => :request(client, pushing("{line}", priority: rng.below(2)))
     3 | 4 => :request(client, :pop)
     5 => :crash([rng.below(node_count)])
     6 | 7 => :restart([rng.below(node_count)])
@@ -252,7 +251,7 @@ fn canceling_command(edit rng: random.Rng, node_count: NodeCount, line: Size) ->
   client = "client {rng.below(4)}"
   name = "job {rng.below(3)}"
   match rng.below(20) {
-    0..=2 => :request(client, :push(Frozen.of(Item { priority: rng.below(2), name })))
+    0..=2 => :request(client, pushing(name, priority: rng.below(2)))
     3 | 4 => :request(client, :cancel(Frozen.of(name)))
     else => worker_command(edit rng, node_count, line)
   }
@@ -300,7 +299,7 @@ test "however often the view changes, a silent worker's item is back soon after 
   for seed in 0..10 {
     var rng = random.new(seed), onlooker = Onlooker { simulation: Simulation(node_count, seed) }
     term = Term(rng.between(2000, 5000))
-    onlooker.run(:request("ann", :push(Frozen.of(Item { priority: 0, name: "a" }))))
+    onlooker.run(:request("ann", pushing("a")))
     onlooker.run(:request("ann", :take(if rng.chance(0.5) { term } else { 60_000 })))
     onlooker.run(:request("ann", :renew(term)))
     onlooker.watch(500)
@@ -328,7 +327,7 @@ test "on a perfect network, every node frees an item within 50 ms of its time, a
     simulation.run(command)
   }
 
-  simulation.run(:request(none, :push(Frozen.of(Item { priority: 0, name: "a" }))))
+  simulation.run(:request(none, pushing("a")))
   simulation.request("ann", :take(term))
   while simulation.cluster.nodes[0].log.contents().leased == 0 { simulation.wait(1) }
 
@@ -397,18 +396,21 @@ fn any_minority(edit rng: random.Rng, node_count: NodeCount, primary: NodeId) ->
   copy in_line[..size]
 }
 
+fn minority_failure(edit rng: random.Rng, node_count: NodeCount, primary: NodeId) -> Command {
+  failing = any_minority(edit rng, node_count, primary)
+  match rng.below(3) {
+    0 => :crash(failing)
+    1 => :restart(failing)
+    else => :partition(failing)
+  }
+}
+
 test "whichever minority fails, the rest answer within a second" {
   set_time_limit(120s)
   node_count = each(3, 4, 5, 8, 15, 40)
   for seed in 0..20 {
     var rng = random.new(seed), simulation = Simulation(node_count, seed)
-    failing = any_minority(edit rng, node_count, primary: 0)
-    simulation.run(match rng.below(3) {
-      0 => :crash(failing)
-      1 => :restart(failing)
-      else => :partition(failing)
-    })
-
+    simulation.run(minority_failure(edit rng, node_count, primary: 0))
     expect_prompt_answer(edit simulation)
   }
 }
@@ -480,13 +482,7 @@ test "whatever came before, 10 s of calm bring a failover back within a second" 
       }
     }
 
-    failing = any_minority(edit rng, node_count, primary)
-    simulation.run(match rng.below(3) {
-      0 => :crash(failing)
-      1 => :restart(failing)
-      else => :partition(failing)
-    })
-
+    simulation.run(minority_failure(edit rng, node_count, primary))
     expect_prompt_answer(edit simulation)
   }
 }
