@@ -1,3 +1,5 @@
+// Runs whole simulations, most of them random. The helpers come first, and then the tests, by
+// subject.
 import random
 import ./model { Model }
 import ./network { Delay, Percent }
@@ -6,8 +8,7 @@ import ./queue { Lease }
 import ./samples { pushing }
 import ./service { Term }
 
-type Few = Int where 0 <= it <= 2
-type Step = push(Few) | pop | restart(u8) | wait(u8)
+// --- Watching a run
 
 fn answers(edit simulation: Simulation) -> List<(Text?, Operation, Answer)> {
   var found = List<(Text?, Operation, Answer)>()
@@ -16,73 +17,6 @@ fn answers(edit simulation: Simulation) -> List<(Text?, Operation, Answer)> {
   }
 
   found
-}
-
-test "to one client, a cluster whose nodes keep restarting is one queue" (
-  steps: List<Step>,
-  seed: Int,
-  has_five: Bool,
-) {
-  node_count = if has_five { 5 } else { 3 }
-  var simulation = Simulation(node_count, seed), model = Model {}
-  var expected = List<(Text?, Operation, Answer)>()
-  for number, step in steps {
-    operation: Operation = match step {
-      :push(priority) => pushing("{number}", priority)
-      :pop => :pop
-      :restart(id) => {
-        if 2 * (simulation.cluster.remembering() - 1) <= node_count { simulation.settle() }
-        simulation.restart(Int(id) % node_count)
-        continue
-      }
-      :wait(millis) => {
-        simulation.wait(millis)
-        continue
-      }
-    }
-
-    simulation.request(none, operation)
-    expected.push((none, operation, model.run(0, operation)))
-  }
-
-  simulation.settle()
-  expect answers(edit simulation) == expected
-  expect simulation.cluster.remembering() == node_count
-}
-
-test "clients that pop at the same time get each item once, as primaries crash under them" {
-  var simulation = Simulation(3, seed: each(0..20))
-  for number in 0..20 { simulation.request(none, pushing("{number}")) }
-
-  expect simulation.wait_for(none)
-  _ = simulation.take_events()
-
-  for number in 0..24 { simulation.request("client {number % 4}", :pop) }
-  for id in 0..3 {
-    simulation.wait(25)
-    simulation.restart(id)
-    while simulation.cluster.remembering() < 3 { simulation.wait(1) }
-  }
-
-  simulation.settle()
-  all = answers(edit simulation)
-  names =
-    all.filter_map(((_, _, answer)) => if answer is :popped(item) { copy item.name } else { none })
-  expect all.size == 24
-  expect names.sorted() == List<Text>.filled_by(20, number => "{number}").sorted()
-}
-
-test "a node that's down stays silent, and a request waits for a majority" {
-  var simulation = Simulation(3, seed: 1)
-  simulation.crash(2)
-  simulation.wait(1000)
-  expect simulation.cluster.remembering() == 2
-
-  simulation.crash(1)
-  simulation.request(none, :pop)
-  expect not simulation.wait_for(none)
-  expect simulation.now == 1000 + 5000
-  expect simulation.unanswered() == [(none, :pop)]
 }
 
 // A request as its client saw it. It was first sent when `sent_after` answers had been given.
@@ -185,6 +119,53 @@ fn Onlooker.expect_one_queue(self) -> Model {
   model
 }
 
+fn Onlooker.would_lose_majority(self, command: Command) -> Bool {
+  :crash([id]) | :restart([id]) = command else return false
+  nodes = @simulation.cluster.nodes
+  2 * nodes.count(each => each.id != id and each.role is not :recovering(_)) <= nodes.size
+}
+
+// A bare majority that remembers and can talk is enough to answer everything.
+fn Onlooker.keep_bare_majority(edit self, edit rng: random.Rng) {
+  nodes = @simulation.cluster.nodes
+  remembering = nodes.filter(each => each.role is not :recovering(_)).map(each => each.id)
+  @run(:partition(rng.sample(remembering, nodes.size / 2 + 1)))
+}
+
+fn expect_prompt_answer(edit simulation: Simulation) {
+  since = simulation.now
+  simulation.request(none, :pop)
+  expect simulation.wait_for(none) and simulation.now - since <= 1000
+}
+
+// The primary of the latest view that any node is in, if that view is running.
+fn Simulation.serving(self) -> (NodeId, View)? {
+  view = @cluster.nodes.map(each => each.view).max() else panic("it has a node")
+  id = view % @cluster.nodes.size
+  if @cluster.nodes[id].role is :primary(_) and @cluster.nodes[id].view == view {
+    (id, view)
+  } else {
+    none
+  }
+}
+
+// Waits until one primary has served for 10 s, and returns it.
+fn Simulation.serve_ten_seconds(edit self) -> NodeId {
+  var since = @now, last = @serving()
+  while @now < since + 10_000 {
+    @wait(1)
+    if @serving() is none or @serving() != last { since = @now }
+    last = @serving()
+  }
+
+  last?.0 else panic("it has served")
+}
+
+// --- Choosing commands at random
+
+type Few = Int where 0 <= it <= 2
+type Step = push(Few) | pop | restart(u8) | wait(u8)
+
 fn some_nodes(edit rng: random.Rng, node_count: NodeCount, count: Size) -> List<NodeId> {
   rng.sample(List<NodeId>.filled_by(node_count, id => id), count)
 }
@@ -202,36 +183,6 @@ fn any_command(edit rng: random.Rng, node_count: NodeCount, line: Size) -> Comma
     10 => :loss(rng.below(40))
     11 => :delay(Delay { least: 0, most: rng.below(60) })
     else => :wait(rng.below(if rng.chance(0.5) { 20 } else { 300 }))
-  }
-}
-
-fn Onlooker.would_lose_majority(self, command: Command) -> Bool {
-  :crash([id]) | :restart([id]) = command else return false
-  nodes = @simulation.cluster.nodes
-  2 * nodes.count(each => each.id != id and each.role is not :recovering(_)) <= nodes.size
-}
-
-// A bare majority that remembers and can talk is enough to answer everything.
-fn Onlooker.keep_bare_majority(edit self, edit rng: random.Rng) {
-  nodes = @simulation.cluster.nodes
-  remembering = nodes.filter(each => each.role is not :recovering(_)).map(each => each.id)
-  @run(:partition(rng.sample(remembering, nodes.size / 2 + 1)))
-}
-
-test "to several clients, a cluster that's split and restarted is one queue, in real time" {
-  set_time_limit(120s)
-  node_count = each(3..=5)
-  for seed in 0..20 {
-    var rng = random.new(seed), onlooker = Onlooker { simulation: Simulation(node_count, seed) }
-    for line in 0..150 {
-      command = any_command(edit rng, node_count, line)
-      if not onlooker.would_lose_majority(command) { onlooker.run(command) }
-    }
-
-    onlooker.keep_bare_majority(edit rng)
-    onlooker.settle()
-    expect onlooker.waiting.all((_, operations) => operations.is_empty())
-    _ = onlooker.expect_one_queue()
   }
 }
 
@@ -256,6 +207,117 @@ fn canceling_command(edit rng: random.Rng, node_count: NodeCount, line: Size) ->
     else => worker_command(edit rng, node_count, line)
   }
 }
+
+// Nodes restart within a few milliseconds of each other, so that crashes fall inside recoveries.
+fn hasty_command(edit rng: random.Rng, node_count: NodeCount, line: Size) -> Command {
+  match rng.below(4) {
+    0 => :restart([rng.below(node_count)])
+    1 => any_command(edit rng, node_count, line)
+    else => :wait(rng.below(40))
+  }
+}
+
+// The primary is always among them. The longer the run of nodes after it, the harder it is.
+fn any_minority(edit rng: random.Rng, node_count: NodeCount, primary: NodeId) -> List<NodeId> {
+  size = (node_count - 1) / 2
+  var in_line = List<NodeId>.filled_by(node_count, step => (primary + step) % node_count)
+  rng.shuffle(edit in_line[rng.between(1, size)..])
+  copy in_line[..size]
+}
+
+fn minority_failure(edit rng: random.Rng, node_count: NodeCount, primary: NodeId) -> Command {
+  failing = any_minority(edit rng, node_count, primary)
+  match rng.below(3) {
+    0 => :crash(failing)
+    1 => :restart(failing)
+    else => :partition(failing)
+  }
+}
+
+// With the longer delays, a dead primary's heartbeats go on arriving long after the spell.
+fn bad_spell(edit rng: random.Rng) -> List<Command> {
+  most = [1, 300, 2000, 15_000][rng.below(4)]
+  [
+    :loss([0, 10, 60, 90, 99][rng.below(5)]),
+    :delay(Delay { least: if rng.chance(0.7) { most } else { 1 }, most }),
+    :wait(rng.between(10_000, 400_000)),
+  ]
+}
+
+// --- The cluster is one queue
+
+test "to one client, a cluster whose nodes keep restarting is one queue" (
+  steps: List<Step>,
+  seed: Int,
+  has_five: Bool,
+) {
+  node_count = if has_five { 5 } else { 3 }
+  var simulation = Simulation(node_count, seed), model = Model {}
+  var expected = List<(Text?, Operation, Answer)>()
+  for number, step in steps {
+    operation: Operation = match step {
+      :push(priority) => pushing("{number}", priority)
+      :pop => :pop
+      :restart(id) => {
+        if 2 * (simulation.cluster.remembering() - 1) <= node_count { simulation.settle() }
+        simulation.restart(Int(id) % node_count)
+        continue
+      }
+      :wait(millis) => {
+        simulation.wait(millis)
+        continue
+      }
+    }
+
+    simulation.request(none, operation)
+    expected.push((none, operation, model.run(0, operation)))
+  }
+
+  simulation.settle()
+  expect answers(edit simulation) == expected
+  expect simulation.cluster.remembering() == node_count
+}
+
+test "clients that pop at the same time get each item once, as primaries crash under them" {
+  var simulation = Simulation(3, seed: each(0..20))
+  for number in 0..20 { simulation.request(none, pushing("{number}")) }
+
+  expect simulation.wait_for(none)
+  _ = simulation.take_events()
+
+  for number in 0..24 { simulation.request("client {number % 4}", :pop) }
+  for id in 0..3 {
+    simulation.wait(25)
+    simulation.restart(id)
+    while simulation.cluster.remembering() < 3 { simulation.wait(1) }
+  }
+
+  simulation.settle()
+  all = answers(edit simulation)
+  names =
+    all.filter_map(((_, _, answer)) => if answer is :popped(item) { copy item.name } else { none })
+  expect all.size == 24
+  expect names.sorted() == List<Text>.filled_by(20, number => "{number}").sorted()
+}
+
+test "to several clients, a cluster that's split and restarted is one queue, in real time" {
+  set_time_limit(120s)
+  node_count = each(3..=5)
+  for seed in 0..20 {
+    var rng = random.new(seed), onlooker = Onlooker { simulation: Simulation(node_count, seed) }
+    for line in 0..150 {
+      command = any_command(edit rng, node_count, line)
+      if not onlooker.would_lose_majority(command) { onlooker.run(command) }
+    }
+
+    onlooker.keep_bare_majority(edit rng)
+    onlooker.settle()
+    expect onlooker.waiting.all((_, operations) => operations.is_empty())
+    _ = onlooker.expect_one_queue()
+  }
+}
+
+// --- Leases and cancels
 
 test "whatever fails, workers see one queue, no lease is cut short, and every item comes back" {
   set_time_limit(120s)
@@ -338,14 +400,7 @@ test "on a perfect network, every node frees an item within 50 ms of its time, a
   expect simulation.cluster.nodes.all(each => each.log.contents() == free)
 }
 
-// Nodes restart within a few milliseconds of each other, so that crashes fall inside recoveries.
-fn hasty_command(edit rng: random.Rng, node_count: NodeCount, line: Size) -> Command {
-  match rng.below(4) {
-    0 => :restart([rng.below(node_count)])
-    1 => any_command(edit rng, node_count, line)
-    else => :wait(rng.below(40))
-  }
-}
+// --- Stopping
 
 test "once it says that the queue has stopped, it always does, and answers nothing new" {
   set_time_limit(120s)
@@ -382,28 +437,7 @@ test "once it says that the queue has stopped, it always does, and answers nothi
   expect close_calls > 0  // Some of the runs did come back from having no majority.
 }
 
-fn expect_prompt_answer(edit simulation: Simulation) {
-  since = simulation.now
-  simulation.request(none, :pop)
-  expect simulation.wait_for(none) and simulation.now - since <= 1000
-}
-
-// The primary is always among them. The longer the run of nodes after it, the harder it is.
-fn any_minority(edit rng: random.Rng, node_count: NodeCount, primary: NodeId) -> List<NodeId> {
-  size = (node_count - 1) / 2
-  var in_line = List<NodeId>.filled_by(node_count, step => (primary + step) % node_count)
-  rng.shuffle(edit in_line[rng.between(1, size)..])
-  copy in_line[..size]
-}
-
-fn minority_failure(edit rng: random.Rng, node_count: NodeCount, primary: NodeId) -> Command {
-  failing = any_minority(edit rng, node_count, primary)
-  match rng.below(3) {
-    0 => :crash(failing)
-    1 => :restart(failing)
-    else => :partition(failing)
-  }
-}
+// --- Failovers
 
 test "whichever minority fails, the rest answer within a second" {
   set_time_limit(120s)
@@ -429,39 +463,6 @@ test "however many minorities have failed before, the rest answer within a secon
       simulation.wait(rng.below(100))
     }
   }
-}
-
-// The primary of the latest view that any node is in, if that view is running.
-fn Simulation.serving(self) -> (NodeId, View)? {
-  view = @cluster.nodes.map(each => each.view).max() else panic("it has a node")
-  id = view % @cluster.nodes.size
-  if @cluster.nodes[id].role is :primary(_) and @cluster.nodes[id].view == view {
-    (id, view)
-  } else {
-    none
-  }
-}
-
-// Waits until one primary has served for 10 s, and returns it.
-fn Simulation.serve_ten_seconds(edit self) -> NodeId {
-  var since = @now, last = @serving()
-  while @now < since + 10_000 {
-    @wait(1)
-    if @serving() is none or @serving() != last { since = @now }
-    last = @serving()
-  }
-
-  last?.0 else panic("it has served")
-}
-
-// With the longer delays, a dead primary's heartbeats go on arriving long after the spell.
-fn bad_spell(edit rng: random.Rng) -> List<Command> {
-  most = [1, 300, 2000, 15_000][rng.below(4)]
-  [
-    :loss([0, 10, 60, 90, 99][rng.below(5)]),
-    :delay(Delay { least: if rng.chance(0.7) { most } else { 1 }, most }),
-    :wait(rng.between(10_000, 400_000)),
-  ]
 }
 
 test "whatever came before, 10 s of calm bring a failover back within a second" {
@@ -500,6 +501,21 @@ test "a network that stays bad still gets its answers, before and after a failov
       expect simulation.wait_for(none)
     }
   }
+}
+
+// --- Waiting for an answer
+
+test "a node that's down stays silent, and a request waits for a majority" {
+  var simulation = Simulation(3, seed: 1)
+  simulation.crash(2)
+  simulation.wait(1000)
+  expect simulation.cluster.remembering() == 2
+
+  simulation.crash(1)
+  simulation.request(none, :pop)
+  expect not simulation.wait_for(none)
+  expect simulation.now == 1000 + 5000
+  expect simulation.unanswered() == [(none, :pop)]
 }
 
 test "at any delay up to 15 s, the run doesn't give up on a healthy queue" {
