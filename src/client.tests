@@ -1,4 +1,4 @@
-import ./samples { item, pop, push, pushing }
+import ./samples { pop, push, pushing }
 
 test "it moves on at the first reply, and ignores a second" {
   var client = Client(7)

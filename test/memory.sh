@@ -1,12 +1,9 @@
 #!/bin/sh
 # Runs the built program, $PROGRAM, on slow networks, and looks at how much memory it takes.
 set -eu
-. "$(dirname "$0")/peak"
+. "$(dirname "$0")/helpers"
 
 perfect_network() { printf 'loss 0%%\nduplication 0%%\ndelay 1ms\n'; }
-
-# Leaves the queue empty, and the log long.
-jobs_done() { awk -v count="$1" 'BEGIN { for (i = 0; i < count; i++) print "push 1 job" i "\npop" }'; }
 
 # A failover or a recovery, after 100,000 requests.
 for trouble in 'restart 0' 'crash 0' 'restart 2'; do
@@ -14,25 +11,11 @@ for trouble in 'restart 0' 'crash 0' 'restart 2'; do
     case="$trouble at $delay"
     { perfect_network; jobs_done 50000; printf 'delay %s\n%s\npop\nwait 120s\n' $delay "$trouble"; } > script
     play
-    test "$peak" -lt 250 || fail "it took $peak MB"
+    expect_memory_under 250
     test "$(grep -c 'pop -> empty' out)" = 1 || fail 'the pop is wrong'
     test "$trouble" = 'crash 0' || grep -q "node ${trouble#* } recovers" out || fail 'no recovery'
   done
 done
-
-# `$1` prints a script for the delay that it's given. Expects that it takes little more memory on a
-# slow network than on a fast one, and that no node is left recovering.
-expect_level() {
-  "$1" 1ms > script
-  play
-  allowed=$((peak * 3 / 2 + 20))
-  for delay in 2s '1ms 2s'; do
-    "$1" "$delay" > script
-    play
-    test "$peak" -le "$allowed" || fail "it took $peak MB at $delay, where $allowed are allowed"
-    if grep -q 'is recovering' out; then fail "no recovery at $delay"; fi
-  done
-}
 
 # Each way in which a node comes to need a long log: node 1 has missed all of it, and is next in
 # line. The log either stands still meanwhile, or grows at every tick.
@@ -50,7 +33,7 @@ for nodes in 3 5; do
   for trouble in 'heal' 'crash 0' 'restart 0' 'restart 1' 'restart 2' 'partition 0'; do
     for clients in 1 1000; do
       case="$nodes nodes, $trouble, $clients clients"
-      expect_level long_log
+      expect_level_memory long_log 1ms 2s '1ms 2s'
     done
   done
 done
@@ -62,4 +45,4 @@ long_names() {
 }
 
 case='long names'
-expect_level long_names
+expect_level_memory long_names 1ms 2s '1ms 2s'

@@ -2,11 +2,11 @@
 # Runs the built program, $PROGRAM, with long names on slow networks, and looks at how much memory
 # it takes.
 set -eu
-. "$(dirname "$0")/peak"
+. "$(dirname "$0")/helpers"
 
 # Prints the line `$1` for each of `clients` clients, with @ for the client, and NAME for a name of
 # `bytes` bytes.
-each() {
+for_each_client() {
   awk -v line="$1" -v clients="$clients" -v bytes="$bytes" 'BEGIN {
     for (name = "x"; length(name) < bytes;) name = name name
     sub(/NAME/, substr(name, 1, bytes), line)
@@ -14,8 +14,8 @@ each() {
   }'
 }
 
-pushes() { echo "delay $1"; each '@: push 1 NAME'; }
-pops() { each 'push 1 NAME'; echo "delay $1"; each '@: pop'; }
+pushes() { echo "delay $1"; for_each_client '@: push 1 NAME'; }
+pops() { for_each_client 'push 1 NAME'; echo "delay $1"; for_each_client '@: pop'; }
 
 clients=2000 bytes=4000
 for requests in pushes pops; do
@@ -23,25 +23,21 @@ for requests in pushes pops; do
     case="$requests at $delay"
     { $requests "$delay"; echo 'wait 120s'; } > script
     play
-    test "$peak" -lt 150 || fail "it took $peak MB"
+    expect_memory_under 150
   done
 done
 
-takes() { each 'push 1 NAME'; echo "delay $1"; each '@: take 9999s'; }
-second_takes() { takes 1ms; printf 'wait 1s\ndelay %s\n' "$1"; each '@: take 1s'; }
-cancels() { echo "delay $1"; each '@: cancel NAME'; }
+takes() { for_each_client 'push 1 NAME'; echo "delay $1"; for_each_client '@: take 9999s'; }
+second_takes() { takes 1ms; printf 'wait 1s\ndelay %s\n' "$1"; for_each_client '@: take 1s'; }
+cancels() { echo "delay $1"; for_each_client '@: cancel NAME'; }
+with_restart() { echo "nodes $nodes"; $requests "$1"; printf 'wait 60s\nrestart 1\nwait 120s\n'; }
 
 # Every request or answer that has a name, with few enough clients that only the names could count.
 for requests in pushes pops takes second_takes cancels; do
   for size in '3 3 1000000' '9 100 20000'; do
     set -- $size
-    clients=$2 bytes=$3 allowed=
-    for delay in 1ms 4s '1ms 4s'; do
-      case="$clients $requests of $bytes bytes on $1 nodes, at $delay"
-      { echo "nodes $1"; $requests "$delay"; printf 'wait 60s\nrestart 1\nwait 120s\n'; } > script
-      play
-      allowed=${allowed:-$((peak * 3 / 2 + 20))}
-      test "$peak" -le "$allowed" || fail "it took $peak MB, where $allowed are allowed"
-    done
+    nodes=$1 clients=$2 bytes=$3
+    case="$clients $requests of $bytes bytes on $nodes nodes"
+    expect_level_memory with_restart 1ms 4s '1ms 4s'
   done
 done

@@ -1,7 +1,9 @@
 #!/bin/sh
 # Runs the built program, $PROGRAM, on a long script, and compares its pops with what sort gives.
 set -eu
+. "$(dirname "$0")/helpers"
 
+case='a long script, whose nodes restart in turn'
 awk 'BEGIN {
   print "nodes 5"
   print "loss 20%"
@@ -12,20 +14,20 @@ awk 'BEGIN {
   print "pop"
 }' > script
 
-"$PROGRAM" script > out
+play
 awk '$1 == "push" { print $2, $3 }' script | sort -s -k1,1nr | cut -d' ' -f2 > expected
 echo empty >> expected
 awk '$2 == "pop" { print $4 }' out | cmp - expected
 test "$(grep -c ' recovers into ' out)" = 40
 
-# A crowd of clients all push at once, as the primary restarts.
-awk 'BEGIN { for (i = 0; i < 20000; i++) print "c" i ": push 1 item" i; print "wait 9ms\nrestart 0" }' > script
-"$PROGRAM" script > out
+case='a crowd pushes at once, as the primary restarts'
+{ crowd 20000 'push 1 item%d'; printf 'wait 9ms\nrestart 0\n'; } > script
+play
 grep -q 'is the primary of view [0-9]*, with 20,000 items' out
 
-# The largest cluster survives the loss of all but a majority.
+case='the largest cluster loses all but a majority'
 { echo 'nodes 255'; echo 'push 1 kept'; echo "restart $(seq -s ' ' 128 254)"; echo pop; } > script
-"$PROGRAM" script > out
+play
 grep -q 'pop -> kept' out
 test "$(grep -c ' recovers into ' out)" = 127
 

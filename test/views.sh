@@ -2,39 +2,32 @@
 # Runs the built program, $PROGRAM, through thousands of views with a long log. Each run takes a few
 # seconds, and would take a minute or more if a view change's cost grew with the log.
 set -eu
+. "$(dirname "$0")/helpers"
+time_limit=30
 
-jobs_done() { awk -v count="$1" 'BEGIN { for (i = 0; i < count; i++) print "push 1 job" i "\npop" }'; }
+# Expects that the last run started this many views, or more.
+expect_views() { test "$(grep -c ' starts, ' out)" -ge "$1" || fail 'it had too few views'; }
 
-# Plays the file `script`, and expects that it pops this many jobs, in 2,000 views or more.
-expect() {
-  timeout 30 "$PROGRAM" script > out || { echo "exit code $?, for: $case"; exit 1; }
-  test "$(grep -c 'pop -> job' out)" = "$1"
-  test "$(grep -c ' starts, ' out)" -ge 2000
-}
+expect_jobs_popped() { test "$(grep -c 'pop -> job' out)" = "$1" || fail 'the count of jobs is wrong'; }
 
 case='requests under heavy loss'
 { echo 'loss 60%'; jobs_done 50000; } > script
-expect 50000
+play
+expect_jobs_popped 50000
+expect_views 2000
 
 case='heavy loss after the requests'
 { jobs_done 100000; printf 'loss 60%%\nwait 3600s\n'; } > script
-expect 100000
-
-# Prints how many milliseconds of processor time the script on standard input takes.
-cost() {
-  python3 -c '
-import resource, subprocess, sys
-subprocess.run([sys.argv[1]], stdout=open("out", "w"), check=True, timeout=30)
-print(int(resource.getrusage(resource.RUSAGE_CHILDREN).ru_utime * 1000))' "$PROGRAM"
-}
+play
+expect_jobs_popped 100000
+expect_views 2000
 
 # Each thing that a node may have a lot of.
 requests() { jobs_done 25000; }
-items() { awk 'BEGIN { for (i = 0; i < 50000; i++) print "push " i % 7 " job" i }'; }
-workers() { awk -v request="$1" 'BEGIN { for (i = 0; i < 50000; i++) print "c" i ": " request }'; }
-clients() { workers pop; }
-leases() { items; workers 'take 9999s'; }
-lapsed_leases() { items; workers 'take 5s'; }
+items() { jobs_waiting 50000; }
+clients() { crowd 50000 pop; }
+leases() { items; crowd 50000 'take 9999s'; }
+lapsed_leases() { items; crowd 50000 'take 5s'; }
 
 # Each way to go through a thousand views or more.
 losses() { printf 'loss 60%%\nwait 2000s\n'; }
@@ -44,12 +37,18 @@ partitions() {
 
 # Whatever the nodes hold, and whatever makes the views change, the cost is the sum of the two.
 for trouble in losses partitions; do
-  alone=$($trouble | cost)
+  case="$trouble alone"
+  $trouble > script
+  play
+  trouble_ms=$cpu_ms
   for past in requests items clients leases lapsed_leases; do
+    case="$past, $trouble"
     { $past; echo 'wait 2s'; } > script
-    allowed=$((3 * (alone + $(cost < script)) + 1000))
-    both=$({ cat script; $trouble; } | cost)
-    test "$both" -le "$allowed" || { echo "$past, $trouble: $both ms, where $allowed are allowed"; exit 1; }
-    test "$(grep -c ' starts, ' out)" -ge 1000
+    play
+    allowed_ms=$((3 * (trouble_ms + cpu_ms) + 1000))
+    $trouble >> script
+    play
+    test "$cpu_ms" -le "$allowed_ms" || fail "it took $cpu_ms ms, where $allowed_ms are allowed"
+    expect_views 1000
   done
 done
