@@ -1,5 +1,6 @@
 #!/bin/sh
-# Runs the built program, $PROGRAM, on slow networks, and looks at how much memory it takes.
+# Runs the built program, $PROGRAM, with long logs on slow networks, and looks at how much memory
+# it takes.
 set -eu
 . "$(dirname "$0")/helpers"
 
@@ -37,12 +38,3 @@ for nodes in 3 5; do
     done
   done
 done
-
-# A log can be large without being long.
-long_names() {
-  awk 'BEGIN { for (name = "x"; length(name) < 100000;) name = name name; for (i = 0; i < 20; i++) print "push 1 " name }'
-  printf 'delay %s\nrestart 0\nwait 120s\n' "$1"
-}
-
-case='long names'
-expect_level_memory long_names 1ms 2s '1ms 2s'

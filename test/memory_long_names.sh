@@ -41,3 +41,12 @@ for requests in pushes pops takes second_takes cancels; do
     expect_level_memory with_restart 1ms 4s '1ms 4s'
   done
 done
+
+# A log can be large without being long.
+large_log() {
+  awk 'BEGIN { for (name = "x"; length(name) < 100000;) name = name name; for (i = 0; i < 20; i++) print "push 1 " name }'
+  printf 'delay %s\nrestart 0\nwait 120s\n' "$1"
+}
+
+case='a short log of long names'
+expect_level_memory large_log 1ms 2s '1ms 2s'

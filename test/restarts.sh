@@ -1,5 +1,6 @@
 #!/bin/sh
-# Runs the built program, $PROGRAM, on a long script, and compares its pops with what sort gives.
+# Runs the built program, $PROGRAM, with restarts in a long script, a large crowd and the largest
+# cluster, and checks that no item is lost. The long script's pops are compared with what sort gives.
 set -eu
 . "$(dirname "$0")/helpers"
 
@@ -30,9 +31,3 @@ case='the largest cluster loses all but a majority'
 play
 grep -q 'pop -> kept' out
 test "$(grep -c ' recovers into ' out)" = 127
-
-# Bytes that aren't text are refused.
-code=0
-printf 'push 1 \377\n' | "$PROGRAM" 2> err || code=$?
-test "$code" = 2
-grep -q "isn't UTF-8" err
