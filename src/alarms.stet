@@ -2,10 +2,9 @@
 // has committed the take or the renew, so it may be late by two ticks, but is never early. Every
 // node counts, whatever its role, since no view may last as long as the lease.
 import ./log { Log }
-import ./protocol { View }
+import ./protocol { View, tick_millis }
 import ./queue { Lease }
 import ./service { Entry, Term }
-import ./timer { tick_millis }
 
 pub data Alarm { due: Size, lease: Lease }
 

@@ -1,6 +1,10 @@
 // What the nodes say to each other, and the arithmetic that they all share.
 import ./excerpt { Excerpt }
 
+// The time between two of a node's ticks. Nodes time leases by counting ticks, so a lease would run
+// out early if this were ever more than had really passed.
+pub const tick_millis = 10
+
 // Nodes are numbered from 0.
 pub type NodeId = Size
 pub type NodeCount = Size where it >= 1

@@ -4,12 +4,11 @@ import ./cluster { Cluster }
 import ./log { Contents }
 import ./network { Cargo, Millis, Network }
 import ./node { Output }
-import ./protocol { NodeCount, NodeId, View }
+import ./protocol { NodeCount, NodeId, View, tick_millis }
 import ./safety/closing { Entries }
 import ./safety/stopping { is_half_or_more }
 import ./script { Command }
 import ./service { Answer, Entry, Operation, Reply, Request, is_right }
-import ./timer { tick_millis }
 
 // A wait for an answer lasts this many times the network's longest delay, within these limits.
 const patience_delays = 40

@@ -1,9 +1,6 @@
 // Decides when a node gives up on a primary, and when it asks again. Only progress depends on that.
 import ./protocol { Beat }
 
-// The time between two of a node's ticks. A lease would run out early if it were ever less.
-pub const tick_millis = 10
-
 // How many ticks a node waits when all has been well.
 pub const timeout_ticks = 10
 

@@ -2,9 +2,9 @@
 // that each alarm still has at least as long to go as its lease.
 import ../alarms { term_at }
 import ../node { Node }
+import ../protocol { tick_millis }
 import ../queue { Lease }
 import ../service { Entry }
-import ../timer { tick_millis }
 
 pub spec data Timeline {
   now: Int,
