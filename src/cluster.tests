@@ -3,9 +3,9 @@
 import random
 import ./bench { Delivery }
 import ./model { Model }
+import ./patience { timeout_ticks }
 import ./samples { pushing }
 import ./service { Answer, Operation, Term }
-import ./timer { timeout_ticks }
 
 type Adversary {
   cluster: Cluster,

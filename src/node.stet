@@ -2,12 +2,13 @@
 // packet or a tick, and returns what to send.
 import ./alarms { Alarms }
 import ./excerpt { Excerpt }
+import ./heartbeats { BeatFilter, EchoWatch }
 import ./log { Log }
+import ./patience { Patience }
 import ./protocol { Beat, Message, NodeCount, NodeId, Nonce, Packet, Roll, Snapshot, View, Vote }
 import ./protocol { is_majority, primary_of }
 import ./safety/steps
 import ./service { Entry, Reply, Request }
-import ./timer { Timer }
 
 part view_change, recovery
 
@@ -31,8 +32,13 @@ pub type Node {
   pub readonly last_normal: View,
   pub readonly role: Role,
   pub readonly log: Log,
-  timer: Timer,
   pub readonly alarms: Alarms = Alarms.new(),
+  // Only progress depends on the rest.
+  patience: Patience = Patience.new(),
+  echo_watch: EchoWatch = EchoWatch.new(),
+  beat_filter: BeatFilter = BeatFilter.new(),
+  // Whether it has asked for missing entries since its last tick in a running view.
+  has_asked: Bool = false,
 }
   claim @id < @node_count
   claim if @role is :changing(joined) { joined.size == @node_count and joined[@id] == @nonce }
@@ -72,16 +78,7 @@ pub fn Node.founder(id: NodeId, node_count: NodeCount) -> Node {
   claim result.is_founder(id, node_count)
 
   role: Role = if id == 0 { :primary(List.filled(node_count, 0)) } else { :backup }
-  Node {
-    id,
-    node_count,
-    nonce: 0,
-    view: 0,
-    last_normal: 0,
-    role,
-    log: Log.new(),
-    timer: Timer.new(),
-  }
+  Node { id, node_count, nonce: 0, view: 0, last_normal: 0, role, log: Log.new() }
 }
 
 // Handles a client's request. Only the primary takes any notice.
@@ -166,18 +163,23 @@ pub fn Node.tick(edit self, may_repeat: Bool = true) -> Output {
   }
 
   match @role {
-    :primary(_) | :backup => @timer.rest()
-    :changing(_) | :electing(_, _) => @timer.linger()
+    :primary(_) | :backup => {
+      @has_asked = false
+      @patience.tick_running()
+    }
+    :changing(_) | :electing(_, _) => @patience.tick_starting()
     :recovering(_) => {}
   }
 
   if @role is not :recovering(_) { @alarms.tick(@log) }
   if @role is :primary(_) {
+    @echo_watch.tick()
+    if @echo_watch.beat().is_prompt { @patience.use_short_timeout() }
     expiries = @alarms.ring(@log, @view)
     if not expiries.is_empty() { return @propose(expiries) }
   }
 
-  gives_up = @expects_primary() and @timer.wait()
+  gives_up = @expects_primary() and @patience.wait()
   if gives_up { @join(@next_view()) }
   leads = @role is :primary(_) | :electing(_, _)
   if not (may_repeat or gives_up or leads) { return Output {} }
@@ -196,7 +198,7 @@ fn Node.reminder(edit self) -> Packet? {
 }
 
 fn Node.prepare_from(edit self, first: Size) -> Message {
-  :prepare(first, @log.excerpt(first), @log.committed(), @timer.beat())
+  :prepare(first, @log.excerpt(first), @log.committed(), @echo_watch.beat())
 }
 
 fn Node.on_prepare(
@@ -206,19 +208,31 @@ fn Node.on_prepare(
   committed: Size,
   beat: Beat,
 ) -> Packet? {
-  @timer.hear_beat(beat)
+  @hear_beat(beat)
   if @role is not :backup { return none }
-  if first > @log.size() {
-    return if @timer.may_ask() { @to_primary(:get_state(@log.size())) } else { none }
-  }
+  if first > @log.size() { return @ask_for_missing() }
 
   @log.extend(first, entries)
   _ = @log.commit(committed)
   @to_primary(:prepare_ok(@log.size(), beat.number))
 }
 
+fn Node.hear_beat(edit self, beat: Beat) {
+  if not @beat_filter.admit(beat) { return }
+  @patience.hear_primary()
+  if beat.is_prompt { @patience.use_short_timeout() }
+}
+
+// Asks only once between two ticks. A burst of reordered packets shows a backup many gaps, and the
+// answer to one request fills them all.
+fn Node.ask_for_missing(edit self) -> Packet? {
+  if @has_asked { return none }
+  @has_asked = true
+  @to_primary(:get_state(@log.size()))
+}
+
 fn Node.on_prepare_ok(edit self, from: NodeId, size: Size, echo: Size?) -> List<Reply> {
-  if echo is some(number) { @timer.hear_echo(number) }
+  if echo is some(number) { @echo_watch.hear_echo(number) }
   @count_holder(from, size)
 }
 

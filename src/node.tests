@@ -1,7 +1,7 @@
 import ./bench { Bench }
+import ./patience { long_patience, ticks_to_give_up, timeout_ticks }
 import ./samples { granted, item, lease, pop, push, renew }
 import ./service { Answer }
-import ./timer { timeout_ticks }
 
 test "a request is answered once a majority holds it, and no sooner" {
   var bench = Bench(5)
@@ -77,6 +77,37 @@ test "heartbeats keep a view alive" {
   var bench = Bench(3)
   bench.run([0, 1, 2], ticks: 100)
   expect bench.nodes.all(each => each.view == 0)
+}
+
+test "5 s of prompt echoes bring a primary's patience down, and late or scarce ones don't" {
+  (lag, period, is_prompt) = each((0, 1, true), (1, 3, true), (5, 1, false), (0, 6, false))
+  var primary = Node.founder(0, 3)
+  primary.patience = long_patience()
+  for tick in 1..=600 {
+    some(:prepare(_, _, _, beat)) = primary.tick().packet?.message else panic("a primary beats")
+    expect beat == Beat { number: tick, is_prompt: is_prompt and tick >= 500 }
+    if tick % period == 0 and tick > lag { _ = primary.on_prepare_ok(1, 0, Size(tick - lag)) }
+  }
+
+  expect ticks_to_give_up(edit primary.patience) == if is_prompt { 10 } else { 10_240 }
+}
+
+test "after a prompt beat, a backup gives up in the short time, though older beats keep coming" {
+  var backup = Node.founder(1, 3)
+  backup.patience = long_patience()
+  backup.hear_beat(Beat { number: 2000, is_prompt: true })
+  for tick in 1..=timeout_ticks {
+    backup.hear_beat(Beat { number: tick, is_prompt: false })
+    expect backup.patience.wait() == (tick == timeout_ticks)
+  }
+}
+
+test "any other beat is a sign of life, even out of order" {
+  var backup = Node.founder(1, 3)
+  for number in reverse 0..100 {
+    backup.hear_beat(Beat { number, is_prompt: false })
+    expect not backup.patience.wait()
+  }
 }
 
 test "the next primary takes over, with a committed request that it never saw" {

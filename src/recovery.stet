@@ -19,7 +19,7 @@ pub fn Node.restarted(id: NodeId, node_count: NodeCount, nonce: Nonce) -> Node {
   claim result.is_blank()
 
   role: Role = :recovering(List.filled(node_count, none))
-  Node { id, node_count, nonce, view: 0, last_normal: 0, role, log: Log.new(), timer: Timer.new() }
+  Node { id, node_count, nonce, view: 0, last_normal: 0, role, log: Log.new() }
 }
 
 // Until a majority has responded it asks only the rest, which spares the primary from sending its

@@ -12,7 +12,9 @@ fn Node.join(edit self, view: View) {
   joined[@id] = @nonce
   @view = view
   @role = :changing(joined)
-  @timer.restart()
+  @patience.join_view()
+  @echo_watch = EchoWatch.new()
+  @beat_filter = BeatFilter.new()
 }
 
 // Whether it's the primary's fault if nothing happens. A node that's cut off from the majority
@@ -113,6 +115,6 @@ fn Node.follow(edit self, snapshot: Snapshot) -> Packet {
   _ = @log.commit(snapshot.committed)
   @last_normal = @view
   @role = :backup
-  @timer.hear_primary()
+  @patience.hear_primary()
   @to_primary(:prepare_ok(@log.size(), none))
 }
