@@ -17,12 +17,13 @@ pub type Alarms {
   seen: Size = 0,
   // An alarm stays until it's due, even if its lease is renewed or ends.
   pub readonly heap: Heap<Alarm> = Heap(),
-  // The leases that were still held when their time was up. One stays here after its expiry is
-  // logged, since a view change may drop that.
-  pub readonly overdue: List<Lease> = [],
-  // The last view that this node led, and how many of `overdue` that view's log has expiries for.
+  // A lease is overdue if it was still held when its time was up. These have no expiry yet in the
+  // log of `view`, and are in the order in which they'll get one.
+  unlogged: List<Lease> = [],
+  // These have one. They're kept because a view change may drop it.
+  logged: List<Lease> = [],
+  // The last view that this node led.
   view: View = 0,
-  logged: Size = 0,
 }
 
 // The time that the entry at this position asks for, if it's a take or a renew.
@@ -31,7 +32,9 @@ pub spec fn term_at(entries: [Entry], position: Size) -> Int? {
   if request.operation is :take(term) | :renew(term) { Int(term) } else { none }
 }
 
-pub spec fn Alarms.is_blank(self) -> Bool { @heap.items().is_empty() and @overdue.is_empty() }
+pub spec fn Alarms.overdue(self) -> [Lease] { @logged + @unlogged }
+
+pub spec fn Alarms.is_blank(self) -> Bool { @heap.items().is_empty() and @overdue().is_empty() }
 
 // No more than a tick has been counted, each new alarm has its lease's whole term to go, and a
 // lease is overdue only if its alarm was due.
@@ -40,16 +43,23 @@ pub spec fn Alarms.follow_tick(self, before: Alarms, committed: [Entry]) -> Bool
     (before.heap.items().has(alarm) and @elapsed <= before.elapsed + tick_millis)
       or term_at(committed, alarm.lease.since) == alarm.due - @elapsed
   }
-    and every lease in @overdue {
-      before.overdue.has(lease) or any alarm in before.heap.items() {
+    and every lease in @overdue() {
+      before.overdue().has(lease) or any alarm in before.heap.items() {
         alarm.lease == lease and alarm.due <= before.elapsed + tick_millis
       }
     }
 }
 
+// No time has been counted, no alarm has changed, and no more leases are overdue.
+pub spec fn Alarms.add_nothing_to(self, before: Alarms) -> Bool {
+  identical(@heap, before.heap)
+    and @elapsed == before.elapsed
+    and every lease in @overdue() { before.overdue().has(lease) }
+}
+
 // Each of these is the expiry of an overdue lease.
 pub spec fn Alarms.ring_for(self, entries: [Entry]) -> Bool {
-  every entry in entries { entry is :expiry(lease) and @overdue.has(lease) }
+  every entry in entries { entry is :expiry(lease) and @overdue().has(lease) }
 }
 
 pub fn Alarms.new() -> Alarms { Alarms {} }
@@ -72,27 +82,30 @@ pub fn Alarms.tick(edit self, log: Log) {
 
   while @heap.peek() is some(first) and first.due <= @elapsed {
     alarm = @heap.pop(rings_before) else panic("it has a first")
-    if log.service.queue.has_lease(alarm.lease) { @overdue.push(alarm.lease) }
+    if log.service.queue.has_lease(alarm.lease) { @unlogged.push(alarm.lease) }
   }
 }
 
-// The expiries that the primary of `view` has to add to its log. None is returned twice in a view.
-pub fn Alarms.ring(edit self, log: Log, view: View) -> List<Entry> {
-  claim @ring_for(result) and every lease in @overdue { (old @overdue).has(lease) }
-  claim identical(@heap, old @heap) and @elapsed == old @elapsed
+// Notes that the node is the primary of `view`. A new view's log may lack expiries that this node
+// logged, and have some that another primary did, so the overdue leases are sorted out again.
+pub fn Alarms.lead(edit self, view: View, log: Log) {
+  claim @add_nothing_to(old self)
 
-  if view != @view {
-    // The view may have started with some of the expiries, which an earlier primary logged.
-    inherited = Set.of(expiring(log.entries[log.committed()..]))
-    held = @overdue.filter(lease => log.service.queue.has_lease(lease))
-    @overdue = held.filter(lease => inherited.has(lease))
-    @logged = @overdue.size
-    @overdue.append(held.filter(lease => not inherited.has(lease)))
-    @view = view
-  }
+  if view == @view { return }
+  inherited = Set.of(expiring(log.entries[log.committed()..]))
+  held = (@logged + @unlogged).filter(lease => log.service.queue.has_lease(lease))
+  @logged = held.filter(lease => inherited.has(lease))
+  @unlogged = held.filter(lease => not inherited.has(lease))
+  @view = view
+}
 
-  expiries = @overdue[@logged..].map(lease => Entry.expiry(lease))
-  @logged = @overdue.size
+// The expiries that the primary has to add to its log. None is returned twice in a view.
+pub fn Alarms.ring(edit self) -> List<Entry> {
+  claim @ring_for(result) and @add_nothing_to(old self)
+
+  expiries = @unlogged.map(lease => Entry.expiry(lease))
+  @logged.extend(@unlogged)
+  @unlogged.clear()
   expiries
 }
 

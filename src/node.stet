@@ -175,7 +175,8 @@ pub fn Node.tick(edit self, may_repeat: Bool = true) -> Output {
   if @role is :primary(_) {
     @echo_watch.tick()
     if @echo_watch.beat().is_prompt { @patience.use_short_timeout() }
-    expiries = @alarms.ring(@log, @view)
+    @alarms.lead(@view, @log)
+    expiries = @alarms.ring()
     if not expiries.is_empty() { return @propose(expiries) }
   }
 

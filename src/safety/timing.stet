@@ -34,7 +34,7 @@ pub spec fn Timeline.explains(self, nodes: [Node], committed: [Entry]) -> Bool {
     and every id in 0..nodes.size {
       every alarm in nodes[id].alarms.heap.items() {
         @is_up(committed, alarm.lease, @last_ticks[id] + alarm.due - nodes[id].alarms.elapsed)
-      } and every lease in nodes[id].alarms.overdue { @is_up(committed, lease, @now) }
+      } and every lease in nodes[id].alarms.overdue() { @is_up(committed, lease, @now) }
     }
 }
 
