@@ -10,7 +10,7 @@ import ./protocol { is_majority, primary_of }
 import ./safety/steps
 import ./service { Entry, Reply, Request }
 
-part view_change, recovery
+part ticking, view_change, recovery
 
 pub type Role =
   // `held` has how much of this view's log each node has acknowledged.
@@ -149,53 +149,6 @@ fn Node.take_part(edit self, packet: Packet) -> Output {
 
   if has_joined and answer is none { return Output { packet: @reminder() } }
   Output { packet: answer }
-}
-
-// Called every `tick_millis`. Without `may_repeat` it sends only what's new, unless it leads its
-// view.
-pub fn Node.tick(edit self, may_repeat: Bool = true) -> Output {
-  claim steps.is_step(old self, none, self, result)
-  claim steps.logs_only(old self, steps.added(old self, self), self)
-  claim @alarms.follow_tick(old @alarms, old @log.service.history)
-  claim @alarms.ring_for(steps.added(old self, self))
-  claim if (old self).is_recovering() {
-    identical(self, old self) and result.only_asks_to_recover()
-  }
-
-  match @role {
-    :primary(_) | :backup => {
-      @has_asked = false
-      @patience.tick_running()
-    }
-    :changing(_) | :electing(_, _) => @patience.tick_starting()
-    :recovering(_) => {}
-  }
-
-  if @role is not :recovering(_) { @alarms.tick(@log) }
-  if @role is :primary(_) {
-    @echo_watch.tick()
-    if @echo_watch.beat().is_prompt { @patience.use_short_timeout() }
-    @alarms.lead(@view, @log)
-    expiries = @alarms.ring()
-    if not expiries.is_empty() { return @propose(expiries) }
-  }
-
-  gives_up = @expects_primary() and @patience.wait()
-  if gives_up { @join(@next_view()) }
-  leads = @role is :primary(_) | :electing(_, _)
-  if not (may_repeat or gives_up or leads) { return Output {} }
-  Output { packet: @reminder() }
-}
-
-// What a node says at every tick, since any packet may be lost.
-fn Node.reminder(edit self) -> Packet? {
-  match @role {
-    :primary(_) => @to_all(@prepare_from(@log.size()))
-    :backup => none
-    :changing(_) => @to_all(:start_view_change(@nonce))
-    :electing(roll, _) => @to_all(:call_votes(Frozen.of(roll)))
-    :recovering(reports) => @recovery_request(reports)
-  }
 }
 
 fn Node.prepare_from(edit self, first: Size) -> Message {

@@ -17,14 +17,10 @@ fn Node.join(edit self, view: View) {
   @beat_filter = BeatFilter.new()
 }
 
-// Whether it's the primary's fault if nothing happens. A node that's cut off from the majority
-// doesn't think so, or it would run through view after view on its own.
-fn Node.expects_primary(self) -> Bool {
-  match @role {
-    :primary(_) | :recovering(_) => false
-    :backup | :electing(_, _) => true
-    :changing(joined) => is_majority(present(joined), @node_count)
-  }
+// Leaves this view for the next, and says so.
+fn Node.give_up(edit self) -> Packet? {
+  @join(@next_view())
+  @reminder()
 }
 
 // Where to go on giving up. After a view change that failed, it's the next view whose primary took
