@@ -6,7 +6,9 @@ import ./service { Entry, Reply, Request, Service, is_repeat }
 pub type Log {
   pub readonly entries: List<Entry>,
   pub readonly service: Service,
-  // The highest number that each client has among the entries. It may leave out committed ones.
+  // The highest number that each client has among the entries that were appended since the last
+  // `replace`, which would be slow if it read the committed ones again. Leaving those out is safe,
+  // because the service remembers each client's last committed request, and is asked first.
   highest: Map<Size, Size> = Map(),
   // How many requests are waiting to be committed. An expiry isn't a request.
   pending: Size = 0,
@@ -45,17 +47,23 @@ pub fn Log.contents(self) -> Contents {
   Contents { items: queue.size(), leased: queue.leased(), pending: @pending }
 }
 
-// Whether this request is in the log already, or a later one from its client.
-pub fn Log.has(self, request: Request) -> Bool {
-  claim result == is_repeat(@entries, request)
+// What has become of a request. A later one from the same client stands in for it.
+pub type Standing = answered(Reply) | pending | unlogged
 
-  covers(@highest, request) or @service.past_reply(request) is not none
+pub fn Log.standing(self, request: Request) -> Standing {
+  claim (result is not :unlogged) == is_repeat(@entries, request)
+  claim (result is :answered(_)) == is_repeat(@service.history, request)
+  claim if result is :answered(reply) { service.is_right(reply, @service.history) }
+
+  if @service.past_reply(request) is some(reply) { return :answered(reply) }
+  if covers(@highest, request) { :pending } else { :unlogged }
 }
 
-pub fn Log.append(edit self, take entry: Entry) {
-  note(edit @highest, [entry])
-  if entry is :request(_) { @pending += 1 }
-  @entries.push(entry)
+// Every entry comes into the log here, so this is where `highest` and `pending` count it.
+pub fn Log.append(edit self, take entries: List<Entry>) {
+  note(edit @highest, entries)
+  @pending += requests_among(entries)
+  @entries.append(entries)
 }
 
 fn note(edit highest: Map<Size, Size>, entries: [Entry]) {
@@ -70,16 +78,20 @@ fn note(edit highest: Map<Size, Size>, entries: [Entry]) {
   }
 }
 
+// Goes back to what's committed, with nothing counted.
+fn Log.drop_uncommitted(edit self) {
+  @entries.truncate(@service.size)
+  @highest = Map()
+  @pending = 0
+  @shared = Excerpt.new()
+}
+
 // `entries` is a part of a longer log, from position `first`. Adds those that this one lacks.
 pub fn Log.extend(edit self, first: Size, entries: Excerpt) {
   require first <= @entries.size
 
   known = @entries.size - first
-  if known >= entries.size { return }
-  missing = entries.after(known).list()
-  note(edit @highest, missing)
-  @pending += requests_among(missing)
-  @entries.append(missing)
+  if known < entries.size { @append(entries.after(known).list()) }
 }
 
 // Whether another log starts with all that this one has committed.
@@ -92,12 +104,8 @@ pub fn Log.replace(edit self, whole: Excerpt) {
   proved require @is_kept_by(whole)
   claim @entries == whole.contents and identical(@service, old @service)
 
-  rest = whole.after(@committed()).list()
-  @highest = Map()
-  note(edit @highest, rest)
-  @pending = requests_among(rest)
-  @entries.truncate(@service.size)
-  @entries.append(rest)
+  @drop_uncommitted()
+  @append(whole.after(@committed()).list())
   @shared = whole
 }
 

@@ -5,7 +5,7 @@ fn entries_of(requests: [Request]) -> List<Entry> { requests.map(each => Entry.o
 
 fn log_of(requests: [Request]) -> Log {
   var log = Log.new()
-  for entry in entries_of(requests) { log.append(entry) }
+  log.append(entries_of(requests))
   log
 }
 
@@ -16,11 +16,11 @@ fn excerpt_of(requests: [Request]) -> Excerpt {
 
 test "a request is run only once it's committed" {
   var log = log_of([push(0, 0, "a"), pop(1, 0)])
-  expect log.has(push(0, 0, "a")) and log.service.queue.size() == 0
+  expect log.standing(push(0, 0, "a")) is :pending and log.service.queue.size() == 0
 
   expect log.commit(1).map(reply => reply.answer) == [:pushed]
-  expect log.service.past_reply(push(0, 0, "a")) is not none
-  expect log.has(pop(1, 0)) and log.service.past_reply(pop(1, 0)) is none
+  expect log.standing(push(0, 0, "a")) is :answered(_)
+  expect log.standing(pop(1, 0)) is :pending
   expect log.commit(2).map(reply => reply.answer) == [:popped(Frozen.of(item("a")))]
 
   expect log.commit(1).is_empty()
@@ -40,7 +40,8 @@ test "what isn't committed can be replaced" {
   var log = log_of([push(0, 0, "a"), push(1, 0, "b")])
   _ = log.commit(1)
   log.replace(excerpt_of([push(0, 0, "a"), pop(2, 0)]))
-  expect log.has(push(0, 0, "a")) and log.has(pop(2, 0)) and not log.has(push(1, 0, "b"))
+  expect log.standing(push(0, 0, "a")) is :answered(_) and log.standing(pop(2, 0)) is :pending
+  expect log.standing(push(1, 0, "b")) is :unlogged
   expect log.commit(2).map(reply => reply.answer) == [:popped(Frozen.of(item("a")))]
 }
 
@@ -48,7 +49,7 @@ test "an excerpt is of the log as it was then" {
   var log = log_of([push(0, 0, "a"), push(1, 0, "b")])
   early = log.excerpt(1)
   log.replace(excerpt_of([push(0, 0, "a"), pop(2, 0)]))
-  log.append(Entry.of(pop(3, 0)))
+  log.append([Entry.of(pop(3, 0))])
   expect log.excerpt(1).list() == entries_of([pop(2, 0), pop(3, 0)])
   expect early.list() == entries_of([push(1, 0, "b")])
 }
@@ -56,8 +57,7 @@ test "an excerpt is of the log as it was then" {
 test "an expiry frees its item once it's committed, and is never a pending request" {
   var log = log_of([push(0, 0, "a"), lease(1, 0, term: 5)])
   _ = log.commit(2)
-  log.append(:expiry(Lease { client: 1, since: 1 }))
-  log.append(Entry.of(push(0, 1, "b")))
+  log.append([:expiry(Lease { client: 1, since: 1 }), Entry.of(push(0, 1, "b"))])
   expect log.contents() == Contents { items: 1, leased: 1, pending: 1 }
 
   var other = Log.new()

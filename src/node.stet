@@ -88,16 +88,17 @@ pub fn Node.submit(edit self, request: Request) -> Output {
   claim if (old self).is_recovering() { identical(self, old self) and result == Output {} }
 
   if @role is not :primary(_) { return Output {} }
-  if @log.service.past_reply(request) is some(reply) { return Output { replies: [reply] } }
-  if @log.has(request) { return Output {} }  // It's waiting to be committed.
-
-  @propose([Entry.of(request)])
+  match @log.standing(request) {
+    :answered(reply) => Output { replies: [reply] }
+    :pending => Output {}
+    :unlogged => @propose([Entry.of(request)])
+  }
 }
 
 // Adds these to a primary's log, and sends them to the backups.
 fn Node.propose(edit self, take entries: List<Entry>) -> Output {
   first = @log.size()
-  for entry in take entries { @log.append(entry) }
+  @log.append(entries)
   replies = @count_holder(@id, @log.size())
   Output { packet: @to_all(@prepare_from(first)), replies }
 }
