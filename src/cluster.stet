@@ -5,6 +5,7 @@ import ./outlook
 import ./protocol { NodeCount, NodeId, Packet, is_majority }
 import ./safety/agreement { Past }
 import ./safety/closing { Entries }
+import ./safety/counting
 import ./safety/induction
 import ./safety/origin
 import ./safety/steps
@@ -78,7 +79,7 @@ pub spec fn Cluster.leaves_wiped(self, before: Cluster, actor: NodeId) -> Bool {
 
 // Half of the nodes or more are lost if there's a moment when all of them have just been wiped.
 pub proof fn wiping_half_loses_it(cluster: Cluster, group: List<NodeId>) {
-  require stopping.is_half_or_more(group, cluster.nodes.size)
+  require counting.is_half_or_more(group, cluster.nodes.size)
   require every id in group { cluster.is_just_wiped(id) }
   claim cluster.has_lost(group)
 
@@ -251,13 +252,13 @@ pub fn Cluster.has_majority(self) -> Bool {
       2 * @nodes.count(each => each.role is not :recovering(_)) <= @nodes.size
     }
   } by {
-    induction.count_is_tally(
+    counting.count_is_tally(
       @nodes,
       @nodes.size,
       each => each.role is not :recovering(_),
       id => not group.has(id),
     )
-    stopping.split_the_nodes(@nodes.size, id => group.has(id), id => not group.has(id))
+    counting.split_the_nodes(@nodes.size, id => group.has(id), id => not group.has(id))
   }
 
   is_majority(@remembering(), @nodes.size)

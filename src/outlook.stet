@@ -3,8 +3,8 @@
 import ./node { Node }
 import ./protocol { NodeCount, NodeId, Packet, is_majority }
 import ./safety/closing { are_recovering }
+import ./safety/counting { most }
 import ./safety/leaderless { is_leaderless }
-import ./safety/ledger { most }
 import ./safety/stopping { are_numbered, are_stranded, is_lost, is_stranded, responds_to }
 
 pub spec fn unwrapped(in_flight: [Frozen<Packet>]) -> [Packet] { in_flight.map(each => each.value) }
@@ -19,12 +19,12 @@ pub fn has_stopped(nodes: [Node], in_flight: [Frozen<Packet>]) -> Bool {
   has_no_leader = has_no_leader_to_come(nodes, in_flight)
   group = if has_no_leader { recovering_nodes(nodes) } else { stranded_nodes(nodes, in_flight) }
   has_rest = is_most(nodes.size, id => not group.has(id))
-  proof stopping.split_the_nodes(nodes.size, id => group.has(id), id => not group.has(id))
+  proof counting.split_the_nodes(nodes.size, id => group.has(id), id => not group.has(id))
   prove if not has_rest { is_lost(nodes, pending, group) }
   prove every lost: List<NodeId> {
     if is_lost(nodes, pending, lost) { not has_rest }
   } by {
-    ledger.most_implies(nodes.size, id => lost.has(id), id => group.has(id))
+    counting.most_implies(nodes.size, id => lost.has(id), id => group.has(id))
   }
 
   not has_rest

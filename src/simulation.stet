@@ -6,7 +6,7 @@ import ./network { Cargo, Millis, Network }
 import ./node { Output }
 import ./protocol { NodeCount, NodeId, View, tick_millis }
 import ./safety/closing { Entries }
-import ./safety/stopping { is_half_or_more }
+import ./safety/counting { is_half_or_more }
 import ./script { Command }
 import ./service { Answer, Entry, Operation, Reply, Request, is_right }
 

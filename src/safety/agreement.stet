@@ -3,9 +3,10 @@
 import ../node { Node, Output }
 import ../protocol { NodeCount, NodeId, Packet, Roll, View }
 import ../service { Entry }
+import ./counting { everyone_counts }
 import ./history { History, Life, crashing }
 import ./induction { history_after, step_is_sound }
-import ./ledger { Ledger, Reign, decisions_are_inherited, decisions_last, tally }
+import ./ledger { Ledger, Reign, decisions_are_inherited, decisions_last }
 import ./soundness { bystander_stays_sound, is_sound_node, sends_the_truth }
 import ./steps
 import ./truth { is_true, packet_stays_true }
@@ -55,13 +56,6 @@ pub proof fn founding(node_count: NodeCount, nodes: [Node]) {
 
   history = Past.at_founding(node_count).history
   everyone_counts(node_count, id => history.ledger.floor(id) >= 0)
-}
-
-proof fn everyone_counts(node_count: Size, passes: fn(NodeId) -> Bool) {
-  require every id in 0..node_count { passes(id) }
-  claim tally(node_count, passes) == node_count
-
-  if node_count > 0 { everyone_counts(node_count - 1, passes) }
 }
 
 // `node` has just taken a step, and sent `output`.

@@ -4,9 +4,9 @@ import ../node { Node }
 import ../protocol { NodeId, View }
 import ../service { Entry }
 import ./agreement { Past }
+import ./counting { is_half_or_more, majorities_meet, most_implies }
 import ./history { History }
-import ./ledger { Ledger, majorities_meet, most_implies }
-import ./stopping { is_half_or_more }
+import ./ledger { Ledger }
 
 // An `every` over this covers lists of any length, which one over a List doesn't.
 pub spec data Entries { list: [Entry] }

@@ -2,7 +2,8 @@
 // to the Ledger, and shows that a node which recovers comes back at or above its floor.
 import ../protocol { NodeCount, NodeId, Nonce, Roll, View }
 import ../service { Entry }
-import ./ledger { Ledger, majorities_last, majorities_meet, most, most_implies }
+import ./counting { majorities_meet, most, most_implies }
+import ./ledger { Ledger, majorities_last }
 
 pub spec data Life {
   nonce: Nonce,

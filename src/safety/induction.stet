@@ -1,9 +1,10 @@
 // The proof of agreement, part 6: each step that a node may take keeps it, and the History, sound.
 import ../node { Node }
 import ../protocol { NodeId, Packet, Roll, View, Vote }
+import ./counting { count_is_tally }
 import ./history { History, calling, entering, entry_for, holding, logging }
 import ./history { recovery_reaches_floor, steps_add_up }
-import ./ledger { decisions_are_inherited, tally }
+import ./ledger { decisions_are_inherited }
 import ./soundness { are_true_reports, are_true_votes, has_sound_log, is_sound_node }
 import ./steps
 import ./truth { is_true, is_true_log, is_true_vote, log_stays_true }
@@ -68,25 +69,6 @@ pub proof fn step_is_sound(history: History, before: Node, heard: Packet?, after
     } else {
       winning(history, before, heard, after, held)
     }
-  }
-}
-
-// The code counts items in a list, and the proof counts nodes.
-pub proof fn count_is_tally<T: Exact>(
-  by_node: [T],
-  node_count: Size,
-  counts: fn(T) -> Bool,
-  passes: fn(NodeId) -> Bool,
-) {
-  require node_count == by_node.size
-  require every id in 0..node_count {
-    if counts(by_node[id]) { passes(id) }
-  }
-
-  claim by_node.count(counts) <= tally(node_count, passes)
-
-  if node_count > 0 {
-    count_is_tally(by_node[..node_count - 1], node_count - 1, counts, passes)
   }
 }
 

@@ -3,9 +3,8 @@
 import ../node { Node, Output }
 import ../protocol { NodeId, Packet }
 import ./agreement { Past }
+import ./counting { count_is_tally, most }
 import ./history { entry_for }
-import ./induction { count_is_tally }
-import ./ledger { most }
 import ./steps
 import ./stopping { pending_after }
 

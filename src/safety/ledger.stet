@@ -2,6 +2,7 @@
 // disks would hold. It exists only in the proof, and part 2 shows that recovery stands in for it.
 import ../protocol { NodeCount, NodeId, View, Vote }
 import ../service { Entry }
+import ./counting { majorities_meet, most, most_implies }
 
 // The log of a view's primary, and how long that was when the view started.
 pub data Reign { log: List<Entry>, base: Size }
@@ -31,33 +32,6 @@ pub spec fn Ledger.held(self, id: NodeId, view: View) -> Int { @holdings.get((id
 pub spec fn Ledger.floor(self, id: NodeId) -> Int { @floors.get(id) else 0 }
 
 pub spec fn Ledger.primary(self, view: View) -> NodeId { view % @node_count }
-
-pub spec fn tally(node_count: Size, passes: fn(NodeId) -> Bool) -> Int {
-  if node_count == 0 { 0 } else { tally(node_count - 1, passes) + Int(passes(node_count - 1)) }
-}
-
-// Whether more than half of the nodes pass this test.
-pub spec fn most(node_count: Size, passes: fn(NodeId) -> Bool) -> Bool {
-  2 * tally(node_count, passes) > node_count
-}
-
-pub proof fn most_implies(node_count: Size, narrow: fn(NodeId) -> Bool, wide: fn(NodeId) -> Bool) {
-  require every id in 0..node_count {
-    if narrow(id) { wide(id) }
-  }
-
-  claim tally(node_count, narrow) <= tally(node_count, wide)
-
-  if node_count > 0 { most_implies(node_count - 1, narrow, wide) }
-}
-
-pub proof fn majorities_meet(node_count: Size, one: fn(NodeId) -> Bool, other: fn(NodeId) -> Bool) {
-  claim if tally(node_count, one) + tally(node_count, other) > node_count {
-    any id in 0..node_count { one(id) and other(id) }
-  }
-
-  if node_count > 0 { majorities_meet(node_count - 1, one, other) }
-}
 
 // A majority has left the views before this one for good.
 pub spec fn Ledger.is_settled(self, view: Int) -> Bool {

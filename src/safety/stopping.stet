@@ -7,10 +7,9 @@ import ../node { Node, Output }
 import ../protocol { NodeId, Packet }
 import ./agreement { Past }
 import ./closing { are_recovering }
+import ./counting { count_is_tally, is_half_or_more, most, share_the_nodes }
 import ./history { entry_for }
-import ./induction { count_is_tally }
 import ./leaderless { is_leaderless, stays_leaderless }
-import ./ledger { most, tally }
 import ./steps
 
 pub spec fn responds_to(packet: Packet, node: Node) -> Bool {
@@ -43,10 +42,6 @@ pub spec fn are_stranded(nodes: [Node], pending: [Packet], group: [NodeId]) -> B
   every id in group { id < nodes.size and is_stranded(nodes[id], pending, group) }
 }
 
-pub spec fn is_half_or_more(group: [NodeId], node_count: Size) -> Bool {
-  2 * tally(node_count, id => group.has(id)) >= node_count
-}
-
 // The rest are no majority. Each of the group is waiting for the others, or for a view to start.
 pub spec fn is_lost(nodes: [Node], pending: [Packet], group: [NodeId]) -> Bool {
   Size.of(nodes.size) is some(node_count)
@@ -58,22 +53,6 @@ pub spec fn is_lost(nodes: [Node], pending: [Packet], group: [NodeId]) -> Bool {
 // Each node is in its place.
 pub spec fn are_numbered(nodes: [Node]) -> Bool {
   every id in 0..nodes.size { nodes[id].id == id and nodes[id].node_count == nodes.size }
-}
-
-// No node passes both tests.
-pub proof fn share_the_nodes(node_count: Size, one: fn(NodeId) -> Bool, other: fn(NodeId) -> Bool) {
-  require every id in 0..node_count { not (one(id) and other(id)) }
-  claim tally(node_count, one) + tally(node_count, other) <= node_count
-
-  if node_count > 0 { share_the_nodes(node_count - 1, one, other) }
-}
-
-// Each node passes one of them.
-pub proof fn split_the_nodes(node_count: Size, one: fn(NodeId) -> Bool, other: fn(NodeId) -> Bool) {
-  require every id in 0..node_count { one(id) != other(id) }
-  claim tally(node_count, one) + tally(node_count, other) == node_count
-
-  if node_count > 0 { split_the_nodes(node_count - 1, one, other) }
 }
 
 pub proof fn wiping_half_loses_it(nodes: List<Node>, pending: List<Packet>, group: List<NodeId>) {
