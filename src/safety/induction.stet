@@ -269,7 +269,7 @@ pub proof fn best_may_start(history: History, node: Node, roll: Roll, votes: [Vo
   require are_true_votes(history, node.view, roll, votes),
     steps.is_best(best, votes),
     votes.size == node.node_count
-  require every id in 0..roll.size { roll[id] is none or entry_for(votes, id) is not none }
+  require steps.all_have_voted(roll, votes)
   claim history.ledger.may_start(node.view, best)
 
   if history.calls.get((node.view, roll)) is some(some(absent)) {
@@ -297,8 +297,7 @@ pub proof fn sparing_committed(history: History, node: Node, packet: Packet) {
     votes = steps.known_votes(node, packet)
     votes_are_true(history, node, packet, roll)
     prove every best: Vote {
-      if steps.is_best(best, votes)
-          and every id in 0..roll.size { roll[id] is none or entry_for(votes, id) is not none } {
+      if steps.is_best(best, votes) and steps.all_have_voted(roll, votes) {
         node.log.is_kept_by(best.entries)
       }
     } by {

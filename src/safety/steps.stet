@@ -134,11 +134,15 @@ pub spec fn is_best(best: Vote, votes: [Vote?]) -> Bool {
   }
 }
 
+pub spec fn all_have_voted(roll: Roll, votes: [Vote?]) -> Bool {
+  every id in 0..roll.size { roll[id] is none or entry_for(votes, id) is not none }
+}
+
 // All on the roll have voted, and the view starts with the best of their logs.
 pub spec fn wins(before: Node, heard: Packet?, after: Node, held: [Size]) -> Bool {
   votes = known_votes(before, heard)
   before.role is :electing(roll, _)
-    and every id in 0..roll.size { roll[id] is none or entry_for(votes, id) is not none }
+    and all_have_voted(roll, votes)
     and any best: Vote {
       is_best(best, votes) and after.log.entries == best.entries.contents
     }
@@ -289,9 +293,6 @@ pub spec fn spares_committed(node: Node, packet: Packet) -> Bool {
 // If all on the roll have voted, the best of their logs keeps what the node has committed.
 pub spec fn elects_keeper(node: Node, roll: Roll, votes: [Vote?]) -> Bool {
   every best: Vote {
-    if is_best(best, votes)
-        and every id in 0..roll.size { roll[id] is none or entry_for(votes, id) is not none } {
-      node.log.is_kept_by(best.entries)
-    }
+    if is_best(best, votes) and all_have_voted(roll, votes) { node.log.is_kept_by(best.entries) }
   }
 }
