@@ -64,7 +64,7 @@ pub type Simulation {
   claim every cargo in @network.given {
     if cargo is :request(_, request) { is_reached(request, @clients) }
   }
-  claim every entry in @cluster.submitted { was_sent(entry, @network.given) }
+  claim every entry in @cluster.submitted() { was_sent(entry, @network.given) }
   // No request is committed that no client sent.
   claim every entry in @cluster.committed() { was_sent(entry, @network.given) }
   claim every receipt in @receipts { is_right(receipt.reply, @cluster.committed()) }
@@ -75,9 +75,9 @@ pub type Simulation {
   // A request that's first sent after another was answered is never committed ahead of it.
   claim every receipt in @receipts { is_not_overtaken(receipt, @cluster.committed()) }
   // No lease runs out until its whole time has passed, since its take or renew was committed.
-  claim @cluster.timeline.has_no_early_expiry(@cluster.committed(), @cluster.committed())
-  claim @cluster.timeline.now == @now
-  claim every time in @cluster.timeline.last_ticks { time <= @now - @now % tick_millis }
+  claim @cluster.timeline().has_no_early_expiry(@cluster.committed(), @cluster.committed())
+  claim @cluster.timeline().now == @now
+  claim every time in @cluster.timeline().last_ticks { time <= @now - @now % tick_millis }
   // A stop is for good. safety/finality.stet says what follows from that.
   claim every method {
     if old @cluster.has_stopped { @cluster.has_stopped }
@@ -137,7 +137,7 @@ spec fn is_not_overtaken(receipt: Receipt, committed: [Entry]) -> Bool {
 
 spec fn is_genuine(cargo: Cargo, cluster: Cluster) -> Bool {
   match cargo {
-    :packet(to, packet) => cluster.pending.has(packet) and packet.to.has(to)
+    :packet(to, packet) => cluster.pending().has(packet) and packet.to.has(to)
     :reply(_, reply) => is_right(reply, cluster.committed())
     :request(_, _) => true
   }
@@ -316,13 +316,13 @@ fn Simulation.advance(edit self) {
 
 fn Simulation.tick(edit self) {
   proved require @now % tick_millis == 0
-  proved require every time in @cluster.timeline.last_ticks { time + tick_millis <= @now }
+  proved require every time in @cluster.timeline().last_ticks { time + tick_millis <= @now }
 
   gap = @network.repeat_gap()
   may_repeat = gap == 0 or @now % gap < tick_millis  // That's the first tick of each gap.
   for id in 0..@is_on.size {
     invariant every later in id..@is_on.size {
-      @cluster.timeline.last_ticks[later] + tick_millis <= @now
+      @cluster.timeline().last_ticks[later] + tick_millis <= @now
     }
 
     if @is_on[id] { @send_output(id, @cluster.tick(id, may_repeat)) }

@@ -9,7 +9,7 @@ import ./closing { Entries }
 pub fn play_on_after_a_stop(edit world: Simulation, later: [Command]) {
   proved require world.cluster.has_stopped or world.cluster.has_lost_a_group()
 
-  spec earlier = Entries { list: (old world).cluster.submitted }
+  spec earlier = Entries { list: (old world).cluster.submitted() }
   claim world.cluster.has_stopped
   claim every entry in world.cluster.committed() { earlier.list.has(entry) }
 
