@@ -12,6 +12,9 @@ pub fn Node.tick(edit self, may_repeat: Bool = true) -> Output {
     identical(self, old self) and result.only_asks_to_recover()
   }
 
+  // Every node that has a log times the leases, since any of them may be the next primary.
+  if @role is not :recovering(_) { @alarms.tick(@log) }
+
   match @role {
     :primary(_) => @tick_as_primary()
     :backup => Output { packet: @tick_as_backup() }
@@ -43,24 +46,18 @@ fn Node.tick_as_backup(edit self) -> Packet? {
 // Until a majority has joined, it isn't the new primary's fault that nothing happens. If a node
 // that's cut off thought so, it would run through view after view on its own.
 fn Node.tick_while_changing(edit self, has_majority: Bool, may_repeat: Bool) -> Packet? {
-  @count_starting_tick()
+  @patience.tick_starting()
   if has_majority and @patience.wait() { @give_up() } else { @repeat(may_repeat) }
 }
 
 fn Node.tick_while_electing(edit self) -> Packet? {
-  @count_starting_tick()
+  @patience.tick_starting()
   if @patience.wait() { @give_up() } else { @reminder() }
 }
 
 fn Node.count_running_tick(edit self) {
-  @alarms.tick(@log)
   @patience.tick_running()
   @has_asked = false
-}
-
-fn Node.count_starting_tick(edit self) {
-  @alarms.tick(@log)
-  @patience.tick_starting()
 }
 
 fn Node.repeat(edit self, may_repeat: Bool) -> Packet? {
