@@ -46,6 +46,14 @@ test "a primary that's cut off with a minority commits nothing, and follows the 
   expect_report(input, expected, exit_code: 0)
 }
 
+test "a backup that returns from a partition can depose a healthy primary" with scenarios {
+  with_tool(() => {
+    result = run_command("", input: "partition 2\nwait 200ms\nheal\nwait 100ms\n")
+    expect lines_with("as primary", result)
+      == ["view 0 starts, with node 0 as primary", "view 1 starts, with node 1 as primary"]
+  })
+}
+
 test "a new primary isn't shown as empty while it commits an answered push again" with scenarios {
   with_tool(() => {
     expect lines_with(" with 0 ", run_command("--seed 0", input: "push 1 a\nrestart 0\n")) == [

@@ -65,6 +65,13 @@ test "a name with a # outlives its primary" with scenarios {
   })
 }
 
+test "a lone CR doesn't end a line, and a name's control characters are printed" with scenarios {
+  (input, name) = each(("push 1 a\rpop\r", "a pop"), ("push 1 a\u{1b}[1m\n", "a\u{1b}[1m"))
+  with_tool(() => {
+    expect lines_with("->", run_command("", input: input)) == ["push 1 {name} -> ok"]
+  })
+}
+
 // Words are built from pieces that mean something elsewhere in a script or a report.
 const pieces: List<Text> = ["#", "a", "7", "-", ":", "%", "push", "pop", "é", "\"", "\\", "->"]
 

@@ -86,3 +86,11 @@ test "a wait lasts from 5 s to 600 s, and goes by the delay that's in force" wit
     """
   expect_report(input, expected, exit_code: 1)
 }
+
+test "loss doesn't lengthen a wait, so a healthy queue can outlast it" with scenarios {
+  with_tool(() => {
+    result = run_command("", input: "loss 95%\npush 1 a\n")
+    expect result.exit_code == 1 and result.stdout.contains(" 10.000  push 1 a -> never answered")
+    expect lines_with("the queue", result).is_empty()
+  })
+}
