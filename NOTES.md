@@ -40,8 +40,6 @@
 
 **Views and recovery**
 - The nodes start together, in view 0, knowing that the queue is empty. Only a restart recovers.
-- A majority is more than half of all the nodes, and a recovering node needs that many *others*. So
-  the queue stops when half of an even cluster is wiped, and a cluster of 1 or 2 survives no crash.
 - What a node said before it crashed still counts, and a response to a recovery never expires. After
   `restart 2`, `partition 1 2`, `wait 50ms`, `partition 2` and `restart 1`, two of three are without
   memory until a `heal`, however late, and then both recover, with all the data.
@@ -49,7 +47,6 @@
   then asks exactly those nodes for their votes, which they give only if they haven't restarted in
   between. Otherwise a node could vote, crash, relearn the *old* view, and support two primaries.
 - When a view fails to start, the nodes skip the views whose primaries they didn't hear from.
-- Where delays differ by 300 ms or more, views go on changing, with requests answered in between.
 
 **Timing**
 - Nodes tick every 10 ms. One gives up on a silent primary after 100 ms, and waits twice as long
@@ -57,7 +54,7 @@
   answered within 50 ms for 5 s. A client asks again every 50 ms.
 - While 250,000 things or more are on their way, clients and nodes repeat themselves only four times
   in the network's longest delay, whatever the loss. What's new still goes at once, and so does all
-  that a view's primary says.
+  that a view's primary says. That changes nothing at delays of up to 40 ms.
 - A wait for an answer goes by the latest `delay` line, even if slower packets from before it are
   still on their way.
 

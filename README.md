@@ -1,14 +1,28 @@
 # Queue Without Disks
 
-A priority queue that several nodes keep only in memory, by Viewstamped Replication. Requests go
-through a primary, which is node `view % nodes`. A crash wipes a node, and it has to relearn the
-queue from its peers before it counts again. The command plays a script over a lossy simulated
-network, and reports the answers, views and recoveries, with the simulated time in seconds.
+This is a priority queue for teams that need to keep jobs safe on machines that have no disks. Several
+machines, called *nodes*, each hold a copy of the queue in memory. A crash wipes a node completely,
+so it has to relearn the queue from the others before it counts again. The queue carries on while a
+*majority*, which is more than half of the nodes, has its memory and can talk. If a majority forgets
+at once, the queue stops, and never pretends to be empty.
+
+The nodes agree by a protocol called Viewstamped Replication. One node, the *primary*, takes the
+clients' requests and puts them in order in a *log*, which the others, its *backups*, copy. A request
+is *committed* once the primary knows that a majority holds it, and that's when it takes effect. One
+primary's turn is called a *view*. When a primary goes silent, the others start a later view, which
+is called a *failover*. The role rotates, so with three nodes, node 0 leads views 0, 3, 6 and so on.
+
+The program lets you try those rules. It plays a script of requests and faults on simulated nodes,
+over a simulated network that loses, duplicates and delays packets, and reports what happened.
+
+## Running it
+
+From the project's top folder, build the program and give it a script:
 
     stet build
     tmp/main examples/tour.txt
 
-That plays this script:
+That script pushes three jobs, each with a priority and a name, and then wipes some nodes:
 
     push 1 laundry
     push 5 taxes
@@ -23,7 +37,7 @@ That plays this script:
     restart 1 2
     pop
 
-It prints:
+The program prints this report, in which each line begins with the simulated time in seconds:
 
       0.000  view 0 starts, with node 0 as primary
       0.020  push 1 laundry -> ok
@@ -45,10 +59,16 @@ It prints:
      10.552  node 2 is recovering
      10.552  the queue has stopped: memory is lost on 2 of 3 nodes
 
-With no file it reads standard input. `--seed N` chooses what the network does, and the same seed
-gives the same run. It exits with 0 if every request was answered, 1 if not, and 2 for a bad script.
+The first pop gives taxes, which is the older of the two jobs with the highest priority, although the
+primary that accepted it has been wiped. The second pop is never answered, so this run exits with 1.
+
+The program exits with 0 if every request was answered, with 1 if one wasn't, and with 2 if the script
+can't be read or has a mistake. With no file, it reads standard input. `--seed N` chooses what the
+network does, and the same seed always gives the same run.
 
 ## Scripts
+
+A script has one command on each line.
 
 | Line | What it does |
 |-|-|
@@ -81,9 +101,6 @@ too, as in "with 3 items (1 leased)".
 
 While no majority has its memory, `status` adds a line. "The queue has stopped" is for good. "The
 queue may stop" means that it isn't certain, as what was sent before a crash may let a node recover.
-It says "may stop" for ever of a dead queue whose deposed primary has outlived all the nodes that
-knew of a later view, as after `partition 0`, `pop`, `restart 1`, `wait 50ms`, `restart 2` and
-`heal`. Nothing is answered there either.
 
 ## Leases
 
@@ -182,15 +199,12 @@ It prints:
       0.292  node 1 is a backup in view 0, with 0 items
       0.292  node 2 is a backup in view 0, with 0 items
 
-A cancel looks at every free item, on each node. 500 of them on a queue of 50,000 take about a second.
-
 ## What's proved
 
-These hold for any number of nodes, and whatever is lost, delayed, duplicated or wiped. A request is
-*committed* once a primary knows that a majority holds it, and that's when it takes effect. The rules
-say that no answer is wrong, and not that an answer comes: a queue that has stopped gives none of its
-items to a later request. They cover a run from the script as it was read to the events that the
-report is given.
+The compiler proves these rules for any number of nodes, and whatever is lost, delayed, duplicated or
+wiped. They say that no answer is wrong, and not that an answer comes: a queue that has stopped gives
+none of its items to a later request. They cover a run from the script as it was read to the events
+that the report is given. `stet prove --thorough` checks them.
 
 **Requests**
 
@@ -234,42 +248,71 @@ The rules rest on three things, which are proved of the simulation, and which re
 have to provide: no packet is forged, the tag on a node's request to recover rises with each restart,
 and the ticks by which a node times leases are at least 10 ms apart.
 
-The claims are in src/simulation.stet, cluster.stet, node.stet, client.stet, service.stet,
-alarms.stet and queue.stet. The argument is in src/safety/. There custody.stet and timing.stet have
-the claims on leases and cancels, and finality.stet puts those on stopping together. The proof that
-the nodes agree is in parts, which are numbered at the top of their files.
-
 ## What's only tested
 
-- That requests do get answered and nodes do recover, while a majority remembers and can talk. The
-  proofs would allow a cluster that never does anything. On the default network, the tests allow a
-  failover one second, whichever minority fails and however many have before. They allow the same
-  after a spell of loss or delay, once a primary has served for 10 s with no loss at `delay 1ms`.
-  Before then, one can take minutes.
-- That a silent worker's item does come back, however often the view changes, and within 50 ms on a
+`stet test --thorough --scripts` checks these on examples and random runs, and no proof covers them.
+
+- Requests do get answered and nodes do recover, while a majority remembers and can talk. The proofs
+  would allow a cluster that never does anything.
+- A failover on the default network takes a second at most, whichever minority fails and however many
+  have before. The same goes after a spell of loss or delay, once a primary has served for 10 s with
+  no loss at `delay 1ms`.
+- A silent worker's item does come back, however often the view changes, and within 50 ms on a
   perfect network.
-- That every answer is reported, and only once, and that the exit code says if any is missing.
-- The counts of items, leases and pending requests in the report.
-- That "may stop" gives way to "has stopped" or to a recovery. It doesn't always, as said above.
-- When clients ask again, the network's rates, reading scripts, and putting the report into words.
-  So a name is proved to come back as it was read, but that it's read whole is only tested.
-- How much memory and time a run takes, and how long it waits for an answer.
-- That nothing panics.
+- Every answer is reported, and only once, and the exit code says if any is missing.
+- The report has the right words, and the right counts of items, leases and pending requests.
+- "May stop" gives way to "has stopped" or to a recovery, except in the case under Limits.
+- Scripts are read as described above. So a name is proved to come back as it was read, but that it's
+  read whole is only tested.
+- Clients ask again on time, the network keeps to its rates, and a wait for an answer lasts as long
+  as it should.
+- Large runs stay within bounds on their memory and time.
+- Nothing panics.
 
-## Where things are
+## Limits
 
-src/node.stet has the rules that a node follows, with view_change.stet and recovery.stet, and
-protocol.stet has its messages. None of them touches a clock or a network. simulation.stet joins the
-nodes to network.stet and client.stet, and outlook.stet works out whether the queue has stopped. A
-view change has one more round than the paper's, and NOTES.md says why. Every node times the leases
-by counting its ticks (alarms.stet), and the primary logs an expiry for each one whose time is up.
+**The queue**
 
-## Memory and time
+- The nodes run only in the simulation. The program has no way to put them on real machines.
+- A cluster has 255 nodes at most, because a failover has every node tell every other.
+- A recovering node needs to hear from a majority, and doesn't count itself. So the queue stops when
+  half of an even cluster is wiped, and a cluster of 1 or 2 survives no crash.
+- A backup that returns from a partition can depose a healthy primary, as after `partition 2`,
+  `wait 200ms` and `heal`.
+- After a long spell of heavy loss or delay, a failover can take minutes of simulated time, until a
+  primary has served for 10 s on a good network.
+- Where delays differ by 300 ms or more, views go on changing, with requests answered in between.
 
-The log is never trimmed, so memory grows with the requests: a million take about 4 s and 280 MB.
+**Scripts and reports**
+
+- Loss doesn't lengthen the wait for an answer, so a healthy queue can outlast it. After `loss 95%`,
+  `push 1 a` is reported as "never answered".
+- `status` says "may stop" for ever of a dead queue whose deposed primary has outlived all the nodes
+  that knew of a later view, as after `partition 0`, `pop`, `restart 1`, `wait 50ms`, `restart 2` and
+  `heal`. Nothing is answered there, just as if it said "has stopped".
+- A line ends with LF or CR LF. A lone CR doesn't end one, and counts as a space.
+- Control characters in a name are printed as they are.
+- Output that can't be written, as on a full disk, gives exit code 101.
+
+**Memory and real time**
+
+- The log is never trimmed, so memory grows with the requests. A million take about 4 s and 280 MB.
+- An idle simulated day takes about 6 s.
+- Ten pops after 128 of 255 nodes restart take about 80 s.
+- A cancel looks at every free item, on each node, so 500 of them on a queue of 50,000 take about a
+  second. Each recovery runs every cancel again, so 300 restarts after those take about a minute.
+- When a slow network is crowded, clients and nodes repeat themselves less often, to save memory.
+  That costs simulated time, above all in a large cluster with uneven delays. At `delay 1ms 2s`, a
+  failover of 255 nodes takes 76 simulated seconds.
+- Heartbeats, by which a primary shows that it's alive, are never held back. So they take a little
+  memory for each second of delay, about 0.1 MB with 3 nodes.
+
+## What large runs take
+
 50,000 clients that each hold a lease through `wait 600s` take about a second and 135 MB.
-A view change, a recovery or a backup that's behind has the log sent again and again until it gets
-through, but those packets share one copy of it (excerpt.stet). This is the peak after 100,000
+
+A failover, a recovery or a backup that's behind has the log sent again and again until it gets
+through, but those packets share one copy of it. This is the peak after 100,000
 requests, for a change of delay, then the line on the left, `pop` and `wait 120s`:
 
 | Delay | 1ms | 200ms | 1s | 2s |
@@ -278,15 +321,36 @@ requests, for a change of delay, then the line on the left, `pop` and `wait 120s
 | `crash 0` | 33 MB | 33 MB | 33 MB | 33 MB |
 | `restart 2` | 38 MB | 37 MB | 37 MB | 39 MB |
 
-When a slow network is crowded, the simulation has clients and nodes repeat themselves less often.
-At `delay 2s`, 50,000 clients at once take 155 MB, and a failover of 255 nodes takes 56 MB. That
-costs time, above all in a large cluster with uneven delays: at `delay 1ms 2s`, that failover takes
-76 simulated seconds. Heartbeats are never held back, so they still take a little for each second
-of delay, about 0.1 MB with 3 nodes.
+At `delay 2s`, 50,000 clients at once take 155 MB, and a failover of 255 nodes takes 56 MB.
 
 All the copies of a request or an answer share its name, though each node's queue has its own. So
 2,000 clients that push or pop names of 4,000 bytes take 36 MB at `delay 1ms`, and 64 MB or less at
 `delay 4s`.
 
-A view change reads only the part of the log that a node hasn't committed. So 100,000 requests at
+A failover reads only the part of the log that a node hasn't committed. So 100,000 requests at
 `loss 60%`, which go through over 20,000 views, take about 2 s.
+
+## Where things are
+
+| In src/ | What's there |
+|-|-|
+| node.stet, with ticking, view_change and recovery | The rules that a node follows. They touch no clock and no network. |
+| protocol.stet, excerpt.stet | The nodes' messages, and the shared copy of a log that they carry. |
+| log.stet, service.stet, queue.stet | A node's log, the running of its committed entries, and the queue itself. |
+| alarms.stet | How each node times the leases, so that the primary can log their expiries. |
+| patience.stet, heartbeats.stet | When to give up on a primary, and how nodes find that the network has mended. |
+| simulation.stet, cluster.stet, network.stet, client.stet | The simulated world. |
+| outlook.stet | Whether the queue has stopped. |
+| main.stet, script.stet, report.stet | The command, the reading of scripts, and the report's words. |
+| safety/ | The argument for the claims. |
+| runs/ | The tests of the whole tool, with a file for each subject. |
+
+The claims stand beside the code that they're about, chiefly in simulation.stet and cluster.stet. In
+safety/, custody.stet and timing.stet have those on leases and cancels, and finality.stet puts those
+on stopping together. To follow the argument, start at chronicle.stet, which joins the proofs about
+one step of a node. The proof that the nodes agree is in parts, which are numbered at the top of
+their files.
+
+Each x.tests has the tests of x.stet, or helpers that tests share. The scripts in test/ run the built
+program, mostly on large inputs. NOTES.md has the rules that must always hold, and the finer ones
+that this page leaves out.
